@@ -1,0 +1,155 @@
+// Chooses the pictures for one variant's gallery.
+
+// A position in a gallery. Each view, such as the back, has one.
+pub type Slot = Size
+pub const main_slot: Slot = 0
+
+// The SHA-256 of a file's bytes.
+pub type Digest = [u8; 32]
+
+// Each case's name is also its file extension.
+pub type Format = jpg | png | gif | webp
+
+// Products, colors and sizes have one spelling each by the time they get here, so `==` is enough.
+pub data Variant { sku: Text, product: Text, color: Text?, size: Text? }
+
+// What a photo's name says that it shows. A part is none if the name doesn't mention it.
+pub data Subject { product: Text, color: Text? = none, size: Text? = none, view: Slot? = none }
+
+pub data Photo { name: Text, subject: Subject, digest: Digest, format: Format }
+
+pub fn Subject.slot(self) -> Slot { @view else main_slot }
+
+pub fn Subject.names_other_color(self, variant: Variant) -> Bool {
+  @color is not none and @color != variant.color
+}
+
+pub fn Subject.fits(self, variant: Variant) -> Bool {
+  claim result
+    == (@product == variant.product
+      and (@color is none or @color == variant.color)
+      and (@size is none or @size == variant.size))
+
+  @product == variant.product
+    and not @names_other_color(variant)
+    and (@size is none or @size == variant.size)
+}
+
+// A color outweighs a size, and a size outweighs saying that a main picture is one.
+pub fn Subject.specificity(self) -> Int {
+  (if @color is none { 0 } else { 4 })
+    + (if @size is none { 0 } else { 2 })
+    + (if @view is none { 0 } else { 1 })
+}
+
+pub proof fn specific_beats_general(specific: Subject, general: Subject) {
+  spec wins = specific.specificity() > general.specificity()
+  claim if specific.color is not none and general.color is none { wins }
+  claim if specific.color == general.color {
+    if specific.size is not none and general.size is none { wins }
+  }
+
+  claim if specific.color == general.color and specific.size == general.size {
+    if specific.view is not none and general.view is none { wins }
+  }
+}
+
+pub type Gallery { pub readonly variant: Variant, pub readonly photos: List<Photo> }
+  // A picture naming one color never appears under another.
+  claim every photo in @photos {
+    if photo.subject.color is some(color) { @variant.color == color }
+  }
+  claim every photo in @photos { photo.subject.fits(@variant) }
+  // The pictures are in slot order, one to a slot, and none repeats another's contents.
+  claim every later in 0..@photos.size {
+    every earlier in 0..later {
+      @photos[earlier].subject.slot() < @photos[later].subject.slot()
+        and @photos[earlier].digest != @photos[later].digest
+    }
+  }
+
+pub fn Gallery.photo_in(self, slot: Slot) -> read Photo? {
+  @photos.first_where(photo => photo.subject.slot() == slot)
+}
+
+// A gallery that isn't ready is held back.
+pub fn Gallery.is_ready(self) -> Bool {
+  claim result == any photo in @photos { photo.subject.view is none or photo.subject.view == 0 }
+
+  @photo_in(main_slot) is not none
+}
+
+// The photo fits the variant, and no copy of it names another color.
+spec fn is_compatible(photo: Photo, variant: Variant, photos: [Photo]) -> Bool {
+  photo.subject.fits(variant) and every other in photos {
+    if other.digest == photo.digest {
+      other.subject.color is none or other.subject.color == variant.color
+    }
+  }
+}
+
+fn compatible_photos(variant: Variant, photos: [Photo]) -> List<Photo> {
+  claim every photo in result { photos.has(photo) and is_compatible(photo, variant, photos) }
+  claim every photo in photos {
+    if is_compatible(photo, variant, photos) { result.has(photo) }
+  }
+
+  var of_other_colors = Set<Digest>()
+  for photo in photos {
+    if photo.subject.names_other_color(variant) { of_other_colors.add(photo.digest) }
+  }
+
+  photos.filter(photo => photo.subject.fits(variant) and not of_other_colors.has(photo.digest))
+}
+
+// Either the photo's slot holds one that's at least as specific, or an earlier slot already shows
+// its contents.
+spec fn is_accounted_for(photo: Photo, chosen: [Photo]) -> Bool {
+  any shown in chosen {
+    (shown.subject.slot() == photo.subject.slot()
+        and shown.subject.specificity() >= photo.subject.specificity())
+      or (shown.subject.slot() < photo.subject.slot() and shown.digest == photo.digest)
+  }
+}
+
+fn can_fill(photo: Photo, slot: Slot, chosen: [Photo]) -> Bool {
+  photo.subject.slot() == slot and chosen.all(shown => shown.digest != photo.digest)
+}
+
+fn best_for(slot: Slot, candidates: [Photo], chosen: [Photo]) -> Photo? {
+  claim if result is some(best) { candidates.has(best) and can_fill(best, slot, chosen) }
+  claim every photo in candidates {
+    if can_fill(photo, slot, chosen) {
+      result is some(best) and best.subject.specificity() >= photo.subject.specificity()
+    }
+  }
+
+  candidates
+    .filter(photo => can_fill(photo, slot, chosen))
+    .min_by(photo => -photo.subject.specificity())
+}
+
+// Fills the slots in order, from the photos of the variant's product. A tie goes to the photo
+// that's earlier in the list.
+pub fn Gallery.fill(variant: Variant, photos: [Photo], slot_count: Size) -> Gallery {
+  claim result.variant == variant
+  claim every photo in result.photos { photos.has(photo) and is_compatible(photo, variant, photos) }
+  claim every photo in photos {
+    if is_compatible(photo, variant, photos) and photo.subject.slot() < slot_count {
+      is_accounted_for(photo, result.photos)
+    }
+  }
+
+  candidates = compatible_photos(variant, photos)
+  var chosen = List<Photo>()
+  for slot in 0..slot_count {
+    invariant every photo in chosen { candidates.has(photo) and photo.subject.slot() < slot }
+    invariant every photo in candidates {
+      if photo.subject.slot() < slot { is_accounted_for(photo, chosen) }
+    }
+
+    if best_for(slot, candidates, chosen) is some(best) { chosen.push(best) }
+  }
+
+  Gallery { variant, photos: chosen }
+}

@@ -1,0 +1,44 @@
+const red_large = Variant { sku: "K-R-L", product: "K", color: "red", size: "l" }
+
+fn sample(contents: u8, color: Text? = none, size: Text? = none, view: Slot? = none) -> Photo {
+  subject = Subject { product: "K", color, size, view }
+  Photo { name: "{contents}.jpg", subject, digest: [contents; 32], format: :jpg }
+}
+
+// Returns the contents of the red, large variant's gallery.
+fn shown(photos: [Photo]) -> List<u8> {
+  Gallery.fill(red_large, photos, 3).photos.map(photo => photo.digest[0])
+}
+
+test "color and size beat color, which beats size, which beats neither" {
+  photos = [
+    sample(1),
+    sample(2, view: 0),
+    sample(3, size: "l"),
+    sample(4, "red"),
+    sample(5, "red", "l"),
+  ]
+  count = each(1..6)
+  expect shown(photos[..count]) == [u8(count)]
+}
+
+test "another color or size isn't used, even to fill a gap" {
+  expect shown([sample(1, "blue"), sample(2, "red", "m")]).is_empty()
+}
+
+test "a copy with no color doesn't carry a blue picture into a red gallery" {
+  expect shown([sample(1), sample(1, "blue"), sample(2)]) == [2]
+  expect shown([sample(1, "red"), sample(1, "blue")]).is_empty()
+}
+
+test "a slot whose best picture is already shown takes the next best" {
+  expect shown([sample(1, "red", view: 1), sample(2, view: 1), sample(1, "red")]) == [1, 2]
+}
+
+test "a tie goes to the earlier photo" { expect shown([sample(2), sample(1)]) == [2] }
+
+test "a gallery is ready only with a main picture" {
+  expect not Gallery.fill(red_large, [], 3).is_ready()
+  expect not Gallery.fill(red_large, [sample(1, view: 1)], 3).is_ready()
+  expect Gallery.fill(red_large, [sample(1)], 3).is_ready()
+}
