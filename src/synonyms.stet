@@ -1,0 +1,58 @@
+// The synonym list. Each row has a kind, and then words that mean the same: `color,red,merah`.
+import ./gallery { Slot, main_slot }
+import ./sheet { Row }
+import ./words { Phrase }
+
+type Kind = color | size | view | ignore
+
+// A color or a size is known by the first phrase of its row.
+pub type Meaning = color(Phrase) | size(Phrase) | view(Slot) | ignored
+
+pub type Synonyms {
+  pub readonly meanings: Map<Phrase, Meaning>,
+  // The name of each slot's view: "main", and then the others as the list first mentions them.
+  pub readonly views: List<Phrase>,
+}
+
+pub fn parse(text: Str) -> Synonyms {
+  var synonyms = Synonyms { meanings: Map(), views: ["main"] }
+  synonyms.meanings["main"] = :view(main_slot)
+  for row in sheet.rows(text) { synonyms.add(row) }
+  synonyms
+}
+
+fn Synonyms.add(edit self, row: Row) {
+  kind = Kind.from_name(row.cells[0].lower_ascii())
+    else fail row.problem("a row starts with color, size, view or ignore, not \"{row.cells[0]}\"")
+  phrases = row.cells[1..].filter_map(cell => words.phrase(cell))
+  first = phrases.first() else fail row.problem("there are no words after \"{kind.name}\"")
+  meaning: Meaning = match kind {
+    :color => :color(first)
+    :size => :size(first)
+    :view => :view(if phrases.has("main") { main_slot } else { @find_or_add_view(first) })
+    :ignore => :ignored
+  }
+
+  for phrase in phrases {
+    if @meanings.get(phrase) is some(earlier) and earlier != meaning {
+      fail row.problem("\"{phrase}\" is already {@describe(earlier)}")
+    }
+
+    @meanings[phrase] = meaning
+  }
+}
+
+fn Synonyms.find_or_add_view(edit self, name: Str) -> Slot {
+  if @views.find(name) is some(slot) { return slot }
+  @views.push(name)
+  @views.size - 1
+}
+
+pub fn Synonyms.describe(self, meaning: Meaning) -> Text {
+  match meaning {
+    :color(color) => "the color {color}"
+    :size(size) => "the size {size}"
+    :view(slot) => "the view {@views[slot]}"
+    :ignored => "a word to ignore"
+  }
+}

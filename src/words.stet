@@ -1,0 +1,44 @@
+// Splits names into words, in the same way for photos, the catalog and the synonym list.
+import unicode
+
+// Words in lower case, with one space between them. "KM-01", "km_01" and "Km01" are all "km 01".
+pub type Phrase = Text
+
+// A symbol such as 🔴 is a word and not a separator, because it may stand for a color.
+fn is_separator(c: Char) -> Bool {
+  if Int(c) < 128 { return c is not 'a'..='z' | '0'..='9' }
+  category = unicode.category(c)
+  category.label.starts_with("P") or category.label.starts_with("Z") or category is :format
+}
+
+// A word ends at a separator, and wherever digits begin or end.
+pub fn split(text: Str) -> List<Text> {
+  var found = List<Text>()
+  var previous: Char? = none
+  for c in unicode.fold_full(unicode.nfkc(text)).chars {
+    if is_separator(c) {
+      previous = none
+      continue
+    }
+
+    continues_word = previous is some(before) and before.is_digit() == c.is_digit()
+    if not continues_word { found.push("") }
+    found[found.size - 1].push_char(c)
+    previous = c
+  }
+
+  found
+}
+
+// Returns none if the text has no words.
+pub fn phrase(text: Str) -> Phrase? {
+  found = split(text)
+  if found.is_empty() { none } else { found.join(" ") }
+}
+
+pub fn is_number(text: Str) -> Bool { not text.is_empty() and text.bytes.all(b => b.is_digit()) }
+
+expect phrase("KM01merah_Muda (2)") == "km 01 merah muda 2"
+expect phrase("ＫＭ０１–Cafe\u{301}") == "km 01 café"
+expect phrase("KM01 🔴") == "km 01 🔴"
+expect phrase(" - ") is none
