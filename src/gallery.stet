@@ -11,7 +11,13 @@ pub type Digest = [u8; 32]
 pub type Format = jpg | png | gif | webp
 
 // Products, colors and sizes have one spelling each by the time they get here, so `==` is enough.
-pub data Variant { sku: Text, product: Text, color: Text?, size: Text? }
+pub data Variant {
+  sku: Text,
+  product: Text,
+  color: Text?,
+  size: Text?,
+  label: Text = "",  // The color and size as the catalog spells them.
+}
 
 // What a photo's name says that it shows. A part is none if the name doesn't mention it.
 pub data Subject { product: Text, color: Text? = none, size: Text? = none, view: Slot? = none }

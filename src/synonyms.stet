@@ -56,3 +56,11 @@ pub fn Synonyms.describe(self, meaning: Meaning) -> Text {
     :ignored => "a word to ignore"
   }
 }
+
+pub fn Synonyms.color_of(self, phrase: Str) -> Phrase? {
+  if @meanings.get(phrase) is some(:color(color)) { color } else { none }
+}
+
+pub fn Synonyms.size_of(self, phrase: Str) -> Phrase? {
+  if @meanings.get(phrase) is some(:size(size)) { size } else { none }
+}

@@ -1,0 +1,137 @@
+// The catalog, which has a row for each variant.
+import ./gallery { Subject, Variant }
+import ./sheet { Problem, Row }
+import ./synonyms { Synonyms }
+import ./words { Phrase }
+
+pub data Product {
+  colors: Set<Phrase> = Set(),
+  sizes: Set<Phrase> = Set(),
+  has_numbered_colors: Bool = false,  // As a lipstick has shades 01 and 02.
+}
+
+pub type Catalog {
+  pub readonly variants: List<Variant> = [],
+  pub readonly products: Map<Text, Product> = Map(),
+  // What each product code and SKU stands for in a photo's name.
+  pub readonly codes: Map<Phrase, Subject> = Map(),
+  // The colors and sizes of all the products.
+  pub readonly colors: Set<Phrase> = Set(),
+  pub readonly sizes: Set<Phrase> = Set(),
+}
+
+// One row's cells, as they're written.
+type Entry { row: read Row, sku: Str, product: Str, color: Str, size: Str }
+
+pub fn parse(text: Str, synonyms: Synonyms) -> Catalog {
+  rows = sheet.rows(text)
+  header = rows.first() else fail Problem { line: 1, message: "the catalog is empty" }
+  (sku, product) = (find_column(header, "sku"), find_column(header, "product"))
+  (color, size) = (find_column(header, "color"), find_column(header, "size"))
+  var catalog = Catalog {}, seen = Seen {}
+  for row in rows[1..] {
+    cells = row.cells
+    if cells.size != header.cells.size {
+      fail row.problem("expected {header.cells.size} cells, but found {cells.size}")
+    }
+
+    entry = Entry {
+      row,
+      sku: cells[sku],
+      product: cells[product],
+      color: cells[color],
+      size: cells[size],
+    }
+
+    variant = variant_of(entry, synonyms)
+    seen.add(variant, row)
+    catalog.add(variant, entry)
+  }
+
+  catalog
+}
+
+fn find_column(header: Row, name: Str) -> Size {
+  names = header.cells.map(cell => cell.lower_ascii())
+  if names.count(each => each == name) > 1 { fail header.problem("there are two {name} columns") }
+  names.find(name) else fail header.problem("there's no {name} column")
+}
+
+fn variant_of(entry: Entry, synonyms: Synonyms) -> Variant {
+  if not is_folder_name(entry.sku) {
+    fail entry.row.problem("the SKU \"{entry.sku}\" can't be the name of a folder")
+  }
+
+  color = attribute_phrase(entry.color, entry.row, synonyms)
+  size = attribute_phrase(entry.size, entry.row, synonyms)
+  Variant {
+    sku: entry.sku,
+    product: entry.product.upper_ascii(),
+    color: color.map(phrase => synonyms.color_of(phrase) else phrase),
+    size: size.map(phrase => synonyms.size_of(phrase) else phrase),
+    label: [entry.color, entry.size].filter(cell => words.phrase(cell) is not none).join(", "),
+  }
+}
+
+// If a color could also be a view or a word to ignore, its photos would go to every other color.
+fn attribute_phrase(cell: Str, row: Row, synonyms: Synonyms) -> Phrase? {
+  phrase = try words.phrase(cell)
+  if synonyms.meanings.get(phrase) is some(meaning) and meaning is :view(_) | :ignored {
+    fail row.problem("the synonym list has \"{phrase}\" as {synonyms.describe(meaning)}")
+  }
+
+  phrase
+}
+
+fn is_folder_name(sku: Str) -> Bool {
+  not sku.starts_with(".")
+    and sku.chars.all(c => c is not '/' | '\\' and not c.is_unsafe_to_print())
+}
+
+fn Catalog.add(edit self, variant: Variant, entry: Entry) {
+  product_code =
+    words.phrase(variant.product) else fail entry.row.problem("there's no product code")
+  sku_code = words.phrase(variant.sku) else fail entry.row.problem("there's no SKU")
+  @add_code(product_code, Subject { product: variant.product }, entry.row)
+  if sku_code != product_code {
+    subject = Subject { product: variant.product, color: variant.color, size: variant.size }
+    @add_code(sku_code, subject, entry.row)
+  }
+
+  edit product = @products.get_or_insert(variant.product, Product {})
+  if entry.color.bytes.any(b => b.is_digit()) { product.has_numbered_colors = true }
+  if variant.color is some(color) {
+    product.colors.add(color)
+    @colors.add(color)
+  }
+
+  if variant.size is some(size) {
+    product.sizes.add(size)
+    @sizes.add(size)
+  }
+
+  @variants.push(variant)
+}
+
+fn Catalog.add_code(edit self, code: Str, subject: Subject, row: Row) {
+  if @codes.get(code) is some(earlier) and earlier != subject {
+    fail row.problem(
+      "in a photo's name, \"{code}\" already stands for something in {earlier.product}"
+    )
+  }
+
+  @codes[code] = subject
+}
+
+// Finds the variants that no photo's name could tell apart.
+type Seen { skus: Map<Phrase?, Text> = Map(), attributes: Map<(Text, Text?, Text?), Text> = Map() }
+
+fn Seen.add(edit self, variant: Variant, row: Row) {
+  if @skus.put(words.phrase(variant.sku), variant.sku) is some(earlier) {
+    fail row.problem("the SKU {variant.sku} repeats {earlier}")
+  }
+
+  if @attributes.put((variant.product, variant.color, variant.size), variant.sku) is some(earlier) {
+    fail row.problem("{variant.sku} has the same product, color and size as {earlier}")
+  }
+}
