@@ -1,0 +1,188 @@
+// Works out which product, color, size and view a photo's name describes. It doesn't guess, since a
+// color that it missed would put the photo under every color.
+import ./catalog { Catalog, Product }
+import ./gallery { Subject }
+import ./synonyms { Meaning, Synonyms }
+import ./words
+
+pub type Unclear =
+  | no_product
+  | two_products(Text, Text)
+  | conflict(Meaning, Meaning)
+  | unknown_words(List<Text>)
+
+pub data Vocabulary { catalog: read Catalog, synonyms: read Synonyms }
+
+// A run of a name's words that means something.
+data Span { start: Size, end: Size, meaning: Meaning }
+
+// Stands among a name's words wherever a phrase can't continue, as between two folders.
+const boundary = "/"
+
+const extensions: List<Text> = ["jpg", "jpeg", "jfif", "png", "gif", "webp"]
+
+// `path` is relative to the photo folder, and its folders count as part of the name.
+pub fn Vocabulary.subject_of(self, path: Str) -> Subject {
+  var name = split_path(path)
+  var subject = @take_codes(edit name)
+  product = @catalog.products[subject.product]
+  spans = @find_spans(name, product)
+  unknown = unknown_words(name, spans, product)
+  if not unknown.is_empty() { fail Unclear.unknown_words(unknown) }
+  for span in spans {
+    if not spans.any(other => other.hides(span)) { add_meaning(edit subject, span.meaning) }
+  }
+
+  subject
+}
+
+fn split_path(path: Str) -> List<Text> {
+  var stem = path
+  while stem.cut_last('.') is (before, some(extension))
+      and extensions.has(extension.lower_ascii()) {
+    stem = before
+  }
+
+  // "KM01 (2)" is a second copy of KM01, and not the product KM01-2.
+  var parts = stem.split('/').list()
+  if stem.strip_suffix(")")?.cut_last('(') is some((before, some(number)))
+      and words.is_number(number) {
+    parts = before.split('/').list() + [number]
+  }
+
+  parts.flat_map(part => words.split(part) + [boundary])
+}
+
+// Returns what the name's product codes and SKUs stand for, and blanks them out.
+fn Vocabulary.take_codes(self, edit name: List<Text>) -> Subject {
+  var found: Subject? = none
+  for start in 0..name.size {
+    (end, code) = @longest_code(name, start) else continue
+    var subject = found else Subject { product: code.product }
+
+    // In "1001-42", 42 is a size even if it's also a product.
+    if found is not none and @is_attribute(name, start, end, subject.product) { continue }
+    if code.product != subject.product { fail Unclear.two_products(subject.product, code.product) }
+    if code.color is some(color) { add_meaning(edit subject, :color(color)) }
+    if code.size is some(size) { add_meaning(edit subject, :size(size)) }
+    found = subject
+    for at in start..end { name[at] = boundary }
+  }
+
+  found else fail Unclear.no_product
+}
+
+// Returns the end of the longest code that begins at `start`, and what it stands for.
+fn Vocabulary.longest_code(self, name: [Text], start: Size) -> (Size, Subject)? {
+  for (end, phrase) in reverse phrases_from(name, start) {
+    code = @catalog.codes.get(phrase) else continue
+
+    // "KM01 merah muda" is pink, and not the SKU KM01-MERAH.
+    cuts_a_color = code.color is not none
+      and @find_spans(name, @catalog.products[code.product])
+        .any(span => span.meaning is :color(_) and span.start < end < span.end)
+    if not cuts_a_color { return (end, code) }
+  }
+
+  none
+}
+
+fn Vocabulary.is_attribute(self, name: [Text], start: Size, end: Size, product: Str) -> Bool {
+  @find_spans(name, @catalog.products[product])
+    .any(span => span.meaning is :color(_) | :size(_) and span.covers(start, end))
+}
+
+// Returns each phrase that begins at `start`, with its end, shortest first.
+fn phrases_from(name: [Text], start: Size) -> List<(Size, Text)> {
+  var phrases = List<(Size, Text)>()
+  for last in start..name.size {
+    if name[last] == boundary { break }
+    phrases.push((last + 1, name[start..last + 1].join(" ")))
+  }
+
+  phrases
+}
+
+fn Vocabulary.find_spans(self, name: [Text], product: Product) -> List<Span> {
+  var spans = List<Span>()
+  for start in 0..name.size {
+    for (end, phrase) in phrases_from(name, start) {
+      if @meaning_of(phrase, product) is some(meaning) { spans.push(Span { start, end, meaning }) }
+    }
+  }
+
+  spans
+}
+
+fn Vocabulary.meaning_of(self, phrase: Str, product: Product) -> Meaning? {
+  // Green is a color even if this product doesn't come in it, but 2 is a size only if it does.
+  is_word = not words.is_number(phrase)
+  is_color = product.colors.has(phrase) or (is_word and @catalog.colors.has(phrase))
+  is_size = product.sizes.has(phrase) or (is_word and @catalog.sizes.has(phrase))
+  color: Text? = @synonyms.color_of(phrase) else if is_color { phrase } else { none }
+  size: Text? = @synonyms.size_of(phrase) else if is_size { phrase } else { none }
+  match (color, size) {
+    // "Medium" may be a shade of one product and a size of another.
+    (some(shade), some(own)) if product.sizes.has(own) and not product.colors.has(shade) =>
+      :size(own)
+    (some(named), _) => :color(named)
+    (none, some(named)) => :size(named)
+    (none, none) => @synonyms.meanings.get(phrase)
+  }
+}
+
+fn Span.covers(self, start: Int, end: Int) -> Bool { @start <= start and end <= @end }
+
+// A phrase hides the shorter ones inside it, so "merah muda" is pink and not also red. A size never
+// hides a color, since "2 XL" may be color 2.
+fn Span.hides(self, inner: Span) -> Bool {
+  if @meaning is :size(_) and inner.meaning is :color(_) { return false }
+  @covers(inner.start, inner.end) and self != inner
+}
+
+fn unknown_words(name: [Text], spans: [Span], product: Product) -> List<Text> {
+  var unknown = List<Text>()
+  for at, word in name {
+    if word == boundary or spans.any(span => span.covers(at, at + 1)) { continue }
+
+    // A leftover number just counts shots, unless it could be a shade or begin a size, as in 5XL.
+    if not words.is_number(word) or product.has_numbered_colors {
+      unknown.push_unique(word)
+    } else if spans.any(span => span.start == at + 1 and span.meaning is :size(_)) {
+      unknown.push_unique("{word} {name[at + 1]}")
+    }
+  }
+
+  unknown
+}
+
+fn add_meaning(edit subject: Subject, meaning: Meaning) {
+  // A color that has been named is never dropped or replaced.
+  claim if old subject.color is not none { subject.color == old subject.color }
+  claim if succeeds and meaning is :color(color) { subject.color == color }
+
+  earlier: Meaning? = match meaning {
+    :color(_) => subject.color.map(color => Meaning.color(color))
+    :size(_) => subject.size.map(size => Meaning.size(size))
+    :view(_) => subject.view.map(slot => Meaning.view(slot))
+    :ignored => none
+  }
+
+  if earlier is some(other) and other != meaning { fail Unclear.conflict(other, meaning) }
+  match meaning {
+    :color(color) => subject.color = color
+    :size(size) => subject.size = size
+    :view(slot) => subject.view = slot
+    :ignored => {}
+  }
+}
+
+pub fn Unclear.explain(self, synonyms: Synonyms) -> Text {
+  match self {
+    :no_product => "names no product in the catalog"
+    :two_products(first, second) => "names both {first} and {second}"
+    :conflict(first, second) =>
+      "names both {synonyms.describe(first)} and {synonyms.describe(second)}"
+    :unknown_words(unknown) => "not in the synonym list: {unknown.join(", ")}"
+  }
+}

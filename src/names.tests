@@ -1,0 +1,116 @@
+const synonym_list = """
+  color,red,merah
+  color,pink,merah muda
+  color,blue,biru
+  color,white,putih
+  size,M,medium
+  view,main,depan
+  view,back,belakang
+  ignore,img,latar putih
+  """
+
+const catalog_rows = """
+  sku,product,color,size
+  KM2-MERAH,KM2,Red,XL
+  8990001,KM2,Pink,2XL
+  8990002,KM2,Dark Olive,M
+  KM2-3,KM2-3,,
+  SHOE-A,1001,Green,42
+  42,42,,
+  OLIVE-A,Olive,Olive,
+  LIP-A,LP1,2,XL
+  LIP-B,LP1,Medium,2XL
+  """
+
+// Returns "product|color|size|slot", or why the name is unclear.
+fn reading(path: Str) -> Text {
+  list = synonyms.parse(synonym_list)
+  rows = catalog.parse(catalog_rows, list)
+  subject = Vocabulary { catalog: rows, synonyms: list }.subject_of(path) catch e {
+    return e.explain(list)
+  }
+
+  "{subject.product}|{subject.color else ""}|{subject.size else ""}|{subject.slot()}"
+}
+
+test "language, case, order, separators and folders make no difference" {
+  path = each(
+    "KM2-red-back.jpg",
+    "Belakang_MERAH km-2.JPG.jpeg",
+    "km2red.belakang",
+    "KM2/merah/KM2 back2.png",
+    "IMG_2041 KM2 red merah back (1).webp",
+  )
+  expect reading(path) == "KM2|red||1"
+}
+
+test "the longest phrase wins" {
+  expect reading("KM2 merah muda.jpg") == "KM2|pink||0"
+  expect reading("KM2 latar putih.jpg") == "KM2|||0"
+  expect reading("KM2 2XL.jpg") == "KM2||2 xl|0"
+  expect reading("KM2-3.jpg") == "KM2-3|||0"
+}
+
+test "a product's code doesn't run into what follows it" {
+  expect reading("KM2-XL.jpg") == "KM2||xl|0"
+  expect reading(each("KM2 (3).jpg", "KM2/3.jpg")) == "KM2|||0"
+  expect reading(each("KM20.jpg", "merah.jpg", "")) == "names no product in the catalog"
+}
+
+test "a SKU names its color and size" {
+  expect reading("8990001 back.jpg") == "KM2|pink|2 xl|1"
+  expect reading("KM2/KM2-MERAH.jpg") == "KM2|red|xl|0"
+  expect reading("8990001 biru.jpg") == "names both the color pink and the color blue"
+}
+
+test "a color counts even if the product doesn't come in it" {
+  expect reading("KM2 green.jpg") == "KM2|green||0"
+  expect reading("KM2 biru.jpg") == "KM2|blue||0"
+}
+
+test "a word with two meanings is read for its product" {
+  expect reading("KM2 medium.jpg") == "KM2||m|0"
+  expect reading("LP1 medium.jpg") == "LP1|medium||0"
+  expect reading("1001-42.jpg") == "1001||42|0"
+  expect reading("olive olive.jpg") == "OLIVE|olive||0"
+  expect reading("KM2 dark olive.jpg") == "KM2|dark olive||0"
+}
+
+test "a number counts shots only if it can't be a color or a size" {
+  expect reading("KM2 2.jpg") == "KM2|||0"
+  expect reading(each("LP1 2.jpg", "LP1 (2).jpg")) == "LP1|2||0"
+  expect reading("LP1-2-XL.jpg") == "LP1|2|2 xl|0"
+  expect reading("LP1 7.jpg") == "not in the synonym list: 7"
+  expect reading("KM2 5XL.jpg") == "not in the synonym list: 5 xl"
+}
+
+test "an unknown or contradictory name isn't guessed at" {
+  expect reading("KM2 marun tua depan.jpg") == "not in the synonym list: marun, tua"
+  expect reading("KM2 red biru.jpg") == "names both the color red and the color blue"
+  expect reading("KM2 M XL.jpg") == "names both the size m and the size xl"
+  expect reading("KM2 depan back.jpg") == "names both the view main and the view back"
+  expect reading("KM2 LP1.jpg") == "names both KM2 and LP1"
+}
+
+table Word    | text: Str {
+  product     | "KM2"
+  sku         | "8990001"
+  other       | "Olive"
+  red         | "merah"
+  light       | "muda"
+  size        | "XL"
+  number      | "2"
+  copy_number | "(3)"
+  view        | "back"
+  ignored     | "img"
+  folder      | "/"
+  extension   | ".jpg"
+}
+
+test "whatever surrounds biru, the photo is blue or isn't used" (before: Word?, after: [Word?; 3]) {
+  rest = after.filter_map(word => word?.text).join(" ")
+  answer = reading("{before?.text else "KM2"} biru {rest}")
+  expect answer.contains("|blue|") or not answer.contains("|")
+}
+
+test "any text can be a name" (name: Text) { expect not reading("KM2 {name}").is_empty() }
