@@ -1,0 +1,104 @@
+import ./catalog
+
+const synonym_list = "color,red,merah\ncolor,green\nview,main,depan\nview,back\nview,side\n"
+
+const catalog_rows = """
+  sku,product,color,size
+  A,K1,red,M
+  B,K1,red,L
+  C,K1,blue,M
+  D,K2,,
+  """
+
+// Each picture is a name, and a number that stands for its contents.
+fn plan_of(pictures: [(Text, u8)]) -> Plan {
+  list = synonyms.parse(synonym_list)
+  rows = catalog.parse(catalog_rows, list)
+  files =
+    pictures.map(((name, contents)) => File { name, contents: :picture(:jpg, [contents; 32]) })
+  Plan(Vocabulary { catalog: rows, synonyms: list }, files)
+}
+
+test "every photo that isn't shown has a reason" {
+  plan = plan_of([
+    ("K1 red 2", 2),
+    ("K1 red 1", 1),
+    ("K1 red side", 1),
+    ("K1 blue", 3),
+    ("K1", 4),
+    ("K1 blue L", 5),
+    ("K1 blue back", 6),
+    ("K1 green back", 6),
+    ("K1 tua marun", 7),
+    ("K2 tua", 8),
+  ])
+  expect plan.unused.map(file => "{file.name}: {plan.explain(file.reason)}") == [
+    "K1: less specific than K1 red 1",
+    "K1 blue L: the product has no variant of that color and size",
+    "K1 blue back: the same picture as K1 green back, which names another color",
+    "K1 green back: the product has no variant of that color and size",
+    "K1 red 2: tied with K1 red 1, which comes first by name",
+    "K1 red side: the same picture as K1 red 1",
+    "K1 tua marun: not in the synonym list: tua, marun",
+    "K2 tua: not in the synonym list: tua",
+  ]
+  expect plan.unknown_words() == [("tua", 2), ("marun", 1)]
+  expect plan.gaps(plan.galleries[0]) == ["back", "side"]
+}
+
+type Color = red | blue | green
+type Fit = m | l
+type View = main | back | side
+type Image = a | b | c | d | e | f
+data Shot { is_other_product: Bool, color: Color?, size: Fit?, view: View?, image: Image }
+
+fn Shot.name(self, index: Int) -> Text {
+  product = if @is_other_product { "K2" } else { "K1" }
+  "{index.zero_pad(6)}/{product} {@color?.name else ""} {@size?.name else ""} {@view?.name else ""}"
+}
+
+// Follows the README's words: for each view, tries each kind of name from the most specific down.
+fn model_gallery(shots: [Shot], is_other_product: Bool, color: Color?, size: Fit?) -> List<Text> {
+  own = shots.filter(shot => shot.is_other_product == is_other_product)
+  var barred =
+    own.filter(shot => shot.color is not none and shot.color != color).map(shot => shot.image)
+  levels: List<(Color?, Fit?)> = [(color, size), (color, none), (none, size), (none, none)]
+  var shown = List<Text>()
+  for view in View.all {
+    var wanted = List<(Color?, Fit?, View?)>()
+    for (named_color, named_size) in levels {
+      wanted.push((named_color, named_size, view))
+      if view == :main { wanted.push((named_color, named_size, none)) }
+    }
+
+    matches = wanted.filter_map(kind => shots.find_where(shot => {
+      shot.is_other_product == is_other_product
+        and (shot.color, shot.size, shot.view) == kind
+        and not barred.has(shot.image)
+    }))
+
+    index = matches.first() else continue
+    barred.push(shots[index].image)
+    shown.push(shots[index].name(index))
+  }
+
+  shown
+}
+
+test "the galleries match a plain model, and each photo is either shown or unused" (
+  shots: List<Shot>,
+) {
+  var pictures = List<(Text, u8)>()
+  for index, shot in reverse shots { pictures.push((shot.name(index), u8(Int(shot.image)))) }
+  plan = plan_of(pictures)
+  shown = plan.galleries.map(gallery => gallery.photos.map(photo => photo.name))
+  expect shown == [
+    model_gallery(shots, false, :red, :m),
+    model_gallery(shots, false, :red, :l),
+    model_gallery(shots, false, :blue, :m),
+    model_gallery(shots, true, none, none),
+  ]
+  for (name, _) in pictures {
+    expect shown.any(gallery => gallery.has(name)) != plan.unused.any(file => file.name == name)
+  }
+}
