@@ -56,3 +56,10 @@ test "a color can't be ignored or taken for a view" {
   expect refusal("K1-B,K1,Polos,L") == "3: the synonym list has \"polos\" as a word to ignore"
   expect refusal("K1-B,K1,Back,L") == "3: the synonym list has \"back\" as the view back"
 }
+
+test "a damaged catalog is read or refused, without a panic" (position: u8, new_byte: u8?) {
+  var input = copy "sku,product,color,size\r\n\"K1-A\",K1,Merah,L\r\nT1,T1,,\r\n".bytes
+  index = Int(position) % input.size
+  if new_byte is some(byte) { input[index] = byte } else { input.truncate(index) }
+  _ = read_catalog(input.utf8_lossy()) catch e { expect e.line >= 1 }
+}

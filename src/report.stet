@@ -1,0 +1,59 @@
+// The preview as text for a terminal.
+import printf
+import unicode
+import ./gallery { Gallery }
+import ./plan { Plan }
+
+pub fn preview(plan: Plan) -> Text {
+  var sections = plan.galleries.map(gallery => gallery_lines(plan, gallery))
+  unused = plan.unused.map(file => "{file.name}: {plan.explain(file.reason)}")
+  unknown =
+    plan.unknown_words().map(((word, count)) => "{word} ({count.with_noun("photo", "photos")})")
+  sections.push(section("Unused files", unused))
+  sections.push(section("Words to add to the synonym list", unknown))
+  sections.push(held_back(plan))
+  sections.push([summary(plan)])
+  render(sections)
+}
+
+pub fn summary(plan: Plan) -> Text {
+  ready = plan.galleries.count(gallery => gallery.is_ready())
+  with_gaps =
+    plan.galleries.count(gallery => gallery.is_ready() and not plan.gaps(gallery).is_empty())
+  "{ready.with_noun("variant", "variants")} ready ({with_gaps} with gaps), "
+    + "{plan.galleries.size - ready} held back, {plan.unused.size.with_noun("file", "files")} unused."
+}
+
+pub fn title(gallery: Gallery) -> Text {
+  variant = gallery.variant
+  if variant.label.is_empty() { variant.sku } else { "{variant.sku} ({variant.label})" }
+}
+
+fn gallery_lines(plan: Plan, gallery: Gallery) -> List<Text> {
+  views = plan.synonyms.views
+  width = views.map(view => unicode.display_width(view)).max() else panic("main is always a view")
+  var slots = List<Text>()
+  for slot, view in views {
+    slots.push("{unicode.pad_end(view, width)}  {gallery.photo_in(slot)?.name else "(gap)"}")
+  }
+
+  section("{title(gallery)}: {if gallery.is_ready() { "ready" } else { "HELD BACK" }}", slots)
+}
+
+fn held_back(plan: Plan) -> List<Text> {
+  held = plan.galleries.filter(gallery => not gallery.is_ready())
+  section("Held back, with no main picture", held.map(title))
+}
+
+// A section with no items has no heading either.
+fn section(heading: Str, items: [Text]) -> List<Text> {
+  if items.is_empty() { [] } else { [Text(heading)] + items.map(item => "  {item}") }
+}
+
+// Sellers choose the names, which mustn't be able to fake a line or control the terminal.
+fn render(sections: [List<Text>]) -> Text {
+  sections
+    .filter(lines => not lines.is_empty())
+    .map(lines => lines.map(line => printf.replace_control_chars(line) + "\n").join(""))
+    .join("\n")
+}
