@@ -1,5 +1,6 @@
 // The command line, and the exit code for each failure.
 import cli
+import error
 import io
 import system
 import ./catalog
@@ -9,6 +10,7 @@ import ./plan { Plan }
 import ./report
 import ./sheet
 import ./synonyms
+import ./upload { Upload }
 
 // Turns sellers' loosely named photos into a gallery for each product variant.
 data Options {
@@ -19,12 +21,19 @@ data Options {
 }
 
 type Action =
-  | preview  // show the galleries and the gaps
+  | preview       // show the galleries and the gaps
+  | stage(Stage)  // create the upload folders that a preview showed
+
+data Stage {
+  approve: Text,  // the code that the preview printed
+  out: cli.File,  // a new folder, to hold a folder for each variant
+}
 
 Options is cli.Cli { photos as "--photos FOLDER", command as "COMMAND" }
+Stage is cli.Cli { approve as "--approve CODE", out as "--out FOLDER" }
 
 // Each case holds the message for the user.
-type Failure = bad_input(Text) | write_failed(Text)
+type Failure = refused(Text) | bad_input(Text) | write_failed(Text)
 
 fn read_plan(options: Options) -> Plan {
   synonym_list = synonyms.parse(read_sheet(options.synonyms)) catch sheet.Problem(e) {
@@ -47,11 +56,52 @@ fn print(text: Str) {
   io.with_stdout(add => add(text)) catch e { fail Failure.write_failed(e.unquoted()) }
 }
 
-fn preview(options: Options) { print(report.preview(read_plan(options))) }
+// The next run would take an output in the photo folder for something that a seller sent.
+fn check_output(output: cli.File, options: Options) {
+  for input in [options.photos, options.catalog, options.synonyms] {
+    overlaps = io.is_within(output.path(), input.path()) catch e {
+      fail Failure.bad_input(e.unquoted())
+    }
+
+    if overlaps {
+      fail Failure.refused("writing {output.text()} would change {input.text()}")
+    }
+  }
+}
+
+fn preview(options: Options) {
+  claim never uses files except [files.read]
+
+  plan = read_plan(options)
+  print(report.preview(plan, Upload(plan.galleries, plan.synonyms.views).approval_code()))
+}
+
+fn stage(options: Options, request: Stage) {
+  claim before Upload.write(written, _, _) { written.approval_code() == request.approve }
+  claim never uses files except [files.read, Upload.write]
+
+  check_output(request.out, options)
+  plan = read_plan(options)
+  upload = Upload(plan.galleries, plan.synonyms.views)
+  if upload.galleries.is_empty() { fail Failure.refused("no variant has a main picture") }
+  if upload.approval_code() != request.approve {
+    fail Failure.refused("these aren't the galleries that were approved, so preview them again")
+  }
+
+  upload.write(options.photos.path(), request.out.path()) catch e {
+    fail match e {
+      io.Error(reading) => Failure.bad_input(reading.unquoted())
+      error.Error(writing) => Failure.write_failed(writing.operator_message())
+    }
+  }
+
+  print(report.staged(plan, upload.galleries.size, request.out.text()))
+}
 
 fn run(options: Options) {
   match options.command {
     :preview => preview(options)
+    :stage(request) => stage(options, request)
   }
 }
 
@@ -63,6 +113,7 @@ fn main() -> u8 {
   options = cli.read<Options>("galleries") catch e { return cli.report(e) }
   run(options) catch failure {
     return match failure {
+      :refused(message) => report_error(1, message)
       :bad_input(message) => report_error(2, message)
       :write_failed(message) => report_error(3, message)
     }

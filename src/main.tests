@@ -1,7 +1,12 @@
 // These tests run the real main on a simulated machine.
-import server/scenarios { CommandResult, remove_file, run_command, start_command, write_file }
+import server/scenarios {
+  CommandResult, check_all_or_nothing, check_concurrent, read_file, remove_file, run_command,
+  start_command, write_file,
+}
 
 const inputs = "--catalog catalog.csv --synonyms synonyms.csv --photos photos"
+const shop_code = "af8342e2c1e13742"
+const stage_to = "stage {inputs} --approve {shop_code} --out"
 
 fn picture(of: Str) -> Text { "GIF89a picture of {of}" }
 
@@ -42,6 +47,7 @@ test "the preview shows the galleries, the gaps and the unused files" with scena
       K1-B (Blue, M)
 
     1 variant ready (1 with gaps), 1 held back, 1 file unused.
+    Approval code: {shop_code}
 
     """
   with_shop(() => {
@@ -83,4 +89,56 @@ test "a reader that goes away ends the tool with 141" with scenarios {
     process.close_output()
     expect process.wait_for_exit(1m) == 141
   })
+}
+
+test "staging numbers each gallery's pictures, and holds back a variant with no main one"
+    with scenarios {
+  expected = """
+    Held back, with no main picture
+      K1-B (Blue, M)
+
+    Created 1 upload folder in upload.
+
+    """
+  with_shop(() => {
+    expect run_command("{stage_to} upload") == CommandResult { stdout: expected }
+    expect read_file("upload/K1-R/01-main.gif") == picture("red")
+    expect read_file("upload/K1-R/02-back.gif") == picture("back")
+    expect read_file("upload/K1-B/01-back.gif") is none
+  })
+}
+
+test "nothing is staged if a gallery has changed since the preview" with scenarios {
+  with_shop(() => {
+    write_file(each("photos/K1 merah depan.jpg", "photos/K1 blue.gif"), picture("something new"))
+    expect run_command("{stage_to} upload")
+      == refusal(1, "these aren't the galleries that were approved, so preview them again")
+    expect read_file("upload/K1-R/01-main.gif") is none
+  })
+}
+
+test "nothing is staged if every variant is held back" with scenarios {
+  with_shop(() => {
+    remove_file("photos/K1 merah depan.jpg")
+    expect run_command("{stage_to} upload") == refusal(1, "no variant has a main picture")
+  })
+}
+
+test "staging doesn't write among the photos or into a folder that exists" with scenarios {
+  with_shop(() => {
+    expect run_command("{stage_to} photos/up")
+      == refusal(1, "writing photos/up would change photos")
+    write_file("upload/earlier", "kept")
+    expect run_command("{stage_to} upload") == refusal(3, "upload: it already exists")
+    expect read_file("upload/earlier") == "kept"
+  })
+}
+
+test "whatever fails, the upload folders are complete or absent" with scenarios {
+  with_shop(() => check_all_or_nothing("{stage_to} upload"))
+}
+
+test "two commands at once act as if one ran after the other" with scenarios {
+  second = each("{stage_to} upload", "preview {inputs}")
+  with_shop(() => check_concurrent("{stage_to} upload", second, busy: ["busy"]))
 }

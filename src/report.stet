@@ -1,10 +1,10 @@
-// The preview as text for a terminal.
+// What the commands print.
 import printf
 import unicode
 import ./gallery { Gallery }
 import ./plan { Plan }
 
-pub fn preview(plan: Plan) -> Text {
+pub fn preview(plan: Plan, approval_code: Str) -> Text {
   var sections = plan.galleries.map(gallery => gallery_lines(plan, gallery))
   unused = plan.unused.map(file => "{file.name}: {plan.explain(file.reason)}")
   unknown =
@@ -12,8 +12,13 @@ pub fn preview(plan: Plan) -> Text {
   sections.push(section("Unused files", unused))
   sections.push(section("Words to add to the synonym list", unknown))
   sections.push(held_back(plan))
-  sections.push([summary(plan)])
+  sections.push([summary(plan), "Approval code: {approval_code}"])
   render(sections)
+}
+
+pub fn staged(plan: Plan, folder_count: Int, out: Str) -> Text {
+  folders = folder_count.with_noun("upload folder", "upload folders")
+  render([held_back(plan), ["Created {folders} in {out}."]])
 }
 
 pub fn summary(plan: Plan) -> Text {

@@ -23,3 +23,8 @@ mkfifo photos/K1.jpg
 galleries preview > preview.txt
 expect_text preview.txt 'K1-blue.jpg: a link or a special file'
 expect_text preview.txt '1 variant ready (0 with gaps), 1 held back, 3 files unused.'
+
+galleries stage --approve "$(sed -n 's/^Approval code: //p' preview.txt)" --out upload > staged.txt
+[ "$(echo upload/* upload/*/*)" = 'upload/K1-R upload/K1-R/01-main.jpg upload/K1-R/02-back.jpg' ]
+cmp 'photos/K1 merah #1.jpg' upload/K1-R/01-main.jpg
+cmp photos/K1-belakang.jpg upload/K1-R/02-back.jpg
