@@ -6,6 +6,7 @@ import system
 import ./catalog
 import ./inbox
 import ./names { Vocabulary }
+import ./page
 import ./plan { Plan }
 import ./report
 import ./sheet
@@ -21,8 +22,12 @@ data Options {
 }
 
 type Action =
-  | preview       // show the galleries and the gaps
-  | stage(Stage)  // create the upload folders that a preview showed
+  | preview(Preview)  // show the galleries and the gaps
+  | stage(Stage)      // create the upload folders that a preview showed
+
+data Preview {
+  html: cli.File?,  // also save a web page that shows the pictures
+}
 
 data Stage {
   approve: Text,  // the code that the preview printed
@@ -30,6 +35,7 @@ data Stage {
 }
 
 Options is cli.Cli { photos as "--photos FOLDER", command as "COMMAND" }
+Preview is cli.Cli
 Stage is cli.Cli { approve as "--approve CODE", out as "--out FOLDER" }
 
 // Each case holds the message for the user.
@@ -69,11 +75,20 @@ fn check_output(output: cli.File, options: Options) {
   }
 }
 
-fn preview(options: Options) {
-  claim never uses files except [files.read]
+fn preview(options: Options, request: Preview) {
+  claim never uses files except [files.read, io.save]
+  claim if request.html is none { io.save never called }
 
+  if request.html is some(file) { check_output(file, options) }
   plan = read_plan(options)
-  print(report.preview(plan, Upload(plan.galleries, plan.synonyms.views).approval_code()))
+  code = Upload(plan.galleries, plan.synonyms.views).approval_code()
+  if request.html is some(file) {
+    folder = io.real_path(options.photos.path()) catch e { fail Failure.bad_input(e.unquoted()) }
+    html = page.preview(plan, code, folder)
+    io.save(file.path(), html.text()) catch e { fail Failure.write_failed(e.unquoted()) }
+  }
+
+  print(report.preview(plan, code))
 }
 
 fn stage(options: Options, request: Stage) {
@@ -100,7 +115,7 @@ fn stage(options: Options, request: Stage) {
 
 fn run(options: Options) {
   match options.command {
-    :preview => preview(options)
+    :preview(request) => preview(options, request)
     :stage(request) => stage(options, request)
   }
 }

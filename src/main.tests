@@ -142,3 +142,27 @@ test "two commands at once act as if one ran after the other" with scenarios {
   second = each("{stage_to} upload", "preview {inputs}")
   with_shop(() => check_concurrent("{stage_to} upload", second, busy: ["busy"]))
 }
+
+test "the web page shows the pictures and the gaps, and escapes sellers' names" with scenarios {
+  with_shop(() => {
+    write_file("photos/K1 <side> #1.gif", picture("side"))
+    plain = run_command("preview {inputs}")
+    code = plain.stdout.words().last() else panic("the preview ends with its code")
+    expect run_command("preview {inputs} --html page.html") == plain
+    html = read_file("page.html") else panic("the page wasn't saved")
+    expect html.contains("/photos/K1%20%3Cside%3E%20%231.gif")
+    expect html.contains("K1 &lt;side&gt; #1.gif") and not html.contains("<side>")
+    expect html.count("<img ") == 5 and html.count("No picture") == 1
+    expect html.contains("K1-B (Blue, M): HELD BACK") and html.contains("<code>{code}</code>")
+    expect html.contains("not in the synonym list: marun")
+  })
+}
+
+test "the web page can't replace an input" with scenarios {
+  input = each("catalog.csv", "synonyms.csv", "photos/K1/belakang.gif")
+  with_shop(() => {
+    contents = read_file(input)
+    expect run_command("preview {inputs} --html ./{input}").exit_code == 1
+    expect read_file(input) == contents
+  })
+}

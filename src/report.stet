@@ -29,7 +29,11 @@ pub fn summary(plan: Plan) -> Text {
     + "{plan.galleries.size - ready} held back, {plan.unused.size.with_noun("file", "files")} unused."
 }
 
-pub fn title(gallery: Gallery) -> Text {
+pub fn heading(gallery: Gallery) -> Text {
+  "{title(gallery)}: {if gallery.is_ready() { "ready" } else { "HELD BACK" }}"
+}
+
+fn title(gallery: Gallery) -> Text {
   variant = gallery.variant
   if variant.label.is_empty() { variant.sku } else { "{variant.sku} ({variant.label})" }
 }
@@ -42,7 +46,7 @@ fn gallery_lines(plan: Plan, gallery: Gallery) -> List<Text> {
     slots.push("{unicode.pad_end(view, width)}  {gallery.photo_in(slot)?.name else "(gap)"}")
   }
 
-  section("{title(gallery)}: {if gallery.is_ready() { "ready" } else { "HELD BACK" }}", slots)
+  section(heading(gallery), slots)
 }
 
 fn held_back(plan: Plan) -> List<Text> {
@@ -51,8 +55,8 @@ fn held_back(plan: Plan) -> List<Text> {
 }
 
 // A section with no items has no heading either.
-fn section(heading: Str, items: [Text]) -> List<Text> {
-  if items.is_empty() { [] } else { [Text(heading)] + items.map(item => "  {item}") }
+fn section(first_line: Str, items: [Text]) -> List<Text> {
+  if items.is_empty() { [] } else { [Text(first_line)] + items.map(item => "  {item}") }
 }
 
 // Sellers choose the names, which mustn't be able to fake a line or control the terminal.
