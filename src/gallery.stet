@@ -135,16 +135,23 @@ fn best_for(slot: Slot, candidates: [Photo], chosen: [Photo]) -> Photo? {
     .min_by(photo => -photo.subject.specificity())
 }
 
+// The gallery shows only compatible photos, and passes over none that would do better.
+pub spec fn is_best_choice(gallery: Gallery, photos: [Photo], slot_count: Int) -> Bool {
+  (every photo in gallery.photos {
+    photos.has(photo) and is_compatible(photo, gallery.variant, photos)
+  })
+    and every photo in photos {
+      if is_compatible(photo, gallery.variant, photos) and photo.subject.slot() < slot_count {
+        is_accounted_for(photo, gallery.photos)
+      }
+    }
+}
+
 // Fills the slots in order, from the photos of the variant's product. A tie goes to the photo
 // that's earlier in the list.
 pub fn Gallery.fill(variant: Variant, photos: [Photo], slot_count: Size) -> Gallery {
   claim result.variant == variant
-  claim every photo in result.photos { photos.has(photo) and is_compatible(photo, variant, photos) }
-  claim every photo in photos {
-    if is_compatible(photo, variant, photos) and photo.subject.slot() < slot_count {
-      is_accounted_for(photo, result.photos)
-    }
-  }
+  claim is_best_choice(result, photos, slot_count)
 
   candidates = compatible_photos(variant, photos)
   var chosen = List<Photo>()

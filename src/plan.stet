@@ -1,5 +1,5 @@
 // Turns the files that sellers sent into a gallery for each variant, and accounts for the rest.
-import ./gallery { Digest, Format, Gallery, Photo, Variant }
+import ./gallery { Digest, Format, Gallery, Photo, Variant, is_best_choice }
 import ./names { Unclear, Vocabulary }
 import ./synonyms { Synonyms }
 
@@ -51,6 +51,12 @@ fn identify(file: File, vocabulary: Vocabulary) -> Photo {
 }
 
 fn fill_galleries(variants: [Variant], photos: [Photo], slot_count: Size) -> List<Gallery> {
+  claim result.size == variants.size
+  claim every at, variant in variants {
+    own = photos.filter(photo => photo.subject.product == variant.product)
+    result[at].variant == variant and is_best_choice(result[at], own, slot_count)
+  }
+
   by_product = photos.group_by(photo => photo.subject.product)
   variants.map(
     variant => Gallery.fill(variant, by_product.get(variant.product) else [], slot_count)
