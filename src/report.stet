@@ -23,10 +23,11 @@ pub fn staged(plan: Plan, folder_count: Int, out: Str) -> Text {
 
 pub fn summary(plan: Plan) -> Text {
   ready = plan.galleries.count(gallery => gallery.is_ready())
+  held = plan.galleries.size - ready
   with_gaps =
     plan.galleries.count(gallery => gallery.is_ready() and not plan.gaps(gallery).is_empty())
   "{ready.with_noun("variant", "variants")} ready ({with_gaps} with gaps), "
-    + "{plan.galleries.size - ready} held back, {plan.unused.size.with_noun("file", "files")} unused."
+    + "{held.with_commas()} held back, {plan.unused.size.with_noun("file", "files")} unused."
 }
 
 pub fn heading(gallery: Gallery) -> Text {
