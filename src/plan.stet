@@ -14,6 +14,7 @@ pub type Reason =
   | no_variant
   | copy_of(Text)
   | copy_of_other_color(Text)
+  | copy_of_unclear(Text)
   | tied_with(Text)
   | beaten_by(Text)
 
@@ -26,20 +27,44 @@ pub type Plan {
 }
 
 pub fn Plan.new(vocabulary: Vocabulary, files: [File]) -> Plan {
-  var photos = List<Photo>(), unused = List<Unused>()
-  for file in files.sorted_by(file => file.name[..]) {
-    photos.push(identify(file, vocabulary)) catch reason {
-      unused.push(Unused { name: file.name, reason })
-    }
-  }
-
+  var unused = List<Unused>()
+  photos = identify(files.sorted_by(file => file.name[..]), vocabulary, edit unused)
   galleries = fill_galleries(vocabulary.catalog.variants, photos, vocabulary.synonyms.views.size)
   unused.append(passed_over(photos, galleries))
   unused.sort_by(file => file.name[..])
   Plan { synonyms: vocabulary.synonyms, galleries, unused }
 }
 
-fn identify(file: File, vocabulary: Vocabulary) -> Photo {
+// Returns the photos that are safe to choose from, and adds the other files to `unused`.
+fn identify(files: [File], vocabulary: Vocabulary, edit unused: List<Unused>) -> List<Photo> {
+  var photos = List<Photo>(), unclear = Map<Digest, Text>()
+  for file in files {
+    photos.push(photo_of(file, vocabulary)) catch reason {
+      if may_name_a_color(reason) and file.contents is :picture(_, digest) {
+        unclear[digest] = file.name
+      }
+
+      unused.push(Unused { name: file.name, reason })
+    }
+  }
+
+  // If "K1.jpg" is a copy of "K1 marun.jpg", sharing it would put maroon under every color.
+  var safe = List<Photo>()
+  for photo in take photos {
+    if photo.subject.color is none and unclear.get(photo.digest) is some(other) {
+      unused.push(Unused { name: photo.name, reason: :copy_of_unclear(other) })
+    } else {
+      safe.push(photo)
+    }
+  }
+
+  safe
+}
+
+// A name with no product, such as a camera's IMG_2041, says nothing about its renamed copies.
+fn may_name_a_color(reason: Reason) -> Bool { reason is :unclear(why) and why is not :no_product }
+
+fn photo_of(file: File, vocabulary: Vocabulary) -> Photo {
   match file.contents {
     :not_picture => fail Reason.not_picture
     :not_file => fail Reason.not_file
@@ -129,6 +154,7 @@ pub fn Plan.explain(self, reason: Reason) -> Text {
     :no_variant => "the product has no variant of that color and size"
     :copy_of(other) => "the same picture as {other}"
     :copy_of_other_color(other) => "the same picture as {other}, which names another color"
+    :copy_of_unclear(other) => "the same picture as {other}, which may name a color"
     :tied_with(other) => "tied with {other}, which comes first by name"
     :beaten_by(other) => "less specific than {other}"
   }

@@ -46,6 +46,19 @@ test "every photo that isn't shown has a reason" {
   expect plan.gaps(plan.galleries[0]) == ["back", "side"]
 }
 
+test "a copy with no color isn't shared while its other name is unclear" {
+  other = each("K1 marun", "K1 red baru", "K1 red blue", "K1 K2 red")
+  plan = plan_of([("K1", 1), (other, 1)])
+  expect plan.galleries.all(gallery => gallery.photos.is_empty())
+  expect plan.explain(plan.unused[0].reason)
+    == "the same picture as {other}, which may name a color"
+}
+
+test "a stray copy doesn't stop a photo that was named properly" {
+  expect plan_of([("K1", 1), ("IMG_2041", 1)]).galleries[0].is_ready()
+  expect plan_of([("K1 red", 1), ("K1 red salinan", 1)]).galleries[0].is_ready()
+}
+
 type Color = red | blue | green
 type Fit = m | l
 type View = main | back | side
