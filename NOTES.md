@@ -4,13 +4,30 @@
 - **Should a photo with an unknown word in its name be used?** It isn't, since the word could be a color that the synonym list lacks. The preview lists such words, for staff to define or ignore.
 - **Is a photo that names no view a main picture?** It is, so `KM01-merah.jpg` is enough to release the red variants.
 - **What if the same contents arrive under two colors of a product?** One name may be wrong, so neither is used. That also stops a size chart that was copied for each color: keep one copy, with no color in its name.
+- **Does a color named under one product restrict a copy under another?** It doesn't, since products name their colors differently and share size charts.
 - **Is a color or a size more specific?** A color, since it changes more of what a buyer sees.
 
 ## Rules that must always hold
-1. A picture naming one color never appears under another, even through a copy whose name has no color.
+1. A picture naming one color never appears under another, even through a copy that names the same product and no color.
 2. A picture appears only under the product, size and view that it names.
 3. A specific picture beats a general one for the same slot, and no slot is left empty that a picture could fill.
 4. No gallery shows the same contents twice.
 5. A variant without a main picture gets no upload folder, and every other variant gets one.
 6. Upload folders hold just what staff previewed, and appear complete or not at all.
 7. The sellers' photos, the catalog and the synonym list are never changed.
+
+## Other rules
+- Case and punctuation don't count in names, and a word ends where digits begin or end: `KM-01` is `km01`, but not `KM1`.
+- A phrase hides the shorter ones inside it, so `merah muda` isn't red, and an ignored `latar putih` isn't white. A size never hides a color.
+- A word that's both a color and a size is the color, unless the product has only that size.
+- A number that isn't in the synonym list is a color or a size only if the product has it. Otherwise it counts shots and is skipped, unless the product has numbered colors or a size follows it (`5XL`), when it's an unknown word.
+- Of two equally specific main pictures, one that names the view wins. Any other tie goes to the first name in byte order.
+- A photo with no color isn't used while a copy of it has an unknown word or a contradictory name. A copy that names no product, such as `IMG_2041.jpg`, doesn't count.
+- Copies are files with the same bytes. A resized or re-saved photo is a different picture.
+- Pictures are JPEG, PNG, GIF or WebP by their first bytes, which also decide the staged file's extension.
+- Names that start with a dot are skipped silently. Links and special files are listed as unused. A file that can't be read stops the run.
+- Staged pictures are numbered without holes. Only a gap at `main` holds a variant back, and `stage` refuses if every variant is held back.
+- The approval code covers the staged paths and contents, so it outlasts changes that don't affect them.
+- The page links to the photos by their full paths, so it works only where those paths do.
+- A synonym list is refused if it gives a word two meanings. Rows of one kind that start with the same word add up.
+- A catalog is refused if two rows have the same SKU or the same product, color and size, if two codes read the same in a name, if a SKU can't name a folder, or if a color or a size is also a view or an ignored word.
