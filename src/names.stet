@@ -2,14 +2,9 @@
 // color that it missed would put the photo under every color.
 import ./catalog { Catalog, Product }
 import ./gallery { Subject }
+import ./reading { Reading }
 import ./synonyms { Meaning, Synonyms }
 import ./words
-
-pub type Unclear =
-  | no_product
-  | two_products(Text, Text)
-  | conflict(Meaning, Meaning)
-  | unknown_words(List<Text>)
 
 pub data Vocabulary { catalog: read Catalog, synonyms: read Synonyms }
 
@@ -22,18 +17,18 @@ const boundary = "/"
 const extensions: List<Text> = ["jpg", "jpeg", "jfif", "png", "gif", "webp"]
 
 // `path` is relative to the photo folder, and its folders count as part of the name.
-pub fn Vocabulary.subject_of(self, path: Str) -> Subject {
+pub fn Vocabulary.read_name(self, path: Str) -> Reading {
   var name = split_path(path)
-  var subject = @take_codes(edit name)
-  product = @catalog.products[subject.product]
+  var reading = @take_codes(edit name)
+  code = reading.products.first() else return reading
+  product = @catalog.products[code]
   spans = @find_spans(name, product)
-  unknown = unknown_words(name, spans, product)
-  if not unknown.is_empty() { fail Unclear.unknown_words(unknown) }
+  reading.unknown_words = unknown_words(name, spans, product)
   for span in spans {
-    if not spans.any(other => other.hides(span)) { add_meaning(edit subject, span.meaning) }
+    if not spans.any(other => other.hides(span)) { reading.meanings.push(span.meaning) }
   }
 
-  subject
+  reading
 }
 
 fn split_path(path: Str) -> List<Text> {
@@ -54,22 +49,23 @@ fn split_path(path: Str) -> List<Text> {
 }
 
 // Returns what the name's product codes and SKUs stand for, and blanks them out.
-fn Vocabulary.take_codes(self, edit name: List<Text>) -> Subject {
-  var found: Subject? = none
+fn Vocabulary.take_codes(self, edit name: List<Text>) -> Reading {
+  var reading = Reading {}
   for start in 0..name.size {
     (end, code) = @longest_code(name, start) else continue
-    var subject = found else Subject { product: code.product }
 
     // In "1001-42", 42 is a size even if it's also a product.
-    if found is not none and @is_attribute(name, start, end, subject.product) { continue }
-    if code.product != subject.product { fail Unclear.two_products(subject.product, code.product) }
-    if code.color is some(color) { add_meaning(edit subject, :color(color)) }
-    if code.size is some(size) { add_meaning(edit subject, :size(size)) }
-    found = subject
+    if reading.products.first() is some(first) and @is_attribute(name, start, end, first) {
+      continue
+    }
+
+    reading.products.push_unique(code.product)
+    if code.color is some(color) { reading.meanings.push(:color(color)) }
+    if code.size is some(size) { reading.meanings.push(:size(size)) }
     for at in start..end { name[at] = boundary }
   }
 
-  found else fail Unclear.no_product
+  reading
 }
 
 // Returns the end of the longest code that begins at `start`, and what it stands for.
@@ -154,35 +150,4 @@ fn unknown_words(name: [Text], spans: [Span], product: Product) -> List<Text> {
   }
 
   unknown
-}
-
-fn add_meaning(edit subject: Subject, meaning: Meaning) {
-  // A color that has been named is never dropped or replaced.
-  claim if old subject.color is not none { subject.color == old subject.color }
-  claim if succeeds and meaning is :color(color) { subject.color == color }
-
-  earlier: Meaning? = match meaning {
-    :color(_) => subject.color.map(color => Meaning.color(color))
-    :size(_) => subject.size.map(size => Meaning.size(size))
-    :view(_) => subject.view.map(slot => Meaning.view(slot))
-    :ignored => none
-  }
-
-  if earlier is some(other) and other != meaning { fail Unclear.conflict(other, meaning) }
-  match meaning {
-    :color(color) => subject.color = color
-    :size(size) => subject.size = size
-    :view(slot) => subject.view = slot
-    :ignored => {}
-  }
-}
-
-pub fn Unclear.explain(self, synonyms: Synonyms) -> Text {
-  match self {
-    :no_product => "names no product in the catalog"
-    :two_products(first, second) => "names both {first} and {second}"
-    :conflict(first, second) =>
-      "names both {synonyms.describe(first)} and {synonyms.describe(second)}"
-    :unknown_words(unknown) => "not in the synonym list: {unknown.join(", ")}"
-  }
 }

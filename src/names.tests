@@ -26,7 +26,7 @@ const catalog_rows = """
 fn reading(path: Str) -> Text {
   list = synonyms.parse(synonym_list)
   rows = catalog.parse(catalog_rows, list)
-  subject = Vocabulary { catalog: rows, synonyms: list }.subject_of(path) catch e {
+  subject = Vocabulary { catalog: rows, synonyms: list }.read_name(path).subject() catch e {
     return e.explain(list)
   }
 

@@ -1,6 +1,7 @@
 // Turns the files that sellers sent into a gallery for each variant, and accounts for the rest.
 import ./gallery { Digest, Format, Gallery, Photo, Variant, is_best_choice }
-import ./names { Unclear, Vocabulary }
+import ./names { Vocabulary }
+import ./reading { Unclear }
 import ./synonyms { Synonyms }
 
 pub type Contents = picture(Format, Digest) | not_picture | not_file
@@ -69,7 +70,7 @@ fn photo_of(file: File, vocabulary: Vocabulary) -> Photo {
     :not_picture => fail Reason.not_picture
     :not_file => fail Reason.not_file
     :picture(format, digest) => {
-      subject = vocabulary.subject_of(file.name) catch e { fail Reason.unclear(e) }
+      subject = vocabulary.read_name(file.name).subject() catch e { fail Reason.unclear(e) }
       Photo { name: file.name, subject, digest, format }
     }
   }

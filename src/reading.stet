@@ -1,0 +1,106 @@
+// What was found in a photo's name, and whether that's clear enough to use the photo.
+import ./gallery { Subject }
+import ./synonyms { Meaning, Synonyms }
+
+// Everything that a name mentions, even if it contradicts itself. A SKU mentions its product, its
+// color and its size.
+pub data Reading {
+  products: List<Text> = [],
+  meanings: List<Meaning> = [],
+  unknown_words: List<Text> = [],
+}
+
+pub type Unclear =
+  | no_product
+  | two_products(Text, Text)
+  | conflict(Meaning, Meaning)
+  | unknown_words(List<Text>)
+
+spec fn contradict(first: Meaning, second: Meaning) -> Bool {
+  match (first, second) {
+    (:color(a), :color(b)) => a != b
+    (:size(a), :size(b)) => a != b
+    (:view(a), :view(b)) => a != b
+    else => false
+  }
+}
+
+// The name has one product, nothing unknown, and at most one color, one size and one view.
+pub spec fn Reading.is_clear(self) -> Bool {
+  @products.size > 0
+    and (every product in @products { product == @products[0] })
+    and @unknown_words.is_empty()
+    and every first in @meanings {
+      every second in @meanings { not contradict(first, second) }
+    }
+}
+
+pub spec fn includes(subject: Subject, meaning: Meaning) -> Bool {
+  match meaning {
+    :color(color) => subject.color == color
+    :size(size) => subject.size == size
+    :view(slot) => subject.view == slot
+    :ignored => true
+  }
+}
+
+// The subject has all of these meanings, and no others.
+pub spec fn sums_up(subject: Subject, meanings: [Meaning]) -> Bool {
+  (every meaning in meanings { includes(subject, meaning) })
+    and (if subject.color is some(color) { meanings.has(:color(color)) })
+    and (if subject.size is some(size) { meanings.has(:size(size)) })
+    and (if subject.view is some(slot) { meanings.has(:view(slot)) })
+}
+
+pub fn Reading.subject(self) -> Subject {
+  claim succeeds == @is_clear()
+  claim if succeeds {
+    result.product == @products[0] and sums_up(result, @meanings)
+  }
+
+  product = @products.first() else fail Unclear.no_product
+  if @products.first_where(other => other != product) is some(other) {
+    fail Unclear.two_products(product, other)
+  }
+
+  if not @unknown_words.is_empty() { fail Unclear.unknown_words(@unknown_words) }
+  var subject = Subject { product }
+  for at, meaning in @meanings {
+    invariant subject.product == product and sums_up(subject, @meanings[..at])
+
+    add_meaning(edit subject, meaning)
+  }
+
+  subject
+}
+
+fn add_meaning(edit subject: Subject, meaning: Meaning) {
+  // A color that has been named is never dropped or replaced.
+  claim if old subject.color is not none { subject.color == old subject.color }
+  claim if succeeds and meaning is :color(color) { subject.color == color }
+
+  earlier: Meaning? = match meaning {
+    :color(_) => subject.color.map(color => Meaning.color(color))
+    :size(_) => subject.size.map(size => Meaning.size(size))
+    :view(_) => subject.view.map(slot => Meaning.view(slot))
+    :ignored => none
+  }
+
+  if earlier is some(other) and other != meaning { fail Unclear.conflict(other, meaning) }
+  match meaning {
+    :color(color) => subject.color = color
+    :size(size) => subject.size = size
+    :view(slot) => subject.view = slot
+    :ignored => {}
+  }
+}
+
+pub fn Unclear.explain(self, synonyms: Synonyms) -> Text {
+  match self {
+    :no_product => "names no product in the catalog"
+    :two_products(first, second) => "names both {first} and {second}"
+    :conflict(first, second) =>
+      "names both {synonyms.describe(first)} and {synonyms.describe(second)}"
+    :unknown_words(unknown) => "not in the synonym list: {unknown.join(", ")}"
+  }
+}
