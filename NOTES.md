@@ -5,10 +5,12 @@
 - **Is a photo that names no view a main picture?** It is, so `KM01-merah.jpg` is enough to release the red variants.
 - **What if the same contents arrive under two colors of a product?** One name may be wrong, so neither is used. That also stops a size chart that was copied for each color: keep one copy, with no color in its name.
 - **Does a color named under one product restrict a copy under another?** It doesn't, since products name their colors differently and share size charts.
+- **Does a copy that names no product count?** It doesn't, so `IMG_2041.jpg`, and even `merah/IMG_2041.jpg`, says nothing about the file that it was renamed to.
+- **Is `KM01 biru.jpg` used while `KM01 baru.jpg` has the same contents?** It isn't, since the unknown word could be another color. `KM01 biru baru.jpg` wouldn't stop it.
 - **Is a color or a size more specific?** A color, since it changes more of what a buyer sees.
 
 ## Rules that must always hold
-1. A picture naming one color never appears under another, even through a copy that names the same product and no color.
+1. A picture naming one color never appears under another, even through a copy that names the same product, and even if the rest of its own name is unclear.
 2. A picture appears only under the product, size and view that it names.
 3. A specific picture beats a general one for the same slot, and no slot is left empty that a picture could fill.
 4. No gallery shows the same contents twice.
@@ -22,7 +24,7 @@
 - A word that's both a color and a size is the color, unless the product has only that size.
 - A number that isn't in the synonym list is a color or a size only if the product has it. Otherwise it counts shots and is skipped, unless the product has numbered colors or a size follows it (`5XL`), when it's an unknown word.
 - Of two equally specific main pictures, one that names the view wins. Any other tie goes to the first name in byte order.
-- A photo with no color isn't used while a copy of it has an unknown word or a contradictory name. A copy that names no product, such as `IMG_2041.jpg`, doesn't count.
+- A photo with no color isn't used while a copy of it has an unknown word or a contradictory name. Nor is a photo with a color, if that copy names its product, unless the copy also names that color and no other.
 - Copies are files with the same bytes. A resized or re-saved photo is a different picture.
 - Pictures are JPEG, PNG, GIF or WebP by their first bytes, which also decide the staged file's extension.
 - Names that start with a dot are skipped silently. Links and special files are listed as unused. A file that can't be read stops the run.

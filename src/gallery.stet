@@ -22,7 +22,15 @@ pub data Variant {
 // What a photo's name says that it shows. A part is none if the name doesn't mention it.
 pub data Subject { product: Text, color: Text? = none, size: Text? = none, view: Slot? = none }
 
-pub data Photo { name: Text, subject: Subject, digest: Digest, format: Format }
+pub data Photo {
+  name: Text,
+  subject: Subject,
+  digest: Digest,
+  format: Format,
+  // A copy whose unclear name may give the picture another color. Such a photo is never shown, but
+  // its own color still keeps its other copies from being shown under a different one.
+  unclear_copy: Text? = none,
+}
 
 pub fn Subject.slot(self) -> Slot { @view else main_slot }
 
@@ -85,9 +93,9 @@ pub fn Gallery.is_ready(self) -> Bool {
   @photo_in(main_slot) is not none
 }
 
-// The photo fits the variant, and no copy of it names another color.
+// The photo fits the variant, and no copy of it names another color or may do so.
 spec fn is_compatible(photo: Photo, variant: Variant, photos: [Photo]) -> Bool {
-  photo.subject.fits(variant) and every other in photos {
+  photo.subject.fits(variant) and photo.unclear_copy is none and every other in photos {
     if other.digest == photo.digest {
       other.subject.color is none or other.subject.color == variant.color
     }
@@ -105,7 +113,11 @@ fn compatible_photos(variant: Variant, photos: [Photo]) -> List<Photo> {
     if photo.subject.names_other_color(variant) { of_other_colors.add(photo.digest) }
   }
 
-  photos.filter(photo => photo.subject.fits(variant) and not of_other_colors.has(photo.digest))
+  photos.filter(photo => {
+    photo.subject.fits(variant)
+      and photo.unclear_copy is none
+      and not of_other_colors.has(photo.digest)
+  })
 }
 
 // Either the photo's slot holds one that's at least as specific, or an earlier slot already shows

@@ -1,7 +1,7 @@
 // Turns the files that sellers sent into a gallery for each variant, and accounts for the rest.
 import ./gallery { Digest, Format, Gallery, Photo, Variant, is_best_choice }
 import ./names { Vocabulary }
-import ./reading { Unclear }
+import ./reading { Reading, Unclear }
 import ./synonyms { Synonyms }
 
 pub type Contents = picture(Format, Digest) | not_picture | not_file
@@ -36,44 +36,37 @@ pub fn Plan.new(vocabulary: Vocabulary, files: [File]) -> Plan {
   Plan { synonyms: vocabulary.synonyms, galleries, unused }
 }
 
-// Returns the photos that are safe to choose from, and adds the other files to `unused`.
+data UnclearPicture { name: Text, digest: Digest, reading: Reading }
+
+// Returns the pictures whose names are clear, and adds the other files to `unused`.
 fn identify(files: [File], vocabulary: Vocabulary, edit unused: List<Unused>) -> List<Photo> {
-  var photos = List<Photo>(), unclear = Map<Digest, Text>()
+  var photos = List<Photo>(), unclear = List<UnclearPicture>()
   for file in files {
-    photos.push(photo_of(file, vocabulary)) catch reason {
-      if may_name_a_color(reason) and file.contents is :picture(_, digest) {
-        unclear[digest] = file.name
+    name = file.name
+    match file.contents {
+      :not_picture => unused.push(Unused { name, reason: :not_picture })
+      :not_file => unused.push(Unused { name, reason: :not_file })
+      :picture(format, digest) => {
+        reading = vocabulary.read_name(name)
+        photos.push(Photo { name, subject: reading.subject(), digest, format }) catch why {
+          unused.push(Unused { name, reason: :unclear(why) })
+          unclear.push(UnclearPicture { name, digest, reading })
+        }
       }
-
-      unused.push(Unused { name: file.name, reason })
     }
   }
 
-  // If "K1.jpg" is a copy of "K1 marun.jpg", sharing it would put maroon under every color.
-  var safe = List<Photo>()
-  for photo in take photos {
-    if photo.subject.color is none and unclear.get(photo.digest) is some(other) {
-      unused.push(Unused { name: photo.name, reason: :copy_of_unclear(other) })
-    } else {
-      safe.push(photo)
-    }
-  }
-
-  safe
+  note_unclear_copies(photos, unclear)
 }
 
-// A name with no product, such as a camera's IMG_2041, says nothing about its renamed copies.
-fn may_name_a_color(reason: Reason) -> Bool { reason is :unclear(why) and why is not :no_product }
-
-fn photo_of(file: File, vocabulary: Vocabulary) -> Photo {
-  match file.contents {
-    :not_picture => fail Reason.not_picture
-    :not_file => fail Reason.not_file
-    :picture(format, digest) => {
-      subject = vocabulary.read_name(file.name).subject() catch e { fail Reason.unclear(e) }
-      Photo { name: file.name, subject, digest, format }
-    }
-  }
+// If "K1.jpg" is a copy of "K1 marun.jpg", sharing it would put maroon under every color.
+fn note_unclear_copies(photos: [Photo], unclear: [UnclearPicture]) -> List<Photo> {
+  by_digest = unclear.group_by(picture => picture.digest)
+  photos.map(photo => {
+    copies = by_digest.get(photo.digest) else []
+    doubtful = copies.first_where(other => other.reading.casts_doubt_on(photo.subject))
+    Photo { ..photo, unclear_copy: doubtful?.name }
+  })
 }
 
 fn fill_galleries(variants: [Variant], photos: [Photo], slot_count: Size) -> List<Gallery> {
@@ -102,6 +95,7 @@ fn passed_over(photos: [Photo], galleries: [Gallery]) -> List<Unused> {
 
 // Says what took the photo's place in the first gallery that could have shown it.
 fn why_passed_over(photo: Photo, copies: [Photo], galleries: [Gallery]) -> Reason {
+  if photo.unclear_copy is some(other) { return :copy_of_unclear(other) }
   var reason = Reason.no_variant
   for gallery in galleries {
     if not photo.subject.fits(gallery.variant) { continue }
@@ -133,8 +127,6 @@ pub fn Plan.gaps(self, gallery: Gallery) -> List<Text> {
 
   gaps
 }
-
-pub fn Plan.view_of(self, photo: Photo) -> Str { @synonyms.views[photo.subject.slot()] }
 
 // Returns each unknown word with the number of photos that have it, commonest first.
 pub fn Plan.unknown_words(self) -> List<(Text, Int)> {

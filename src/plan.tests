@@ -54,20 +54,66 @@ test "a copy with no color isn't shared while its other name is unclear" {
     == "the same picture as {other}, which may name a color"
 }
 
+test "a copy with a color isn't used while its unclear name has another, or may have" {
+  other = each("K1 merah baru", "A baru", "K1 marun", "K1 red blue", "K2 K1 red", "K1 red M L")
+  plan = plan_of([("K1 blue", 1), (other, 1)])
+  expect plan.galleries.all(gallery => gallery.photos.is_empty())
+  expect plan.unused.has(Unused { name: "K1 blue", reason: :copy_of_unclear(other) })
+}
+
+test "a photo that's set aside still keeps its copies from other colors" {
+  plan = plan_of([("K1 blue", 1), ("K1 red", 1), ("K1 red baru", 1)])
+  expect plan.galleries.all(gallery => gallery.photos.is_empty())
+}
+
 test "a stray copy doesn't stop a photo that was named properly" {
   expect plan_of([("K1", 1), ("IMG_2041", 1)]).galleries[0].is_ready()
   expect plan_of([("K1 red", 1), ("K1 red salinan", 1)]).galleries[0].is_ready()
+  expect plan_of([("K1 red", 1), ("K2 green baru", 1)]).galleries[0].is_ready()
 }
 
 type Color = red | blue | green
 type Fit = m | l
 type View = main | back | side
 type Image = a | b | c | d | e | f
-data Shot { is_other_product: Bool, color: Color?, size: Fit?, view: View?, image: Image }
+type Flaw = unknown_word | two_sizes | also_green
+
+data Shot {
+  is_other_product: Bool,
+  color: Color?,
+  size: Fit?,
+  view: View?,
+  image: Image,
+  flaw: Flaw?,
+}
 
 fn Shot.name(self, index: Int) -> Text {
   product = if @is_other_product { "K2" } else { "K1" }
-  "{index.zero_pad(6)}/{product} {@color?.name else ""} {@size?.name else ""} {@view?.name else ""}"
+  attributes = "{@color?.name else ""} {@size?.name else ""} {@view?.name else ""}"
+  flaw = match @flaw {
+    none => ""
+    some(:unknown_word) => "baru"
+    some(:two_sizes) => "m l"
+    some(:also_green) => "green baru"
+  }
+
+  "{index.zero_pad(6)}/{product} {attributes} {flaw}"
+}
+
+fn Shot.colors(self) -> Set<Color> {
+  var colors = Set<Color>()
+  if @color is some(color) { colors.add(color) }
+  if @flaw == :also_green { colors.add(:green) }
+  colors
+}
+
+// Follows the rule in NOTES.md about copies with unclear names.
+fn Shot.is_usable(self, shots: [Shot]) -> Bool {
+  unclear = shots.filter(other => other.flaw is not none and other.image == @image)
+  @flaw is none and unclear.all(other => {
+    @color is not none
+      and (other.is_other_product != @is_other_product or other.colors() == @colors())
+  })
 }
 
 // Follows the README's words: for each view, tries each kind of name from the most specific down.
@@ -88,6 +134,7 @@ fn model_gallery(shots: [Shot], is_other_product: Bool, color: Color?, size: Fit
       shot.is_other_product == is_other_product
         and (shot.color, shot.size, shot.view) == kind
         and not barred.has(shot.image)
+        and shot.is_usable(shots)
     }))
 
     index = matches.first() else continue
@@ -113,5 +160,18 @@ test "the galleries match a plain model, and each photo is either shown or unuse
   ]
   for (name, _) in pictures {
     expect shown.any(gallery => gallery.has(name)) != plan.unused.any(file => file.name == name)
+  }
+}
+
+test "whatever else its names say, a picture is never under a color that one of them rules out" {
+  names = ["K1", "K1 red", "K1 blue", "K1 baru", "K1 red baru", "K1 blue back baru", "K1 red blue"]
+  var copies = List<Text>()
+  for name in names {
+    if each(false, true) { copies.push(name) }
+  }
+
+  for gallery in plan_of(copies.map(name => (name, 1))).galleries {
+    other_color = if gallery.variant.color == "red" { "blue" } else { "red" }
+    if copies.any(name => name.contains(other_color)) { expect gallery.photos.is_empty() }
   }
 }

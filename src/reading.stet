@@ -74,6 +74,16 @@ pub fn Reading.subject(self) -> Subject {
   subject
 }
 
+// Whether a picture with this unclear name may be of another color than a copy's subject says. An
+// unknown word could be a color, so only naming the same color, and no other, settles it.
+pub fn Reading.casts_doubt_on(self, subject: Subject) -> Bool {
+  // A name with no product, such as a camera's IMG_2041, says nothing about its renamed copies.
+  color = subject.color else return not @products.is_empty()
+  @products.has(subject.product)
+    and (not @meanings.has(:color(color))
+      or @meanings.any(meaning => meaning is :color(other) and other != color))
+}
+
 fn add_meaning(edit subject: Subject, meaning: Meaning) {
   // A color that has been named is never dropped or replaced.
   claim if old subject.color is not none { subject.color == old subject.color }
