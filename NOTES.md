@@ -7,6 +7,7 @@
 - **Does a color named under one product restrict a copy under another?** It doesn't, since products name their colors differently and share size charts.
 - **Does a copy that names no product count?** It doesn't, so `IMG_2041.jpg`, and even `merah/IMG_2041.jpg`, says nothing about the file that it was renamed to.
 - **Is `KM01 biru.jpg` used while `KM01 baru.jpg` has the same contents?** It isn't, since the unknown word could be another color. `KM01 biru baru.jpg` wouldn't stop it.
+- **When is a number a size that the product lacks, and when does it count shots?** If the product has numbered sizes, it's taken for a size, and the photo is set aside, unless it's one digit and under half of each size, or over ten times each. With the sizes 40 and 41, `SP1 42` is set aside, and `SP1 2` and `IMG_2041 SP1` are shared. So a US size 9 among European sizes would pass for a shot.
 - **Is a color or a size more specific?** A color, since it changes more of what a buyer sees.
 
 ## Rules that must always hold
@@ -22,7 +23,8 @@
 - Case and punctuation don't count in names, and a word ends where digits begin or end: `KM-01` is `km01`, but not `KM1`.
 - A phrase hides the shorter ones inside it, so `merah muda` isn't red, and an ignored `latar putih` isn't white. A size never hides a color.
 - A word that's both a color and a size is the color, unless the product has only that size.
-- A number that isn't in the synonym list is a color or a size only if the product has it. Otherwise it counts shots and is skipped, unless the product has numbered colors or a size follows it (`5XL`), when it's an unknown word.
+- A number that isn't in the synonym list is a color or a size only if the product has it. Otherwise it counts shots and is skipped, unless the product has numbered colors or it could be a size, when it's an unknown word. Numbers in the synonyms of the product's colors and sizes count too.
+- A leftover number just before a size (`5XL`), or just after a numbered one (`41.5`, and so also `41-2`), is an unknown word, even if that number is ignored. `41 (2)` is a second shot.
 - Of two equally specific main pictures, one that names the view wins. Any other tie goes to the first name in byte order.
 - A photo with no color isn't used while a copy of it has an unknown word or a contradictory name. Nor is a photo with a color, if that copy names its product, unless the copy also names that color and no other.
 - Copies are files with the same bytes. A resized or re-saved photo is a different picture.

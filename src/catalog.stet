@@ -8,6 +8,14 @@ pub data Product {
   colors: Set<Phrase> = Set(),
   sizes: Set<Phrase> = Set(),
   has_numbered_colors: Bool = false,  // As a lipstick has shades 01 and 02.
+  size_numbers: List<Int> = [],       // As a shoe has 40 and 41.
+}
+
+// Whether a number that isn't one of the product's sizes could be a size that it lacks. One that's
+// far smaller counts shots, and one that's far larger is a camera's counter or a date.
+pub fn Product.could_be_size(self, word: Str) -> Bool {
+  number = word.to_int() else return false
+  @size_numbers.any(size => number >= min(10, size.ceil_div(2)) and number.ceil_div(10) <= size)
 }
 
 pub type Catalog {
@@ -45,7 +53,7 @@ pub fn parse(text: Str, synonyms: Synonyms) -> Catalog {
 
     variant = variant_of(entry, synonyms)
     seen.add(variant, row)
-    catalog.add(variant, entry)
+    catalog.add(variant, entry, synonyms)
   }
 
   catalog
@@ -88,7 +96,7 @@ fn is_folder_name(sku: Str) -> Bool {
     and sku.chars.all(c => c is not '/' | '\\' and not c.is_unsafe_to_print())
 }
 
-fn Catalog.add(edit self, variant: Variant, entry: Entry) {
+fn Catalog.add(edit self, variant: Variant, entry: Entry, synonyms: Synonyms) {
   product_code =
     words.phrase(variant.product) else fail entry.row.problem("there's no product code")
   sku_code = words.phrase(variant.sku) else fail entry.row.problem("there's no SKU")
@@ -103,14 +111,27 @@ fn Catalog.add(edit self, variant: Variant, entry: Entry) {
   if variant.color is some(color) {
     product.colors.add(color)
     @colors.add(color)
+    if synonyms.numbered_phrases(:color(color)).any(phrase => words.is_number(phrase)) {
+      product.has_numbered_colors = true
+    }
   }
 
   if variant.size is some(size) {
     product.sizes.add(size)
     @sizes.add(size)
+    product.add_size_numbers(size)
+    for phrase in synonyms.numbered_phrases(:size(size)) { product.add_size_numbers(phrase) }
   }
 
   @variants.push(variant)
+}
+
+fn Product.add_size_numbers(edit self, size: Str) {
+  // The 2 of 2XL only counts Xs, and nobody calls that size 2.
+  if size.ends_with(" xl") or size.ends_with(" xs") { return }
+  for word in size.words() {
+    if word.to_int() is some(number) { @size_numbers.push_unique(number) }
+  }
 }
 
 fn Catalog.add_code(edit self, code: Str, subject: Subject, row: Row) {

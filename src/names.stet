@@ -18,12 +18,13 @@ const extensions: List<Text> = ["jpg", "jpeg", "jfif", "png", "gif", "webp"]
 
 // `path` is relative to the photo folder, and its folders count as part of the name.
 pub fn Vocabulary.read_name(self, path: Str) -> Reading {
-  var name = split_path(path)
+  written = split_path(path)
+  var name = copy written
   var reading = @take_codes(edit name)
   code = reading.products.first() else return reading
   product = @catalog.products[code]
   spans = @find_spans(name, product)
-  reading.unknown_words = unknown_words(name, spans, product)
+  reading.unknown_words = @unknown_words(written, name, spans, product)
   for span in spans {
     if not spans.any(other => other.hides(span)) { reading.meanings.push(span.meaning) }
   }
@@ -136,18 +137,53 @@ fn Span.hides(self, inner: Span) -> Bool {
   @covers(inner.start, inner.end) and self != inner
 }
 
-fn unknown_words(name: [Text], spans: [Span], product: Product) -> List<Text> {
+// `name` is `written` with its codes blanked out.
+fn Vocabulary.unknown_words(
+  self,
+  written: [Text],
+  name: [Text],
+  spans: [Span],
+  product: Product,
+) -> List<Text> {
   var unknown = List<Text>()
   for at, word in name {
-    if word == boundary or spans.any(span => span.covers(at, at + 1)) { continue }
-
-    // A leftover number just counts shots, unless it could be a shade or begin a size, as in 5XL.
-    if not words.is_number(word) or product.has_numbered_colors {
-      unknown.push_unique(word)
-    } else if spans.any(span => span.start == at + 1 and span.meaning is :size(_)) {
-      unknown.push_unique("{word} {name[at + 1]}")
+    if word == boundary { continue }
+    is_known = spans.any(span => span.covers(at, at + 1))
+    if not words.is_number(word) {
+      if not is_known { unknown.push_unique(word) }
+    } else if not spans.any(span => span.gives_meaning_to_number(at)) {
+      // A leftover number just counts shots, unless it could be a shade, a size or part of one.
+      if @longer_size(written, at, spans, product) is some(size) {
+        unknown.push_unique(size)
+      } else if not is_known and (product.has_numbered_colors or product.could_be_size(word)) {
+        unknown.push_unique(word)
+      }
     }
   }
 
   unknown
+}
+
+// Ignoring the number 5 by itself mustn't turn 5XL into XL.
+fn Span.gives_meaning_to_number(self, at: Size) -> Bool {
+  @covers(at, at + 1) and (@meaning is not :ignored or @end - @start > 1)
+}
+
+// Returns the words of the size that the number at `at` may be part of, as 5 is of 5XL and of 41.5.
+fn Vocabulary.longer_size(
+  self,
+  written: [Text],
+  at: Size,
+  spans: [Span],
+  product: Product,
+) -> Text? {
+  if spans.any(span => span.start == at + 1 and span.meaning is :size(_)) {
+    return "{written[at]} {written[at + 1]}"
+  }
+
+  // The size before it may be the end of a SKU, so it's sought among the words as written.
+  follows_size = at > 0
+    and words.is_number(written[at - 1])
+    and @find_spans(written, product).any(span => span.end == at and span.meaning is :size(_))
+  if follows_size { "{written[at - 1]} {written[at]}" } else { none }
 }

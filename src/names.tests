@@ -6,7 +6,9 @@ const synonym_list = """
   size,M,medium
   view,main,depan
   view,back,belakang
-  ignore,img,latar putih
+  ignore,img,latar putih,9
+  color,gold,701
+  size,L,38
   """
 
 const catalog_rows = """
@@ -20,6 +22,12 @@ const catalog_rows = """
   OLIVE-A,Olive,Olive,
   LIP-A,LP1,2,XL
   LIP-B,LP1,Medium,2XL
+  SP1-40,SP1,Black,40
+  SP1-41,SP1,Black,41
+  BABY-A,BB,Red,2
+  SANDAL-A,SD,Red,EU 40
+  ROBE-A,RB,Red,L
+  RING-A,RG,Gold,
   """
 
 // Returns "product|color|size|slot", or why the name is unclear.
@@ -82,6 +90,38 @@ test "a number counts shots only if it can't be a color or a size" {
   expect reading("LP1-2-XL.jpg") == "LP1|2|2 xl|0"
   expect reading("LP1 7.jpg") == "not in the synonym list: 7"
   expect reading("KM2 5XL.jpg") == "not in the synonym list: 5 xl"
+}
+
+test "a number that could be a size which the product lacks isn't skipped" {
+  number = each("43", "39", "041", "10", "410")
+  expect reading(each("SP1 black {number}.jpg", "SP1/{number}/back.jpg", "SP1 ({number}).jpg"))
+    == "not in the synonym list: {number}"
+  expect reading("BB 3.jpg") == "not in the synonym list: 3"
+  expect reading("SD 40.jpg") == "not in the synonym list: 40"
+}
+
+test "a number far from a product's sizes still counts shots" {
+  name = each("SP1 black 1", "SP1 black (8)", "IMG_2041 SP1 black", "SP1 black {"9".repeat(30)}")
+  expect reading(name) == "SP1|black||0"
+  expect reading(each("SP1 black 41 (2).jpg", "SP1/black/41/2.jpg")) == "SP1|black|41|0"
+}
+
+test "a fraction isn't dropped from a size" {
+  name = each("SP1 black 41.5.jpg", "SP1 black 41,5.jpg", "SP1_black_41_5.jpg", "SP1-41.5.jpg")
+  expect reading(name) == "not in the synonym list: 41 5"
+}
+
+test "an ignored number isn't dropped from a size" {
+  expect reading(each("BB 9.jpg", "BB (9).jpg")) == "BB|||0"
+  expect reading("SP1 black 41.9.jpg") == "not in the synonym list: 41 9"
+  expect reading("KM2 9XL.jpg") == "not in the synonym list: 9 xl"
+}
+
+test "the synonym list can give a product numbered colors and sizes" {
+  expect reading("RG 701.jpg") == "RG|gold||0"
+  expect reading("RG 702.jpg") == "not in the synonym list: 702"
+  expect reading("RB 38.jpg") == "RB||l|0"
+  expect reading("RB 40.jpg") == "not in the synonym list: 40"
 }
 
 test "an unknown or contradictory name isn't guessed at" {

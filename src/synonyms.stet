@@ -12,6 +12,7 @@ pub type Synonyms {
   pub readonly meanings: Map<Phrase, Meaning>,
   // The name of each slot's view: "main", and then the others as the list first mentions them.
   pub readonly views: List<Phrase>,
+  numbered: Map<Meaning, List<Phrase>> = Map(),
 }
 
 pub fn parse(text: Str) -> Synonyms {
@@ -39,6 +40,7 @@ fn Synonyms.add(edit self, row: Row) {
     }
 
     @meanings[phrase] = meaning
+    if phrase.words().any(words.is_number) { @numbered.get_or_insert(meaning, []).push(phrase) }
   }
 }
 
@@ -63,4 +65,9 @@ pub fn Synonyms.color_of(self, phrase: Str) -> Phrase? {
 
 pub fn Synonyms.size_of(self, phrase: Str) -> Phrase? {
   if @meanings.get(phrase) is some(:size(size)) { size } else { none }
+}
+
+// Returns the meaning's phrases that have a number in them, such as "eu 40" for the size L.
+pub fn Synonyms.numbered_phrases(self, meaning: Meaning) -> [Phrase] {
+  @numbered.get(meaning) else []
 }
