@@ -9,6 +9,10 @@ pub data Product {
   sizes: Set<Phrase> = Set(),
   has_numbered_colors: Bool = false,  // As a lipstick has shades 01 and 02.
   size_numbers: List<Int> = [],       // As a shoe has 40 and 41.
+  // What comes before each number that tells its SKUs apart, as "km 01" does in KM01-1.
+  sku_stems: Set<Phrase> = Set(),
+  // How many digits such a number has where it begins a SKU, as a barcode does.
+  sku_digits: Set<Int> = Set(),
 }
 
 // Whether a number that isn't one of the product's sizes could be a size that it lacks. One that's
@@ -100,13 +104,24 @@ fn Catalog.add(edit self, variant: Variant, entry: Entry, synonyms: Synonyms) {
   product_code =
     words.phrase(variant.product) else fail entry.row.problem("there's no product code")
   sku_code = words.phrase(variant.sku) else fail entry.row.problem("there's no SKU")
-  @add_code(product_code, Subject { product: variant.product }, entry.row)
-  if sku_code != product_code {
+  product_codes = spellings(variant.product, product_code)
+  sku_codes = if sku_code == product_code {
+    List<Phrase>()
+  } else {
+    spellings(variant.sku, sku_code)
+  }
+
+  for code in product_codes {
+    @add_code(code, Subject { product: variant.product }, entry.row)
+  }
+
+  for code in sku_codes {
     subject = Subject { product: variant.product, color: variant.color, size: variant.size }
-    @add_code(sku_code, subject, entry.row)
+    @add_code(code, subject, entry.row)
   }
 
   edit product = @products.get_or_insert(variant.product, Product {})
+  for code in sku_codes { product.add_sku_numbers(code, product_codes, entry.size) }
   if entry.color.bytes.any(b => b.is_digit()) { product.has_numbered_colors = true }
   if variant.color is some(color) {
     product.colors.add(color)
@@ -124,6 +139,22 @@ fn Catalog.add(edit self, variant: Variant, entry: Entry, synonyms: Synonyms) {
   }
 
   @variants.push(variant)
+}
+
+// A name can put a code's number in brackets only if the catalog does.
+fn spellings(cell: Str, code: Phrase) -> List<Phrase> {
+  if cell.has('(') { [code, words.split_keeping_brackets(cell).join(" ")] } else { [code] }
+}
+
+fn Product.add_sku_numbers(edit self, sku: Str, product_codes: [Phrase], size: Str) {
+  parts = sku.words().list()
+  prefix = product_codes.first_where(code => sku.starts_with("{code} "))
+  first = prefix?.words().count() else 0
+  for at in first..parts.size {
+    // The 40 of SP1-40 is the size, which has its own rule, so "SP1 2" still counts shots.
+    if not words.is_number(parts[at]) or words.split(size).has(parts[at]) { continue }
+    if at == 0 { @sku_digits.add(parts[0].size) } else { @sku_stems.add(parts[..at].join(" ")) }
+  }
 }
 
 fn Product.add_size_numbers(edit self, size: Str) {

@@ -14,6 +14,8 @@ data Span { start: Size, end: Size, meaning: Meaning }
 // Stands among a name's words wherever a phrase can't continue, as between two folders.
 const boundary = "/"
 
+fn is_mark(word: Str) -> Bool { word == boundary or word == "(" or word == ")" }
+
 const extensions: List<Text> = ["jpg", "jpeg", "jfif", "png", "gif", "webp"]
 
 // `path` is relative to the photo folder, and its folders count as part of the name.
@@ -25,6 +27,7 @@ pub fn Vocabulary.read_name(self, path: Str) -> Reading {
   product = @catalog.products[code]
   spans = @find_spans(name, product)
   reading.unknown_words = @unknown_words(written, name, spans, product)
+  reading.unknown_sku = unknown_sku(written, name, spans, product)
   for span in spans {
     if not spans.any(other => other.hides(span)) { reading.meanings.push(span.meaning) }
   }
@@ -39,14 +42,7 @@ fn split_path(path: Str) -> List<Text> {
     stem = before
   }
 
-  // "KM01 (2)" is a second copy of KM01, and not the product KM01-2.
-  var parts = stem.split('/').list()
-  if stem.strip_suffix(")")?.cut_last('(') is some((before, some(number)))
-      and words.is_number(number) {
-    parts = before.split('/').list() + [number]
-  }
-
-  parts.flat_map(part => words.split(part) + [boundary])
+  stem.split('/').list().flat_map(part => words.split_keeping_brackets(part) + [boundary])
 }
 
 // Returns what the name's product codes and SKUs stand for, and blanks them out.
@@ -147,7 +143,7 @@ fn Vocabulary.unknown_words(
 ) -> List<Text> {
   var unknown = List<Text>()
   for at, word in name {
-    if word == boundary { continue }
+    if is_mark(word) { continue }
     is_known = spans.any(span => span.covers(at, at + 1))
     if not words.is_number(word) {
       if not is_known { unknown.push_unique(word) }
@@ -162,6 +158,23 @@ fn Vocabulary.unknown_words(
   }
 
   unknown
+}
+
+// With the SKUs KM01-1 and KM01-2, the 3 of "KM01-3" or "KM01/3" may stand for a third color.
+fn unknown_sku(written: [Text], name: [Text], spans: [Span], product: Product) -> Text? {
+  for at, word in name {
+    if not words.is_number(word) or spans.any(span => span.gives_meaning_to_number(at)) { continue }
+    is_bracketed = name.get(at - 1) == "("
+    if product.sku_digits.has(word.size) and not is_bracketed { return word }
+    for start in reverse 0..at {
+      stem = written[start..at].filter(each => each != boundary).join(" ")
+      if product.sku_stems.has(stem) {
+        return written[start..at + 1].filter(each => each != "(").join(" ")
+      }
+    }
+  }
+
+  none
 }
 
 // Ignoring the number 5 by itself mustn't turn 5XL into XL.

@@ -28,6 +28,12 @@ const catalog_rows = """
   SANDAL-A,SD,Red,EU 40
   ROBE-A,RB,Red,L
   RING-A,RG,Gold,
+  KM01-1,KM01,Red,
+  KM01-2,KM01,Blue,
+  TS(1),TS,Red,
+  TS(2),TS,Blue,
+  JK-1-M,JK,Red,M
+  JK-2-M,JK,Blue,M
   """
 
 // Returns "product|color|size|slot", or why the name is unclear.
@@ -122,6 +128,30 @@ test "the synonym list can give a product numbered colors and sizes" {
   expect reading("RG 702.jpg") == "not in the synonym list: 702"
   expect reading("RB 38.jpg") == "RB||l|0"
   expect reading("RB 40.jpg") == "not in the synonym list: 40"
+}
+
+test "a number that could make a SKU isn't skipped" {
+  unlisted = "looks like a SKU that isn't in the catalog:"
+  expect reading(each("KM01-3.jpg", "KM01 3 back.jpg", "KM01/KM01_3 (2).jpg"))
+    == "{unlisted} km 01 3"
+  expect reading("KM01-9.jpg") == "{unlisted} km 01 9"
+  expect reading("KM01/1.jpg") == "{unlisted} km 01 / 1"
+  expect reading("JK-1.jpg") == "{unlisted} jk 1"
+  expect reading("KM2 8990003.jpg") == "{unlisted} 8990003"
+}
+
+test "a number that can't make a SKU still counts shots" {
+  expect reading(each("KM01-1 2.jpg", "KM01 merah 2.jpg", "3 KM01-1 (2).jpg")) == "KM01|red||0"
+  expect reading("SP1 2.jpg") == "SP1|||0"
+}
+
+test "a number in brackets is part of a code only if the catalog writes it so" {
+  expect reading(each("TS (2).jpg", "TS-2.jpg", "TS(2) (1).jpg")) == "TS|blue||0"
+  expect reading("TS (3).jpg") == "looks like a SKU that isn't in the catalog: ts 3"
+  expect reading(each("KM01 (2).jpg", "KM01 (1) (2).jpg", "KM01(2)/(1).jpg")) == "KM01|||0"
+  expect reading(each("KM01 (2) belakang.jpg", "KM01 (3)/belakang.jpg")) == "KM01|||1"
+  expect reading("KM2 (3) back.jpg") == "KM2|||1"
+  expect reading("KM01 (merah) ((2).jpg") == "KM01|red||0"
 }
 
 test "an unknown or contradictory name isn't guessed at" {

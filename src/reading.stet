@@ -8,6 +8,7 @@ pub data Reading {
   products: List<Text> = [],
   meanings: List<Meaning> = [],
   unknown_words: List<Text> = [],
+  unknown_sku: Text? = none,
 }
 
 pub type Unclear =
@@ -15,6 +16,7 @@ pub type Unclear =
   | two_products(Text, Text)
   | conflict(Meaning, Meaning)
   | unknown_words(List<Text>)
+  | unknown_sku(Text)
 
 spec fn contradict(first: Meaning, second: Meaning) -> Bool {
   match (first, second) {
@@ -30,6 +32,7 @@ pub spec fn Reading.is_clear(self) -> Bool {
   @products.size > 0
     and (every product in @products { product == @products[0] })
     and @unknown_words.is_empty()
+    and @unknown_sku is none
     and every first in @meanings {
       every second in @meanings { not contradict(first, second) }
     }
@@ -64,6 +67,7 @@ pub fn Reading.subject(self) -> Subject {
   }
 
   if not @unknown_words.is_empty() { fail Unclear.unknown_words(@unknown_words) }
+  if @unknown_sku is some(sku) { fail Unclear.unknown_sku(sku) }
   var subject = Subject { product }
   for at, meaning in @meanings {
     invariant subject.product == product and sums_up(subject, @meanings[..at])
@@ -112,5 +116,6 @@ pub fn Unclear.explain(self, synonyms: Synonyms) -> Text {
     :conflict(first, second) =>
       "names both {synonyms.describe(first)} and {synonyms.describe(second)}"
     :unknown_words(unknown) => "not in the synonym list: {unknown.join(", ")}"
+    :unknown_sku(sku) => "looks like a SKU that isn't in the catalog: {sku}"
   }
 }

@@ -30,6 +30,20 @@ pub fn split(text: Str) -> List<Text> {
   found
 }
 
+// Splits in the same way, but keeps the brackets around a number as words. That's how a second copy
+// of a file is named, so "KM01 (2)" mustn't be read as KM01-2.
+pub fn split_keeping_brackets(text: Str) -> List<Text> {
+  var found = List<Text>(), start = 0
+  for at, byte in text.bytes {
+    if byte == '(' and text[at + 1..].cut(')') is (number, some(_)) and is_number(number) {
+      found.append(split(text[start..at]) + ["(", number, ")"])
+      start = at + number.size + 2
+    }
+  }
+
+  found + split(text[start..])
+}
+
 // Returns none if the text has no words.
 pub fn phrase(text: Str) -> Phrase? {
   found = split(text)
@@ -42,3 +56,4 @@ expect phrase("KM01merah_Muda (2)") == "km 01 merah muda 2"
 expect phrase("ＫＭ０１–Cafe\u{301}") == "km 01 café"
 expect phrase("KM01 🔴") == "km 01 🔴"
 expect phrase(" - ") is none
+expect split_keeping_brackets("(a) ((2)(3 é") == ["a", "(", "2", ")", "3", "é"]
