@@ -28,8 +28,9 @@ pub fn Vocabulary.read_name(self, path: Str) -> Reading {
   spans = @find_spans(name, product)
   reading.unknown_words = @unknown_words(written, name, spans, product)
   reading.unknown_sku = unknown_sku(written, name, spans, product)
+  settled = spans.filter(span => not spans.any(other => other.contests(span)))
   for span in spans {
-    if not spans.any(other => other.hides(span)) { reading.meanings.push(span.meaning) }
+    if not settled.any(other => other.hides(span)) { reading.meanings.push(span.meaning) }
   }
 
   reading
@@ -59,6 +60,14 @@ fn Vocabulary.take_codes(self, edit name: List<Text>) -> Reading {
     reading.products.push_unique(code.product)
     if code.color is some(color) { reading.meanings.push(:color(color)) }
     if code.size is some(size) { reading.meanings.push(:size(size)) }
+
+    // "KM01 2XL" names that size, even though it begins with the SKU KM01-2.
+    if code.color is not none or code.size is not none {
+      for span in @find_spans(name, @catalog.products[code.product]) {
+        if span.meaning is :size(_) and span.crosses(end) { reading.meanings.push(span.meaning) }
+      }
+    }
+
     for at in start..end { name[at] = boundary }
   }
 
@@ -73,7 +82,7 @@ fn Vocabulary.longest_code(self, name: [Text], start: Size) -> (Size, Subject)? 
     // "KM01 merah muda" is pink, and not the SKU KM01-MERAH.
     cuts_a_color = code.color is not none
       and @find_spans(name, @catalog.products[code.product])
-        .any(span => span.meaning is :color(_) and span.start < end < span.end)
+        .any(span => span.meaning is :color(_) and span.crosses(end))
     if not cuts_a_color { return (end, code) }
   }
 
@@ -125,6 +134,17 @@ fn Vocabulary.meaning_of(self, phrase: Str, product: Product) -> Meaning? {
 }
 
 fn Span.covers(self, start: Int, end: Int) -> Bool { @start <= start and end <= @end }
+
+fn Span.crosses(self, edge: Int) -> Bool { @start < edge < @end }
+
+// The 2 of "detail 2 XL" may belong to the view, so the size could be XL as well as 2XL.
+fn Span.contests(self, size: Span) -> Bool {
+  size.meaning is :size(_)
+    and @meaning is not :size(_)
+    and @start < size.end
+    and size.start < @end
+    and not size.hides(self)
+}
 
 // A phrase hides the shorter ones inside it, so "merah muda" is pink and not also red. A size never
 // hides a color, since "2 XL" may be color 2.
