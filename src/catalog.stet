@@ -30,6 +30,7 @@ pub type Catalog {
   // The colors and sizes of all the products.
   pub readonly colors: Set<Phrase> = Set(),
   pub readonly sizes: Set<Phrase> = Set(),
+  pub readonly most_words: Size = 0,  // In any one code, color or size.
 }
 
 // One row's cells, as they're written.
@@ -126,6 +127,7 @@ fn Catalog.add(edit self, variant: Variant, entry: Entry, synonyms: Synonyms) {
   if variant.color is some(color) {
     product.colors.add(color)
     @colors.add(color)
+    @most_words = max(@most_words, words.count(color))
     if synonyms.numbered_phrases(:color(color)).any(phrase => words.is_number(phrase)) {
       product.has_numbered_colors = true
     }
@@ -134,6 +136,7 @@ fn Catalog.add(edit self, variant: Variant, entry: Entry, synonyms: Synonyms) {
   if variant.size is some(size) {
     product.sizes.add(size)
     @sizes.add(size)
+    @most_words = max(@most_words, words.count(size))
     product.add_size_numbers(size)
     for phrase in synonyms.numbered_phrases(:size(size)) { product.add_size_numbers(phrase) }
   }
@@ -173,6 +176,7 @@ fn Catalog.add_code(edit self, code: Str, subject: Subject, row: Row) {
   }
 
   @codes[code] = subject
+  @most_words = max(@most_words, words.count(code))
 }
 
 // Finds the variants that no photo's name could tell apart.

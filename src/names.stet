@@ -25,9 +25,9 @@ pub fn Vocabulary.read_name(self, path: Str) -> Reading {
   var reading = @take_codes(edit name)
   code = reading.products.first() else return reading
   product = @catalog.products[code]
-  spans = @find_spans(name, product)
+  spans = @find_spans(name, 0, name.size, product)
   reading.unknown_words = @unknown_words(written, name, spans, product)
-  reading.unknown_sku = unknown_sku(written, name, spans, product)
+  reading.unknown_sku = @unknown_sku(written, name, spans, product)
   settled = spans.filter(span => not spans.any(other => other.contests(span)))
   for span in spans {
     if not settled.any(other => other.hides(span)) { reading.meanings.push(span.meaning) }
@@ -63,7 +63,7 @@ fn Vocabulary.take_codes(self, edit name: List<Text>) -> Reading {
 
     // "KM01 2XL" names that size, even though it begins with the SKU KM01-2.
     if code.color is not none or code.size is not none {
-      for span in @find_spans(name, @catalog.products[code.product]) {
+      for span in @spans_over(name, end - 1, @catalog.products[code.product]) {
         if span.meaning is :size(_) and span.crosses(end) { reading.meanings.push(span.meaning) }
       }
     }
@@ -76,12 +76,12 @@ fn Vocabulary.take_codes(self, edit name: List<Text>) -> Reading {
 
 // Returns the end of the longest code that begins at `start`, and what it stands for.
 fn Vocabulary.longest_code(self, name: [Text], start: Size) -> (Size, Subject)? {
-  for (end, phrase) in reverse phrases_from(name, start) {
+  for (end, phrase) in reverse @phrases_from(name, start) {
     code = @catalog.codes.get(phrase) else continue
 
     // "KM01 merah muda" is pink, and not the SKU KM01-MERAH.
     cuts_a_color = code.color is not none
-      and @find_spans(name, @catalog.products[code.product])
+      and @spans_over(name, end - 1, @catalog.products[code.product])
         .any(span => span.meaning is :color(_) and span.crosses(end))
     if not cuts_a_color { return (end, code) }
   }
@@ -90,14 +90,17 @@ fn Vocabulary.longest_code(self, name: [Text], start: Size) -> (Size, Subject)? 
 }
 
 fn Vocabulary.is_attribute(self, name: [Text], start: Size, end: Size, product: Str) -> Bool {
-  @find_spans(name, @catalog.products[product])
+  @spans_over(name, start, @catalog.products[product])
     .any(span => span.meaning is :color(_) | :size(_) and span.covers(start, end))
 }
 
+// No longer run of words means anything. Trying them all would let one long name stall the run.
+fn Vocabulary.most_words(self) -> Size { max(@catalog.most_words, @synonyms.most_words) }
+
 // Returns each phrase that begins at `start`, with its end, shortest first.
-fn phrases_from(name: [Text], start: Size) -> List<(Size, Text)> {
+fn Vocabulary.phrases_from(self, name: [Text], start: Size) -> List<(Size, Text)> {
   var phrases = List<(Size, Text)>()
-  for last in start..name.size {
+  for last in start..min(name.size, start + @most_words()) {
     if name[last] == boundary { break }
     phrases.push((last + 1, name[start..last + 1].join(" ")))
   }
@@ -105,15 +108,21 @@ fn phrases_from(name: [Text], start: Size) -> List<(Size, Text)> {
   phrases
 }
 
-fn Vocabulary.find_spans(self, name: [Text], product: Product) -> List<Span> {
+// Returns the spans that begin in `from..to`.
+fn Vocabulary.find_spans(self, name: [Text], from: Size, to: Size, product: Product) -> List<Span> {
   var spans = List<Span>()
-  for start in 0..name.size {
-    for (end, phrase) in phrases_from(name, start) {
+  for start in from..to {
+    for (end, phrase) in @phrases_from(name, start) {
       if @meaning_of(phrase, product) is some(meaning) { spans.push(Span { start, end, meaning }) }
     }
   }
 
   spans
+}
+
+// Returns the spans that include the word at `at`.
+fn Vocabulary.spans_over(self, name: [Text], at: Size, product: Product) -> List<Span> {
+  @find_spans(name, max(at - @most_words(), 0), at + 1, product).filter(span => span.end > at)
 }
 
 fn Vocabulary.meaning_of(self, phrase: Str, product: Product) -> Meaning? {
@@ -181,12 +190,20 @@ fn Vocabulary.unknown_words(
 }
 
 // With the SKUs KM01-1 and KM01-2, the 3 of "KM01-3" or "KM01/3" may stand for a third color.
-fn unknown_sku(written: [Text], name: [Text], spans: [Span], product: Product) -> Text? {
+fn Vocabulary.unknown_sku(
+  self,
+  written: [Text],
+  name: [Text],
+  spans: [Span],
+  product: Product,
+) -> Text? {
   for at, word in name {
     if not words.is_number(word) or spans.any(span => span.gives_meaning_to_number(at)) { continue }
     is_bracketed = name.get(at - 1) == "("
     if product.sku_digits.has(word.size) and not is_bracketed { return word }
-    for start in reverse 0..at {
+
+    // A folder may end after each word of the stem.
+    for start in reverse max(at - 2 * @most_words(), 0)..at {
       stem = written[start..at].filter(each => each != boundary).join(" ")
       if product.sku_stems.has(stem) {
         return written[start..at + 1].filter(each => each != "(").join(" ")
@@ -217,6 +234,7 @@ fn Vocabulary.longer_size(
   // The size before it may be the end of a SKU, so it's sought among the words as written.
   follows_size = at > 0
     and words.is_number(written[at - 1])
-    and @find_spans(written, product).any(span => span.end == at and span.meaning is :size(_))
+    and @spans_over(written, at - 1, product)
+      .any(span => span.end == at and span.meaning is :size(_))
   if follows_size { "{written[at - 1]} {written[at]}" } else { none }
 }

@@ -192,6 +192,12 @@ test "whatever surrounds biru, the photo is blue or isn't used" (before: Word?, 
   expect answer.contains("|blue|") or not answer.contains("|")
 }
 
+test "a very long name is read in good time" {
+  set_time_limit(20s)
+  expect reading("KM2 {each("KM2 ", "1 ", "merah ", "KM2-MERAH ").repeat(1000)}")
+    .starts_with("KM2|")
+}
+
 test "any text can be a name" (name: Text) { expect not reading("KM2 {name}").is_empty() }
 
 // The rest of this file draws what a seller means, writes it as a name, and reads that back.

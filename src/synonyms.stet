@@ -12,6 +12,7 @@ pub type Synonyms {
   pub readonly meanings: Map<Phrase, Meaning>,
   // The name of each slot's view: "main", and then the others as the list first mentions them.
   pub readonly views: List<Phrase>,
+  pub readonly most_words: Size = 1,  // In any one phrase.
   numbered: Map<Meaning, List<Phrase>> = Map(),
 }
 
@@ -40,6 +41,7 @@ fn Synonyms.add(edit self, row: Row) {
     }
 
     @meanings[phrase] = meaning
+    @most_words = max(@most_words, words.count(phrase))
     if phrase.words().any(words.is_number) { @numbered.get_or_insert(meaning, []).push(phrase) }
   }
 }

@@ -50,6 +50,8 @@ pub fn phrase(text: Str) -> Phrase? {
   if found.is_empty() { none } else { found.join(" ") }
 }
 
+pub fn count(phrase: Str) -> Size { phrase.words().count() }
+
 pub fn is_number(text: Str) -> Bool { not text.is_empty() and text.bytes.all(b => b.is_digit()) }
 
 expect phrase("KM01merah_Muda (2)") == "km 01 merah muda 2"
