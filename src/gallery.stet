@@ -94,7 +94,7 @@ pub fn Gallery.is_ready(self) -> Bool {
 }
 
 // The photo fits the variant, and no copy of it names another color or may do so.
-spec fn is_compatible(photo: Photo, variant: Variant, photos: [Photo]) -> Bool {
+pub spec fn is_compatible(photo: Photo, variant: Variant, photos: [Photo]) -> Bool {
   photo.subject.fits(variant) and photo.unclear_copy is none and every other in photos {
     if other.digest == photo.digest {
       other.subject.color is none or other.subject.color == variant.color
@@ -122,11 +122,11 @@ fn compatible_photos(variant: Variant, photos: [Photo]) -> List<Photo> {
 
 // Either the photo's slot holds one that's at least as specific, or an earlier slot already shows
 // its contents.
-spec fn is_accounted_for(photo: Photo, chosen: [Photo]) -> Bool {
+pub spec fn is_accounted_for(subject: Subject, digest: Digest, chosen: [Photo]) -> Bool {
   any shown in chosen {
-    (shown.subject.slot() == photo.subject.slot()
-        and shown.subject.specificity() >= photo.subject.specificity())
-      or (shown.subject.slot() < photo.subject.slot() and shown.digest == photo.digest)
+    (shown.subject.slot() == subject.slot()
+        and shown.subject.specificity() >= subject.specificity())
+      or (shown.subject.slot() < subject.slot() and shown.digest == digest)
   }
 }
 
@@ -154,7 +154,7 @@ pub spec fn is_best_choice(gallery: Gallery, photos: [Photo], slot_count: Int) -
   })
     and every photo in photos {
       if is_compatible(photo, gallery.variant, photos) and photo.subject.slot() < slot_count {
-        is_accounted_for(photo, gallery.photos)
+        is_accounted_for(photo.subject, photo.digest, gallery.photos)
       }
     }
 }
@@ -170,7 +170,7 @@ pub fn Gallery.fill(variant: Variant, photos: [Photo], slot_count: Size) -> Gall
   for slot in 0..slot_count {
     invariant every photo in chosen { candidates.has(photo) and photo.subject.slot() < slot }
     invariant every photo in candidates {
-      if photo.subject.slot() < slot { is_accounted_for(photo, chosen) }
+      if photo.subject.slot() < slot { is_accounted_for(photo.subject, photo.digest, chosen) }
     }
 
     if best_for(slot, candidates, chosen) is some(best) { chosen.push(best) }

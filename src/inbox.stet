@@ -3,7 +3,7 @@ import cores
 import io
 import sha256
 import ./gallery { Format }
-import ./plan { Contents, File }
+import ./picture { Contents, File }
 
 // Fails if any file can't be read, since a less specific photo would quietly take its place.
 pub fn scan(path: Path) -> List<File> {

@@ -1,11 +1,13 @@
 // Turns the files that sellers sent into a gallery for each variant, and accounts for the rest.
-import ./gallery { Digest, Format, Gallery, Photo, Variant, is_best_choice }
-import ./names { Vocabulary }
-import ./reading { Reading, Unclear }
-import ./synonyms { Synonyms }
+part proofs/plan
 
-pub type Contents = picture(Format, Digest) | not_picture | not_file
-pub data File { name: Text, contents: Contents }
+import ./gallery {
+  Digest, Gallery, Photo, Variant, is_accounted_for, is_best_choice, is_compatible,
+}
+import ./names { Vocabulary }
+import ./picture { File, Picture, are_photos_in, is_in_doubt, photos_in, pictures_in }
+import ./reading { Unclear }
+import ./synonyms { Synonyms }
 
 // Why a file is in no gallery. Each Text is the name of another photo.
 pub type Reason =
@@ -27,53 +29,98 @@ pub type Plan {
   pub readonly unused: List<Unused>,
 }
 
+// Each picture shown is one that a seller sent, and its name is clear.
+spec fn shows_only(gallery: Gallery, pictures: [Picture]) -> Bool {
+  every photo in gallery.photos {
+    any picture in pictures { picture.is_photo(photo) }
+  }
+}
+
+// Some file with these contents names the variant's product and another color. The rest of that
+// name may be clear or not.
+spec fn is_of_other_color(digest: Digest, variant: Variant, pictures: [Picture]) -> Bool {
+  any other in pictures {
+    other.digest == digest and other.reading.names_other_color(variant.product, variant.color)
+  }
+}
+
+spec fn shows_no_other_color(gallery: Gallery, pictures: [Picture]) -> Bool {
+  every photo in gallery.photos {
+    not is_of_other_color(photo.digest, gallery.variant, pictures)
+  }
+}
+
+// Each picture that could be shown is, unless its slot has one that's as specific, or an earlier
+// slot has its contents.
+spec fn overlooks_none(gallery: Gallery, pictures: [Picture], slot_count: Int) -> Bool {
+  every picture in pictures {
+    if picture.subject is some(subject)
+        and subject.fits(gallery.variant)
+        and subject.slot() < slot_count
+        and not is_of_other_color(picture.digest, gallery.variant, pictures)
+        and not is_in_doubt(subject, picture.digest, pictures) {
+      is_accounted_for(subject, picture.digest, gallery.photos)
+    }
+  }
+}
+
 pub fn Plan.new(vocabulary: Vocabulary, files: [File]) -> Plan {
-  var unused = List<Unused>()
-  photos = identify(files.sorted_by(file => file.name[..]), vocabulary, edit unused)
-  galleries = fill_galleries(vocabulary.catalog.variants, photos, vocabulary.synonyms.views.size)
-  unused.append(passed_over(photos, galleries))
+  spec sent = pictures_in(files, vocabulary)
+  claim result.galleries.map(gallery => gallery.variant) == vocabulary.catalog.variants
+  claim every gallery in result.galleries { shows_only(gallery, sent) }
+  claim every gallery in result.galleries { shows_no_other_color(gallery, sent) }
+  claim every gallery in result.galleries {
+    overlooks_none(gallery, sent, vocabulary.synonyms.views.size)
+  }
+
+  pictures = pictures_in(files, vocabulary)
+  photos = photos_in(pictures)
+  slot_count = vocabulary.synonyms.views.size
+  galleries = fill_galleries(vocabulary.catalog.variants, photos, slot_count)
+  prove every gallery in galleries {
+    shows_only(gallery, pictures)
+      and shows_no_other_color(gallery, pictures)
+      and overlooks_none(gallery, pictures, slot_count)
+  } by {
+    keeps_to_what_was_sent(gallery, photos, pictures, slot_count)
+    keeps_colors_apart(gallery, photos, pictures, slot_count)
+    keeps_the_best(gallery, photos, pictures, slot_count)
+  }
+
+  var unused = unusable(files, pictures) + passed_over(photos, galleries)
   unused.sort_by(file => file.name[..])
   Plan { synonyms: vocabulary.synonyms, galleries, unused }
 }
 
-data UnclearPicture { name: Text, digest: Digest, reading: Reading }
+spec fn is_filled_from(gallery: Gallery, photos: [Photo], slot_count: Int) -> Bool {
+  own = photos.filter(photo => photo.subject.product == gallery.variant.product)
+  is_best_choice(gallery, own, slot_count)
+}
 
-// Returns the pictures whose names are clear, and adds the other files to `unused`.
-fn identify(files: [File], vocabulary: Vocabulary, edit unused: List<Unused>) -> List<Photo> {
-  var photos = List<Photo>(), unclear = List<UnclearPicture>()
+// Returns the files that aren't pictures, and the pictures whose names are unclear.
+fn unusable(files: [File], pictures: [Picture]) -> List<Unused> {
+  var unused = List<Unused>()
   for file in files {
-    name = file.name
     match file.contents {
-      :not_picture => unused.push(Unused { name, reason: :not_picture })
-      :not_file => unused.push(Unused { name, reason: :not_file })
-      :picture(format, digest) => {
-        reading = vocabulary.read_name(name)
-        photos.push(Photo { name, subject: reading.subject(), digest, format }) catch why {
-          unused.push(Unused { name, reason: :unclear(why) })
-          unclear.push(UnclearPicture { name, digest, reading })
-        }
-      }
+      :not_picture => unused.push(Unused { name: file.name, reason: :not_picture })
+      :not_file => unused.push(Unused { name: file.name, reason: :not_file })
+      :picture(_, _) => {}
     }
   }
 
-  note_unclear_copies(photos, unclear)
-}
+  for picture in pictures {
+    _ = picture.reading.subject() catch why {
+      unused.push(Unused { name: picture.name, reason: :unclear(why) })
+    }
+  }
 
-// If "K1.jpg" is a copy of "K1 marun.jpg", sharing it would put maroon under every color.
-fn note_unclear_copies(photos: [Photo], unclear: [UnclearPicture]) -> List<Photo> {
-  by_digest = unclear.group_by(picture => picture.digest)
-  photos.map(photo => {
-    copies = by_digest.get(photo.digest) else []
-    doubtful = copies.first_where(other => other.reading.casts_doubt_on(photo.subject))
-    Photo { ..photo, unclear_copy: doubtful?.name }
-  })
+  unused
 }
 
 fn fill_galleries(variants: [Variant], photos: [Photo], slot_count: Size) -> List<Gallery> {
   claim result.size == variants.size
   claim every at, variant in variants {
-    own = photos.filter(photo => photo.subject.product == variant.product)
-    result[at].variant == variant and is_best_choice(result[at], own, slot_count)
+    result[at].variant == variant and is_filled_from(result[at], photos, slot_count)
   }
 
   by_product = photos.group_by(photo => photo.subject.product)

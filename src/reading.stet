@@ -55,11 +55,15 @@ pub spec fn sums_up(subject: Subject, meanings: [Meaning]) -> Bool {
     and (if subject.view is some(slot) { meanings.has(:view(slot)) })
 }
 
+pub spec fn Reading.describes(self, subject: Subject) -> Bool {
+  @products.has(subject.product)
+    and (every product in @products { product == subject.product })
+    and sums_up(subject, @meanings)
+}
+
 pub fn Reading.subject(self) -> Subject {
   claim succeeds == @is_clear()
-  claim if succeeds {
-    result.product == @products[0] and sums_up(result, @meanings)
-  }
+  claim if succeeds { @describes(result) }
 
   product = @products.first() else fail Unclear.no_product
   if @products.first_where(other => other != product) is some(other) {
@@ -78,9 +82,25 @@ pub fn Reading.subject(self) -> Subject {
   subject
 }
 
+// The name has this product, and a color other than this one.
+pub spec fn Reading.names_other_color(self, product: Str, color: Text?) -> Bool {
+  @products.has(product)
+    and any meaning in @meanings { meaning is :color(named) and color != named }
+}
+
 // Whether a picture with this unclear name may be of another color than a copy's subject says. An
 // unknown word could be a color, so only naming the same color, and no other, settles it.
+pub spec fn Reading.may_overrule(self, subject: Subject) -> Bool {
+  match subject.color {
+    none => @products.size > 0
+    some(color) => @names_other_color(subject.product, color)
+      or (@products.has(subject.product) and not @meanings.has(:color(color)))
+  }
+}
+
 pub fn Reading.casts_doubt_on(self, subject: Subject) -> Bool {
+  claim result == @may_overrule(subject)
+
   // A name with no product, such as a camera's IMG_2041, says nothing about its renamed copies.
   color = subject.color else return not @products.is_empty()
   @products.has(subject.product)

@@ -1,0 +1,128 @@
+// The files that sellers sent, and which of them can be chosen for a gallery.
+import ./gallery { Digest, Format, Photo, Subject }
+import ./names { Vocabulary }
+import ./reading { Reading }
+
+pub type Contents = picture(Format, Digest) | not_picture | not_file
+pub data File { name: Text, contents: Contents }
+
+pub type Picture {
+  pub readonly name: Text,
+  pub readonly format: Format,
+  pub readonly digest: Digest,
+  pub readonly reading: Reading,
+  pub readonly subject: Subject?,
+}
+  claim (@subject is not none) == @reading.is_clear()
+  claim if @subject is some(subject) { @reading.describes(subject) }
+
+pub spec fn Picture.is_file(self, file: File) -> Bool {
+  @name == file.name and file.contents == :picture(@format, @digest)
+}
+
+// Returns the files that are pictures, in order of name.
+pub fn pictures_in(files: [File], vocabulary: Vocabulary) -> List<Picture> {
+  claim every picture in result {
+    picture.reading == vocabulary.read_name(picture.name)
+      and any file in files { picture.is_file(file) }
+  }
+
+  claim every file in files {
+    if file.contents is :picture(_, _) {
+      any picture in result { picture.is_file(file) }
+    }
+  }
+
+  files.sorted_by(file => file.name[..]).filter_map(file => picture_of(file, vocabulary))
+}
+
+fn picture_of(file: File, vocabulary: Vocabulary) -> Picture? {
+  :picture(format, digest) = file.contents else return none
+  reading = vocabulary.read_name(file.name)
+  subject: Subject? = reading.subject() catch _ { none }
+  Picture { name: file.name, format, digest, reading, subject }
+}
+
+pub spec fn Picture.is_photo(self, photo: Photo) -> Bool {
+  @name == photo.name
+    and @format == photo.format
+    and @digest == photo.digest
+    and @subject == photo.subject
+}
+
+// A copy has an unclear name, which may give the photo another color.
+pub spec fn is_in_doubt(subject: Subject, digest: Digest, pictures: [Picture]) -> Bool {
+  any other in pictures {
+    other.digest == digest and other.subject is none and other.reading.may_overrule(subject)
+  }
+}
+
+// The photos are just the pictures whose names are clear.
+pub spec fn are_photos_in(photos: [Photo], pictures: [Picture]) -> Bool {
+  (every photo in photos {
+    any picture in pictures { picture.is_photo(photo) }
+  })
+    and (every picture in pictures {
+      if picture.subject is not none {
+        any photo in photos { picture.is_photo(photo) }
+      }
+    })
+    and every photo in photos {
+      (photo.unclear_copy is not none) == is_in_doubt(photo.subject, photo.digest, pictures)
+    }
+}
+
+pub fn photos_in(pictures: [Picture]) -> List<Photo> {
+  claim are_photos_in(result, pictures)
+
+  unclear = pictures.filter(picture => picture.subject is none).group_by(picture => picture.digest)
+  var photos = List<Photo>()
+  for at, picture in pictures {
+    invariant every photo in photos {
+      any each in pictures { each.is_photo(photo) }
+    }
+
+    invariant every each in pictures[..at] {
+      if each.subject is not none {
+        any photo in photos { each.is_photo(photo) }
+      }
+    }
+
+    invariant every photo in photos {
+      (photo.unclear_copy is not none) == is_in_doubt(photo.subject, photo.digest, pictures)
+    }
+
+    subject = picture.subject else continue
+    copies = unclear.get(picture.digest) else []
+    prove copies
+      == pictures.filter(each => each.subject is none).filter(each => each.digest == picture.digest)
+    prove every other in copies {
+      pictures.has(other) and other.subject is none and other.digest == picture.digest
+    }
+
+    prove every other in pictures {
+      if other.subject is none and other.digest == picture.digest { copies.has(other) }
+    }
+
+    photo = photo_of(picture, subject, copies)
+    prove (photo.unclear_copy is not none) == is_in_doubt(subject, picture.digest, pictures)
+    photos.push(photo)
+  }
+
+  photos
+}
+
+// If "K1.jpg" is a copy of "K1 marun.jpg", sharing it would put maroon under every color.
+fn photo_of(picture: Picture, subject: Subject, unclear_copies: [Picture]) -> Photo {
+  claim (result.unclear_copy is not none)
+    == any other in unclear_copies { other.reading.may_overrule(subject) }
+
+  doubtful = unclear_copies.first_where(other => other.reading.casts_doubt_on(subject))
+  Photo {
+    name: picture.name,
+    subject,
+    digest: picture.digest,
+    format: picture.format,
+    unclear_copy: doubtful?.name,
+  }
+}
