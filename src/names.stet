@@ -3,7 +3,7 @@
 import ./catalog { Catalog, Product }
 import ./gallery { Subject }
 import ./reading { Reading }
-import ./synonyms { Meaning, Synonyms }
+import ./synonyms { Meaning, Synonyms, has_slot }
 import ./words
 
 pub data Vocabulary { catalog: read Catalog, synonyms: read Synonyms }
@@ -20,6 +20,8 @@ const extensions: List<Text> = ["jpg", "jpeg", "jfif", "png", "gif", "webp"]
 
 // `path` is relative to the photo folder, and its folders count as part of the name.
 pub fn Vocabulary.read_name(self, path: Str) -> Reading {
+  claim every meaning in result.meanings { has_slot(meaning, @synonyms.views.size) }
+
   written = split_path(path)
   var name = copy written
   var reading = @take_codes(edit name)
@@ -48,6 +50,8 @@ fn split_path(path: Str) -> List<Text> {
 
 // Returns what the name's product codes and SKUs stand for, and blanks them out.
 fn Vocabulary.take_codes(self, edit name: List<Text>) -> Reading {
+  claim every meaning in result.meanings { meaning is not :view(_) }
+
   var reading = Reading {}
   for start in 0..name.size {
     (end, code) = @longest_code(name, start) else continue
@@ -110,6 +114,8 @@ fn Vocabulary.phrases_from(self, name: [Text], start: Size) -> List<(Size, Text)
 
 // Returns the spans that begin in `from..to`.
 fn Vocabulary.find_spans(self, name: [Text], from: Size, to: Size, product: Product) -> List<Span> {
+  claim every span in result { has_slot(span.meaning, @synonyms.views.size) }
+
   var spans = List<Span>()
   for start in from..to {
     for (end, phrase) in @phrases_from(name, start) {

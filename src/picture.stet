@@ -20,6 +20,10 @@ pub spec fn Picture.is_file(self, file: File) -> Bool {
   @name == file.name and file.contents == :picture(@format, @digest)
 }
 
+pub spec fn Picture.slot_is_below(self, slot_count: Int) -> Bool {
+  if @subject is some(subject) { subject.slot() < slot_count }
+}
+
 // Returns the files that are pictures, in order of name.
 pub fn pictures_in(files: [File], vocabulary: Vocabulary) -> List<Picture> {
   claim every picture in result {
@@ -27,6 +31,7 @@ pub fn pictures_in(files: [File], vocabulary: Vocabulary) -> List<Picture> {
       and any file in files { picture.is_file(file) }
   }
 
+  claim every picture in result { picture.slot_is_below(vocabulary.synonyms.views.size) }
   claim every file in files {
     if file.contents is :picture(_, _) {
       any picture in result { picture.is_file(file) }
@@ -37,6 +42,8 @@ pub fn pictures_in(files: [File], vocabulary: Vocabulary) -> List<Picture> {
 }
 
 fn picture_of(file: File, vocabulary: Vocabulary) -> Picture? {
+  claim if result is some(picture) { picture.slot_is_below(vocabulary.synonyms.views.size) }
+
   :picture(format, digest) = file.contents else return none
   reading = vocabulary.read_name(file.name)
   subject: Subject? = reading.subject() catch _ { none }

@@ -52,11 +52,10 @@ spec fn shows_no_other_color(gallery: Gallery, pictures: [Picture]) -> Bool {
 
 // Each picture that could be shown is, unless its slot has one that's as specific, or an earlier
 // slot has its contents.
-spec fn overlooks_none(gallery: Gallery, pictures: [Picture], slot_count: Int) -> Bool {
+spec fn overlooks_none(gallery: Gallery, pictures: [Picture]) -> Bool {
   every picture in pictures {
     if picture.subject is some(subject)
         and subject.fits(gallery.variant)
-        and subject.slot() < slot_count
         and not is_of_other_color(picture.digest, gallery.variant, pictures)
         and not is_in_doubt(subject, picture.digest, pictures) {
       is_accounted_for(subject, picture.digest, gallery.photos)
@@ -69,9 +68,7 @@ pub fn Plan.new(vocabulary: Vocabulary, files: [File]) -> Plan {
   claim result.galleries.map(gallery => gallery.variant) == vocabulary.catalog.variants
   claim every gallery in result.galleries { shows_only(gallery, sent) }
   claim every gallery in result.galleries { shows_no_other_color(gallery, sent) }
-  claim every gallery in result.galleries {
-    overlooks_none(gallery, sent, vocabulary.synonyms.views.size)
-  }
+  claim every gallery in result.galleries { overlooks_none(gallery, sent) }
 
   pictures = pictures_in(files, vocabulary)
   photos = photos_in(pictures)
@@ -80,7 +77,7 @@ pub fn Plan.new(vocabulary: Vocabulary, files: [File]) -> Plan {
   prove every gallery in galleries {
     shows_only(gallery, pictures)
       and shows_no_other_color(gallery, pictures)
-      and overlooks_none(gallery, pictures, slot_count)
+      and overlooks_none(gallery, pictures)
   } by {
     keeps_to_what_was_sent(gallery, photos, pictures, slot_count)
     keeps_colors_apart(gallery, photos, pictures, slot_count)

@@ -15,6 +15,13 @@ pub type Synonyms {
   pub readonly most_words: Size = 1,  // In any one phrase.
   numbered: Map<Meaning, List<Phrase>> = Map(),
 }
+  claim @views.size > 0
+  claim every _, meaning in @meanings { has_slot(meaning, @views.size) }
+
+// If the meaning is a view, a gallery with this many slots has a place for it.
+pub spec fn has_slot(meaning: Meaning, slot_count: Int) -> Bool {
+  if meaning is :view(slot) { slot < slot_count }
+}
 
 pub fn parse(text: Str) -> Synonyms {
   var synonyms = Synonyms { meanings: Map(), views: ["main"] }

@@ -45,7 +45,8 @@ proof fn keeps_colors_apart(
 
 proof fn keeps_the_best(gallery: Gallery, photos: [Photo], pictures: [Picture], slot_count: Int) {
   require are_photos_in(photos, pictures), is_filled_from(gallery, photos, slot_count)
-  claim overlooks_none(gallery, pictures, slot_count)
+  require every picture in pictures { picture.slot_is_below(slot_count) }
+  claim overlooks_none(gallery, pictures)
 
   variant = gallery.variant
   own = photos.filter(photo => photo.subject.product == variant.product)
