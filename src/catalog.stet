@@ -36,13 +36,25 @@ pub type Catalog {
 // One row's cells, as they're written.
 type Entry { row: read Row, sku: Str, product: Str, color: Str, size: Str }
 
+// No two variants share an upload folder, and no variant's is inside another's.
+spec fn have_own_folders(variants: [Variant]) -> Bool {
+  every later, variant in variants {
+    not variant.sku.has('/') and every earlier in 0..later { variants[earlier].sku != variant.sku }
+  }
+}
+
 pub fn parse(text: Str, synonyms: Synonyms) -> Catalog {
+  claim if succeeds { have_own_folders(result.variants) }
+
   rows = sheet.rows(text)
   header = rows.first() else fail Problem { line: 1, message: "the catalog is empty" }
   (sku, product) = (find_column(header, "sku"), find_column(header, "product"))
   (color, size) = (find_column(header, "color"), find_column(header, "size"))
   var catalog = Catalog {}, seen = Seen {}
   for row in rows[1..] {
+    invariant have_own_folders(catalog.variants)
+    invariant every variant in catalog.variants { seen.skus.has(words.phrase(variant.sku)) }
+
     cells = row.cells
     if cells.size != header.cells.size {
       fail row.problem("expected {header.cells.size} cells, but found {cells.size}")
@@ -71,6 +83,8 @@ fn find_column(header: Row, name: Str) -> Size {
 }
 
 fn variant_of(entry: Entry, synonyms: Synonyms) -> Variant {
+  claim if succeeds { not result.sku.has('/') }
+
   if not is_folder_name(entry.sku) {
     fail entry.row.problem("the SKU \"{entry.sku}\" can't be the name of a folder")
   }
@@ -98,10 +112,14 @@ fn attribute_phrase(cell: Str, row: Row, synonyms: Synonyms) -> Phrase? {
 
 fn is_folder_name(sku: Str) -> Bool {
   not sku.starts_with(".")
-    and sku.chars.all(c => c is not '/' | '\\' and not c.is_unsafe_to_print())
+    and not sku.has('/')
+    and not sku.has('\\')
+    and sku.chars.all(c => not c.is_unsafe_to_print())
 }
 
 fn Catalog.add(edit self, variant: Variant, entry: Entry, synonyms: Synonyms) {
+  claim if succeeds { @variants == old @variants + [variant] }
+
   product_code =
     words.phrase(variant.product) else fail entry.row.problem("there's no product code")
   sku_code = words.phrase(variant.sku) else fail entry.row.problem("there's no SKU")
@@ -183,6 +201,10 @@ fn Catalog.add_code(edit self, code: Str, subject: Subject, row: Row) {
 type Seen { skus: Map<Phrase?, Text> = Map(), attributes: Map<(Text, Text?, Text?), Text> = Map() }
 
 fn Seen.add(edit self, variant: Variant, row: Row) {
+  spec code = words.phrase(variant.sku)
+  claim if succeeds { not (old @skus).has(code) and @skus.has(code) }
+  claim every earlier, _ in old @skus { @skus.has(earlier) }
+
   if @skus.put(words.phrase(variant.sku), variant.sku) is some(earlier) {
     fail row.problem("the SKU {variant.sku} repeats {earlier}")
   }

@@ -41,7 +41,14 @@ Stage is cli.Cli { approve as "--approve CODE", out as "--out FOLDER" }
 // Each case holds the message for the user.
 type Failure = refused(Text) | bad_input(Text) | write_failed(Text)
 
+// Only `preview` and `stage` write, and their own claims say when.
+claim never uses files except [files.read, preview, stage]
+
 fn read_plan(options: Options) -> Plan {
+  claim if succeeds {
+    last Plan.new(_, _) returned made and made.galleries == result.galleries
+  }
+
   synonym_list = synonyms.parse(read_sheet(options.synonyms)) catch sheet.Problem(e) {
     fail Failure.bad_input("{options.synonyms.text()}, line {e.line}: {e.message}")
   }
@@ -78,6 +85,7 @@ fn check_output(output: cli.File, options: Options) {
 fn preview(options: Options, request: Preview) {
   claim never uses files except [files.read, io.save]
   claim if request.html is none { io.save never called }
+  claim before io.save(_, _, _) { check_output returned _ }
 
   if request.html is some(file) { check_output(file, options) }
   plan = read_plan(options)
@@ -93,6 +101,13 @@ fn preview(options: Options, request: Preview) {
 
 fn stage(options: Options, request: Stage) {
   claim before Upload.write(written, _, _) { written.approval_code() == request.approve }
+  claim before Upload.write(written, _, _) {
+    last read_plan(_) returned made
+      and written.galleries == made.galleries.filter(gallery => gallery.is_ready())
+  }
+
+  claim before Upload.write(_, _, _) { check_output(request.out, _) returned _ }
+  claim if succeeds { Upload.write returned _ }
   claim never uses files except [files.read, Upload.write]
 
   check_output(request.out, options)
