@@ -1,7 +1,7 @@
 // These tests run the real main on a simulated machine.
 import server/scenarios {
-  CommandResult, check_all_or_nothing, check_concurrent, read_file, remove_file, run_command,
-  start_command, write_file,
+  CommandResult, check_all_or_nothing, check_concurrent, main_host, read_file, read_file_bytes,
+  remove_file, run_command, start_command, write_file,
 }
 
 const inputs = "--catalog catalog.csv --synonyms synonyms.csv --photos photos"
@@ -164,5 +164,113 @@ test "the web page can't replace an input" with scenarios {
     contents = read_file(input)
     expect run_command("preview {inputs} --html ./{input}").exit_code == 1
     expect read_file(input) == contents
+  })
+}
+
+table Shot  | name: Str {
+  any_color | "K1.gif"
+  red       | "K1 merah depan.jpg"
+  blue      | "K1 blue.gif"
+  side      | "K1 side.gif"
+  back      | "K1/belakang.gif"
+  blue_back | "K1-B back.gif"
+  unclear   | "K1 merah baru.gif"
+}
+
+type Image = a | b | c | d
+
+// The contents of each shot, if it was sent.
+type Heap = [Image?; 7]
+
+fn send(heap: Heap) {
+  for shot in Shot.all {
+    path = "photos/{shot.name}"
+    if heap[Int(shot)] is some(image) {
+      write_file(path, picture(image.name))
+    } else if read_file(path) is not none {
+      remove_file(path)
+    }
+  }
+}
+
+fn all_files() -> Map<Text, List<u8>> { main_host().edit_disk(disk => copy disk.files) }
+
+// Returns the approval code, and the files that someone who read the preview would expect in `out`.
+fn previewed(out: Str) -> (Text, Map<Text, List<u8>>) {
+  output = run_command("preview {inputs}").stdout
+  var files = Map<Text, List<u8>>()
+  for section in output.split_text("\n\n") {
+    lines = section.lines()
+    if not lines[0].ends_with(": ready") { continue }
+    for index, line in lines[1..].filter(line => not line.ends_with("(gap)")) {
+      (view, some(name)) = line.trim().cut(' ') else panic("a slot has a view and a name")
+      contents = read_file_bytes("photos/{name.trim()}") else panic("the photo exists")
+      files["{out}/{lines[0].cut(' ').0}/0{index + 1}-{view}.gif"] = contents
+    }
+  }
+
+  (output.words().last() else panic("the preview ends with its code"), files)
+}
+
+test "staging adds just the files that the preview showed, and changes no other" (heap: Heap)
+    with scenarios {
+  with_shop(() => {
+    send(heap)
+    var expected = all_files()
+    (code, files) = previewed("upload")
+    staged = run_command("stage {inputs} --approve {code} --out upload")
+    expect staged.exit_code == if files.is_empty() { 1 } else { 0 }
+    for path, contents in files { expected[path] = contents }
+    expect all_files() == expected
+  })
+}
+
+test "the approval code changes exactly when the files to upload do" (
+  heap: Heap,
+  first: Shot,
+  second: Shot,
+) with scenarios {
+  with_shop(() => {
+    send(heap)
+    (code, files) = previewed("upload")
+
+    // A swap can move a picture to another SKU or view, and leave the same contents in use.
+    var swapped = heap
+    swapped.swap(Int(first), Int(second))
+    send(swapped)
+    (new_code, new_files) = previewed("upload")
+    expect (new_code == code) == (new_files == files)
+  })
+}
+
+test "a picture's first bytes choose its extension, and its view's words are joined"
+    with scenarios {
+  with_shop(() => {
+    write_file("synonyms.csv", "view,size chart\n")
+    write_file("photos/K1 size chart.jpg", concat([[0x89], "PNG\r\n\u{1a}\n a chart"]))
+    write_file("photos/K1 red.png", "RIFF1234WEBP red")
+    code = run_command("preview {inputs}").stdout.words().last() else panic("there's a code")
+    expect run_command("stage {inputs} --approve {code} --out upload").exit_code == 0
+    expect all_files().keys().filter(path => path.starts_with("upload/")).sorted()
+      == ["upload/K1-R/01-main.webp", "upload/K1-R/02-size-chart.png"]
+  })
+}
+
+test "the web page has each picture where the printed preview does" (heap: Heap) with scenarios {
+  with_shop(() => {
+    send(heap)
+    output = run_command("preview {inputs} --html page.html").stdout
+    html = read_file("page.html") else panic("the page wasn't saved")
+    for section in output.split_text("\n\n").list()[..2] {
+      lines = section.lines()
+      (_, some(rest)) = html.cut_text("<h3>{lines[0]}</h3>") else panic("the variant is missing")
+      figures = rest.cut_text("</section>").0.split_text("<figure>").list()
+      expect figures.size == lines.size
+      for slot in 1..lines.size {
+        name = (lines[slot].trim().cut(' ').1 else panic("a slot has a name")).trim()
+        source = if name == "(gap)" { "No picture" } else { "/photos/{name.replace(" ", "%20")}" }
+        expect figures[slot].contains(source)
+      }
+    }
   })
 }

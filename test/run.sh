@@ -28,3 +28,20 @@ galleries stage --approve "$(sed -n 's/^Approval code: //p' preview.txt)" --out 
 [ "$(echo upload/* upload/*/*)" = 'upload/K1-R upload/K1-R/01-main.jpg upload/K1-R/02-back.jpg' ]
 cmp 'photos/K1 merah #1.jpg' upload/K1-R/01-main.jpg
 cmp photos/K1-belakang.jpg upload/K1-R/02-back.jpg
+
+# An output can't reach an input through a link.
+ln -s photos linked
+ln -s catalog.csv page.html
+cp catalog.csv catalog.before
+refused() {
+  status=0
+  galleries "$@" 2> refusal.txt || status=$?
+  [ "$status" = 1 ]
+  expect_text refusal.txt 'would change'
+}
+refused preview --html page.html
+refused preview --html linked/page.html
+refused stage --approve any --out linked/upload
+cmp catalog.csv catalog.before
+[ ! -e photos/page.html ]
+[ ! -e photos/upload ]
