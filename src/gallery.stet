@@ -109,7 +109,14 @@ fn compatible_photos(variant: Variant, photos: [Photo]) -> List<Photo> {
   }
 
   var of_other_colors = Set<Digest>()
-  for photo in photos {
+  for at, photo in photos {
+    // The proof can be found without this, but only by a long search.
+    invariant every digest: Digest {
+      of_other_colors.has(digest) == any other in photos[..at] {
+        other.digest == digest and other.subject.names_other_color(variant)
+      }
+    }
+
     if photo.subject.names_other_color(variant) { of_other_colors.add(photo.digest) }
   }
 

@@ -103,13 +103,6 @@ pub fn photos_in(pictures: [Picture]) -> List<Photo> {
     copies = unclear.get(picture.digest) else []
     prove copies
       == pictures.filter(each => each.subject is none).filter(each => each.digest == picture.digest)
-    prove every other in copies {
-      pictures.has(other) and other.subject is none and other.digest == picture.digest
-    }
-
-    prove every other in pictures {
-      if other.subject is none and other.digest == picture.digest { copies.has(other) }
-    }
 
     photo = photo_of(picture, subject, copies)
     prove (photo.unclear_copy is not none) == is_in_doubt(subject, picture.digest, pictures)

@@ -32,14 +32,9 @@ proof fn keeps_colors_apart(
     }
   } by {
     prove photos.has(photo) and is_compatible(photo, variant, own)
+
+    // That rules out a copy with a clear name, and this rules out one with an unclear name.
     prove not is_in_doubt(photo.subject, photo.digest, pictures)
-    if photos.first_where(each => other.is_photo(each)) is some(twin) {
-      prove other.reading.describes(twin.subject)
-      prove if other.reading.products.has(variant.product) { own.has(twin) }
-    } else {
-      prove other.subject is none
-      prove not other.reading.may_overrule(photo.subject)
-    }
   }
 }
 
@@ -54,22 +49,5 @@ proof fn keeps_the_best(gallery: Gallery, photos: [Photo], pictures: [Picture], 
     if twin.subject.color is not none and twin.subject.color != variant.color {
       is_of_other_color(twin.digest, variant, pictures)
     }
-  } by {
-    prove photos.has(twin)
-    if pictures.first_where(each => each.is_photo(twin)) is some(other) {
-      prove other.reading.describes(twin.subject)
-      prove other.reading.names_other_color(variant.product, variant.color)
-    }
-  }
-
-  prove every photo in photos {
-    if photo.subject.fits(variant)
-        and photo.subject.slot() < slot_count
-        and not is_of_other_color(photo.digest, variant, pictures)
-        and not is_in_doubt(photo.subject, photo.digest, pictures) {
-      is_accounted_for(photo.subject, photo.digest, gallery.photos)
-    }
-  } by {
-    prove own.has(photo) and is_compatible(photo, variant, own)
   }
 }
