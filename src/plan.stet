@@ -66,6 +66,7 @@ spec fn overlooks_none(gallery: Gallery, pictures: [Picture]) -> Bool {
 pub fn Plan.new(vocabulary: Vocabulary, files: [File]) -> Plan {
   spec sent = pictures_in(files, vocabulary)
   claim result.galleries.map(gallery => gallery.variant) == vocabulary.catalog.variants
+  claim result.synonyms.views == vocabulary.synonyms.views
   claim every gallery in result.galleries { shows_only(gallery, sent) }
   claim every gallery in result.galleries { shows_no_other_color(gallery, sent) }
   claim every gallery in result.galleries { overlooks_none(gallery, sent) }
