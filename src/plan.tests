@@ -61,6 +61,15 @@ test "a copy with a color isn't used while its unclear name has another, or may 
   expect plan.unused.has(Unused { name: "K1 blue", reason: :copy_of_unclear(other) })
 }
 
+test "a copy that names a color counts even if it names no product" {
+  other = each("merah/IMG_2041", "K01 merah")
+  name = each("K1", "K1 blue")
+  plan = plan_of([(name, 1), (other, 1)])
+  expect plan.galleries.all(gallery => gallery.photos.is_empty())
+  expect plan.unused.has(Unused { name, reason: :copy_of_unclear(other) })
+  expect plan_of([("K1 red", 1), (other, 1)]).galleries[0].is_ready()
+}
+
 test "a photo that's set aside still keeps its copies from other colors" {
   plan = plan_of([("K1 blue", 1), ("K1 red", 1), ("K1 red baru", 1)])
   expect plan.galleries.all(gallery => gallery.photos.is_empty())
