@@ -192,6 +192,13 @@ test "whatever surrounds biru, the photo is blue or isn't used" (before: Word?, 
   expect answer.contains("|blue|") or not answer.contains("|")
 }
 
+test "whatever surrounds biru, blue is found, with or without a product" (around: [Word?; 3]) {
+  list = synonyms.parse(synonym_list)
+  rows = catalog.parse(catalog_rows, list)
+  name = "{around[0]?.text else ""} biru {around[1..].filter_map(word => word?.text).join(" ")}"
+  expect Vocabulary { catalog: rows, synonyms: list }.read_name(name).meanings.has(:color("blue"))
+}
+
 test "a very long name is read in good time" {
   set_time_limit(20s)
   expect reading("KM2 {each("KM2 ", "1 ", "merah ", "KM2-MERAH ").repeat(1000)}")

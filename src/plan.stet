@@ -36,8 +36,8 @@ spec fn shows_only(gallery: Gallery, pictures: [Picture]) -> Bool {
   }
 }
 
-// Some file with these contents names the variant's product and another color. The rest of that
-// name may be clear or not.
+// Some file with these contents names another color, with the variant's product or with none. The
+// rest of that name may be clear or not.
 spec fn is_of_other_color(digest: Digest, variant: Variant, pictures: [Picture]) -> Bool {
   any other in pictures {
     other.digest == digest and other.reading.names_other_color(variant.product, variant.color)

@@ -82,9 +82,9 @@ pub fn Reading.subject(self) -> Subject {
   subject
 }
 
-// The name has this product, and a color other than this one.
+// The name has a color other than this one, and isn't just about other products.
 pub spec fn Reading.names_other_color(self, product: Str, color: Text?) -> Bool {
-  @products.has(product)
+  (@products.is_empty() or @products.has(product))
     and any meaning in @meanings { meaning is :color(named) and color != named }
 }
 
