@@ -5,13 +5,13 @@
 - **Is a photo that names no view a main picture?** It is, so `KM01-merah.jpg` is enough to release the red variants.
 - **What if the same contents arrive under two colors of a product?** One name may be wrong, so neither is used. That also stops a size chart that was copied for each color: keep one copy, with no color in its name.
 - **Does a color named under one product restrict a copy under another?** It doesn't, since products name their colors differently and share size charts.
-- **Does a copy that names no product count?** It doesn't, so `IMG_2041.jpg`, and even `merah/IMG_2041.jpg`, says nothing about the file that it was renamed to.
+- **Does a copy that names no product count?** Only a known color in its name does. So `merah/IMG_2041.jpg` stops a copy called `KM01.jpg` or `KM01 biru.jpg`, but `marun/IMG_2041.jpg` doesn't while `marun` is unknown.
 - **Is `KM01 biru.jpg` used while `KM01 baru.jpg` has the same contents?** It isn't, since the unknown word could be another color. `KM01 biru baru.jpg` wouldn't stop it.
 - **When is a number a size that the product lacks, and when does it count shots?** If the product has numbered sizes, it's taken for a size, and the photo is set aside, unless it's one digit and under half of each size, or over ten times each. With the sizes 40 and 41, `SP1 42` is set aside, and `SP1 2` and `IMG_2041 SP1` are shared. So a US size 9 among European sizes would pass for a shot.
 - **Is a color or a size more specific?** A color, since it changes more of what a buyer sees.
 
 ## Rules that must always hold
-1. A picture naming one color never appears under another, even through a copy that names the same product, and even if the rest of its own name is unclear.
+1. A picture naming one color never appears under another, even through a copy that names the same product or none, and even if the rest of its own name is unclear.
 2. A picture appears only under the product, size and view that it names.
 3. A specific picture beats a general one for the same slot, and no slot is left empty that a picture could fill.
 4. No gallery shows the same contents twice.

@@ -18,6 +18,9 @@ fn is_mark(word: Str) -> Bool { word == boundary or word == "(" or word == ")" }
 
 const extensions: List<Text> = ["jpg", "jpeg", "jfif", "png", "gif", "webp"]
 
+// A name with no product can still give its copies a color.
+const no_product = Product {}
+
 // `path` is relative to the photo folder, and its folders count as part of the name.
 pub fn Vocabulary.read_name(self, path: Str) -> Reading {
   claim every meaning in result.meanings { has_slot(meaning, @synonyms.views.size) }
@@ -25,8 +28,12 @@ pub fn Vocabulary.read_name(self, path: Str) -> Reading {
   written = split_path(path)
   var name = copy written
   var reading = @take_codes(edit name)
-  code = reading.products.first() else return reading
-  product = @catalog.products[code]
+  product = if reading.products.first() is some(code) {
+    @catalog.products[code]
+  } else {
+    no_product
+  }
+
   spans = @find_spans(name, 0, name.size, product)
   reading.unknown_words = @unknown_words(written, name, spans, product)
   reading.unknown_sku = @unknown_sku(written, name, spans, product)

@@ -91,21 +91,21 @@ pub spec fn Reading.names_other_color(self, product: Str, color: Text?) -> Bool 
 // Whether a picture with this unclear name may be of another color than a copy's subject says. An
 // unknown word could be a color, so only naming the same color, and no other, settles it.
 pub spec fn Reading.may_overrule(self, subject: Subject) -> Bool {
-  match subject.color {
+  @names_other_color(subject.product, subject.color) or match subject.color {
     none => @products.size > 0
-    some(color) => @names_other_color(subject.product, color)
-      or (@products.has(subject.product) and not @meanings.has(:color(color)))
+    some(color) => @products.has(subject.product) and not @meanings.has(:color(color))
   }
 }
 
 pub fn Reading.casts_doubt_on(self, subject: Subject) -> Bool {
   claim result == @may_overrule(subject)
 
-  // A name with no product, such as a camera's IMG_2041, says nothing about its renamed copies.
-  color = subject.color else return not @products.is_empty()
-  @products.has(subject.product)
-    and (not @meanings.has(:color(color))
-      or @meanings.any(meaning => meaning is :color(other) and other != color))
+  has_other_color = @meanings.any(meaning => meaning is :color(other) and subject.color != other)
+
+  // With no product, only a known color counts, or a camera's DSC_2041 would stop its renamed copy.
+  if @products.is_empty() { return has_other_color }
+  color = subject.color else return true
+  @products.has(subject.product) and (has_other_color or not @meanings.has(:color(color)))
 }
 
 fn add_meaning(edit subject: Subject, meaning: Meaning) {
