@@ -39,10 +39,12 @@ const catalog_rows = """
   JK-2-M,JK,Blue,M
   """
 
+fn shop_of(rows: [Text]) -> Text { "sku,product,color,size\n{rows.join("\n")}" }
+
 // Returns "product|color|size|slot", or why the name is unclear.
-fn reading(path: Str) -> Text {
+fn reading(path: Str, shop: Str = catalog_rows) -> Text {
   list = synonyms.parse(synonym_list)
-  rows = catalog.parse(catalog_rows, list)
+  rows = catalog.parse(shop, list)
   subject = Vocabulary { catalog: rows, synonyms: list }.read_name(path).subject() catch e {
     return e.explain(list)
   }
@@ -140,6 +142,15 @@ test "a number that could make a SKU isn't skipped" {
   expect reading("KM01/1.jpg") == "{unlisted} km 01 / 1"
   expect reading("JK-1.jpg") == "{unlisted} jk 1"
   expect reading("KM2 8990003.jpg") == "{unlisted} 8990003"
+}
+
+test "a letter that stands for a color in a SKU isn't taken for a size" {
+  shop = shop_of(["K-M-XL,K,Merah,XL", "K-B-M,K,Biru,M"])
+  expect reading(each("K-M.jpg", "K-M-M.jpg"), shop)
+    == "looks like a SKU that isn't in the catalog: k m"
+  expect reading("M K.jpg", shop) == "K||m|0"
+  expect reading("K M biru.jpg", shop) == "K|blue|m|0"
+  expect reading("K-M.jpg", shop_of(["K-M-B,K,Biru,{each("M", "Medium")}"])) == "K||m|0"
 }
 
 test "a number that can't make a SKU still counts shots" {
