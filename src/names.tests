@@ -52,6 +52,11 @@ fn reading(path: Str, shop: Str = catalog_rows) -> Text {
   "{subject.product}|{subject.color else ""}|{subject.size else ""}|{subject.slot()}"
 }
 
+fn is_read_or_set_aside(path: Str, shop: Str, meant: Str) -> Bool {
+  answer = reading(path, shop)
+  answer.starts_with(meant) or not answer.contains("|")
+}
+
 test "language, case, order, separators and folders make no difference" {
   path = each(
     "KM2-red-back.jpg",
@@ -151,6 +156,17 @@ test "a letter that stands for a color in a SKU isn't taken for a size" {
   expect reading("M K.jpg", shop) == "K||m|0"
   expect reading("K M biru.jpg", shop) == "K|blue|m|0"
   expect reading("K-M.jpg", shop_of(["K-M-B,K,Biru,{each("M", "Medium")}"])) == "K||m|0"
+}
+
+test "however SKUs write a color, the start of one is read as that color or is set aside" {
+  tag = each("merah", "R", "M", "L", "back", "1")
+  parts: List<Text> = each(["K", tag, "XL"], ["K", "XL", tag, "A"], ["S", tag, "K", "XL"])
+  shop = shop_of(["{parts.join("-")},K,Merah,XL", "OTHER,K,Biru,M"])
+  shortest = 1 + (parts.find(tag) else panic("the SKU has its tag"))
+  separator = each("-", "/")
+  for count in shortest..=parts.size {
+    expect is_read_or_set_aside(parts[..count].join(separator), shop, "K|red|")
+  }
 }
 
 test "a number that can't make a SKU still counts shots" {
