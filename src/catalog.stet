@@ -13,6 +13,8 @@ pub data Product {
   sku_stems: Set<Phrase> = Set(),
   // How many digits such a number has where it begins a SKU, as a barcode does.
   sku_digits: Set<Int> = Set(),
+  // Its SKUs up to each word that's neither a number nor their size, as "k m" is of K-M-XL.
+  sku_starts: Set<Phrase> = Set(),
 }
 
 // Whether a number that isn't one of the product's sizes could be a size that it lacks. One that's
@@ -140,7 +142,11 @@ fn Catalog.add(edit self, variant: Variant, entry: Entry, synonyms: Synonyms) {
   }
 
   edit product = @products.get_or_insert(variant.product, Product {})
-  for code in sku_codes { product.add_sku_numbers(code, product_codes, entry.size) }
+  for code in sku_codes {
+    product.add_sku_numbers(code, product_codes, entry.size)
+    product.add_sku_starts(code, variant.size, synonyms)
+  }
+
   if entry.color.bytes.any(b => b.is_digit()) { product.has_numbered_colors = true }
   if variant.color is some(color) {
     product.colors.add(color)
@@ -175,6 +181,14 @@ fn Product.add_sku_numbers(edit self, sku: Str, product_codes: [Phrase], size: S
     // The 40 of SP1-40 is the size, which has its own rule, so "SP1 2" still counts shots.
     if not words.is_number(parts[at]) or words.split(size).has(parts[at]) { continue }
     if at == 0 { @sku_digits.add(parts[0].size) } else { @sku_stems.add(parts[..at].join(" ")) }
+  }
+}
+
+fn Product.add_sku_starts(edit self, sku: Str, size: Phrase?, synonyms: Synonyms) {
+  parts = sku.words().list()
+  for at, word in parts {
+    is_size = size is some(own) and (word == own or synonyms.size_of(word) == own)
+    if not words.is_number(word) and not is_size { @sku_starts.add(parts[..at + 1].join(" ")) }
   }
 }
 

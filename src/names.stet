@@ -36,12 +36,11 @@ pub fn Vocabulary.read_name(self, path: Str) -> Reading {
 
   spans = @find_spans(name, 0, name.size, product)
   reading.unknown_words = @unknown_words(written, name, spans, product)
-  reading.unknown_sku = @unknown_sku(written, name, spans, product)
   settled = spans.filter(span => not spans.any(other => other.contests(span)))
-  for span in spans {
-    if not settled.any(other => other.hides(span)) { reading.meanings.push(span.meaning) }
-  }
-
+  visible = spans.filter(span => not settled.any(other => other.hides(span)))
+  for span in visible { reading.meanings.push(span.meaning) }
+  reading.unknown_sku = @unknown_sku(written, name, spans, product)
+    else @partial_sku(written, visible, reading.meanings, product)
   reading
 }
 
@@ -214,14 +213,38 @@ fn Vocabulary.unknown_sku(
     if not words.is_number(word) or spans.any(span => span.gives_meaning_to_number(at)) { continue }
     is_bracketed = name.get(at - 1) == "("
     if product.sku_digits.has(word.size) and not is_bracketed { return word }
-
-    // A folder may end after each word of the stem.
-    for start in reverse max(at - 2 * @most_words(), 0)..at {
-      stem = written[start..at].filter(each => each != boundary).join(" ")
-      if product.sku_stems.has(stem) {
-        return written[start..at + 1].filter(each => each != "(").join(" ")
-      }
+    if @find_suffix(written[..at], product.sku_stems) is some(start) {
+      return written[start..at + 1].filter(each => each != "(").join(" ")
     }
+  }
+
+  none
+}
+
+// With the SKU K-M-XL, the M of "K-M" may stand for merah, unless the name has a color already.
+fn Vocabulary.partial_sku(
+  self,
+  written: [Text],
+  spans: [Span],
+  meanings: [Meaning],
+  product: Product,
+) -> Text? {
+  if meanings.any(meaning => meaning is :color(_)) { return none }
+  for span in spans {
+    if span.end - span.start > 1 or span.meaning is :ignored { continue }
+    if @find_suffix(written[..span.end], product.sku_starts) is some(start) {
+      return written[start..span.end].join(" ")
+    }
+  }
+
+  none
+}
+
+// If the words end with one of these parts of SKUs, returns where it begins.
+fn Vocabulary.find_suffix(self, written: [Text], parts: Set<Text>) -> Size? {
+  // A folder may end after each word.
+  for start in reverse max(written.size - 2 * @most_words(), 0)..written.size {
+    if parts.has(written[start..].filter(each => each != boundary).join(" ")) { return start }
   }
 
   none
