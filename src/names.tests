@@ -183,6 +183,18 @@ test "a number in brackets is part of a code only if the catalog writes it so" {
   expect reading("KM01 (merah) ((2).jpg") == "KM01|red||0"
 }
 
+test "an unlisted barcode in brackets isn't taken for a copy's number" {
+  expect reading("KM2 (8990003).jpg") == "looks like a SKU that isn't in the catalog: 8990003"
+  expect reading("KM2 (8990001).jpg") == "KM2|pink|2 xl|0"
+}
+
+test "a copy's number isn't taken for a whole code" {
+  shop = shop_of(["1,KM01,Red,", "2,KM01,Blue,"])
+  expect reading(each("KM01 (2) belakang.jpg", "img (2).jpg"), shop)
+    == "(2) may be a code, or the number of a copy"
+  expect reading(each("2.jpg", "2 (3).jpg", "2 (2).jpg"), shop) == "KM01|blue||0"
+}
+
 test "a number that's part of a size, or of what's before it, isn't guessed at" {
   expect reading(each("LP1-2-XL.jpg", "KM2 detail 2 XL.jpg", "KM01 2XL.jpg"))
     == "names both the size 2 xl and the size xl"
