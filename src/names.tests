@@ -195,6 +195,21 @@ test "a copy's number isn't taken for a whole code" {
   expect reading(each("2.jpg", "2 (3).jpg", "2 (2).jpg"), shop) == "KM01|blue||0"
 }
 
+test "whatever the SKUs are, a copy's number never chooses one" {
+  (prefix, suffix) = each(("", ""), ("KM01-", ""), ("", "-KM01"), ("899000", ""))
+  shop = shop_of(["{prefix}2{suffix},KM01,Red,", "{prefix}12{suffix},KM01,Blue,"])
+  number = each(1..14)
+  name = each("KM01 ({number}) back", "({number}) KM01 back", "KM01/back ({number})")
+  expect is_read_or_set_aside(name, shop, "KM01|||1")
+}
+
+test "brackets make no difference to a SKU of three digits or more, listed or not" {
+  first = each(101, 1001, 8990001, 8991234567890)
+  shop = shop_of(["{first},KM01,Red,", "{first + 1},KM01,Blue,"])
+  sku = first + each(0..4)
+  expect reading("KM01 ({sku})", shop) == reading("KM01 {sku}", shop)
+}
+
 test "a number that's part of a size, or of what's before it, isn't guessed at" {
   expect reading(each("LP1-2-XL.jpg", "KM2 detail 2 XL.jpg", "KM01 2XL.jpg"))
     == "names both the size 2 xl and the size xl"
