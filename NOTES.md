@@ -28,7 +28,7 @@
 - A leftover number just before a size (`5XL`), or just after a numbered one (`41.5`, and so also `41-2`), is an unknown word, even if that number is ignored. `41 (2)` is a second shot.
 - A number isn't skipped, even if it's ignored, where one of the product's SKUs has a number that isn't its size. With the SKUs `KM01-1` and `KM01-2`, `KM01-3` and `KM01/1` are set aside, and so is a leftover number with as many digits as one that begins a SKU, such as a barcode.
 - A name with no color is set aside if it spells the start of a SKU, and the last word of that would be read as a view, or as a size that isn't the SKU's. With the red SKU `K-M-XL`, `K-M` is set aside, and `K ukuran M` is shared.
-- A number in brackets, anywhere in a name, isn't part of a longer phrase, or of a code unless the catalog has the brackets too: `KM01 (2) belakang` is the back of `KM01`.
+- A number in round brackets, anywhere in a name, isn't part of a longer phrase, or of a code unless the catalog has the brackets too: `KM01 (2) belakang` is the back of `KM01`. If that number is a whole code, and not a repeat, the name is set aside, since it may number a copy. With three digits or more it's taken for a code, listed or not.
 - Of two equally specific main pictures, one that names the view wins. Any other tie goes to the first name in byte order.
 - A photo with no color isn't used while a copy of it has an unknown word, an unlisted SKU or a contradictory name. Nor is a photo with a color, if that copy names its product, unless the copy also names that color and no other.
 - Copies are files with the same bytes. A resized or re-saved photo is a different picture.

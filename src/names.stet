@@ -16,6 +16,11 @@ const boundary = "/"
 
 fn is_mark(word: Str) -> Bool { word == boundary or word == "(" or word == ")" }
 
+// A longer number in brackets is likelier to be a SKU, such as a barcode.
+fn may_number_a_copy(name: [Text], at: Size) -> Bool {
+  name.get(at - 1) == "(" and name[at].size <= 2
+}
+
 const extensions: List<Text> = ["jpg", "jpeg", "jfif", "png", "gif", "webp"]
 
 // A name with no product can still give its copies a color.
@@ -58,7 +63,7 @@ fn split_path(path: Str) -> List<Text> {
 fn Vocabulary.take_codes(self, edit name: List<Text>) -> Reading {
   claim every meaning in result.meanings { meaning is not :view(_) }
 
-  var reading = Reading {}
+  var reading = Reading {}, taken = List<Subject>()
   for start in 0..name.size {
     (end, code) = @longest_code(name, start) else continue
 
@@ -67,6 +72,8 @@ fn Vocabulary.take_codes(self, edit name: List<Text>) -> Reading {
       continue
     }
 
+    if may_number_a_copy(name, start) and not taken.has(code) { reading.code_or_copy = name[start] }
+    taken.push_unique(code)
     reading.products.push_unique(code.product)
     if code.color is some(color) { reading.meanings.push(:color(color)) }
     if code.size is some(size) { reading.meanings.push(:size(size)) }
@@ -211,8 +218,7 @@ fn Vocabulary.unknown_sku(
 ) -> Text? {
   for at, word in name {
     if not words.is_number(word) or spans.any(span => span.gives_meaning_to_number(at)) { continue }
-    is_bracketed = name.get(at - 1) == "("
-    if product.sku_digits.has(word.size) and not is_bracketed { return word }
+    if product.sku_digits.has(word.size) and not may_number_a_copy(name, at) { return word }
     if @find_suffix(written[..at], product.sku_stems) is some(start) {
       return written[start..at + 1].filter(each => each != "(").join(" ")
     }

@@ -9,6 +9,7 @@ pub data Reading {
   meanings: List<Meaning> = [],
   unknown_words: List<Text> = [],
   unknown_sku: Text? = none,
+  code_or_copy: Text? = none,  // A code that may just be the number of a copy.
 }
 
 pub type Unclear =
@@ -17,6 +18,7 @@ pub type Unclear =
   | conflict(Meaning, Meaning)
   | unknown_words(List<Text>)
   | unknown_sku(Text)
+  | code_or_copy(Text)
 
 spec fn contradict(first: Meaning, second: Meaning) -> Bool {
   match (first, second) {
@@ -33,6 +35,7 @@ pub spec fn Reading.is_clear(self) -> Bool {
     and (every product in @products { product == @products[0] })
     and @unknown_words.is_empty()
     and @unknown_sku is none
+    and @code_or_copy is none
     and every first in @meanings {
       every second in @meanings { not contradict(first, second) }
     }
@@ -72,6 +75,7 @@ pub fn Reading.subject(self) -> Subject {
 
   if not @unknown_words.is_empty() { fail Unclear.unknown_words(@unknown_words) }
   if @unknown_sku is some(sku) { fail Unclear.unknown_sku(sku) }
+  if @code_or_copy is some(number) { fail Unclear.code_or_copy(number) }
   var subject = Subject { product }
   for at, meaning in @meanings {
     invariant subject.product == product and sums_up(subject, @meanings[..at])
@@ -137,5 +141,6 @@ pub fn Unclear.explain(self, synonyms: Synonyms) -> Text {
       "names both {synonyms.describe(first)} and {synonyms.describe(second)}"
     :unknown_words(unknown) => "not in the synonym list: {unknown.join(", ")}"
     :unknown_sku(sku) => "looks like a SKU that isn't in the catalog: {sku}"
+    :code_or_copy(number) => "({number}) may be a code, or the number of a copy"
   }
 }
