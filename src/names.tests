@@ -217,6 +217,20 @@ test "a number that's part of a size, or of what's before it, isn't guessed at" 
   expect reading("LP1 2/XL.jpg") == "LP1|2|xl|0"
 }
 
+test "a code doesn't take a word from a color or a size unnoticed" {
+  expect reading("rose gold/Rose depan.jpg", shop_of(["A,Rose,Gold,", "B,Rose,Rose Gold,"]))
+    == "names both the color rose gold and the color gold"
+  expect reading("medium blue K1.jpg", shop_of(["BLUE-K1,K1,Blue,M", "B,K1,Medium Blue,M"]))
+    == "names both the color blue and the color medium blue"
+  expect reading("KM2 3XL merah.jpg", shop_of(["A,KM2,Red,3XL", "B,KM2-3,Red,XL"]))
+    == "names both the size 3 xl and the size xl"
+}
+
+test "a number isn't read twice in a shop that has no XL" {
+  expect reading("K detail 2 XL.jpg", shop_of(["A,K,Red,2XL"])) == "not in the synonym list: xl"
+  expect reading("K-2-XL.jpg", shop_of(["A,K,2,2XL"])) == "not in the synonym list: xl"
+}
+
 test "an unknown or contradictory name isn't guessed at" {
   expect reading("KM2 marun tua depan.jpg") == "not in the synonym list: marun, tua"
   expect reading("KM2 red biru.jpg") == "names both the color red and the color blue"
