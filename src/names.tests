@@ -231,6 +231,46 @@ test "a number isn't read twice in a shop that has no XL" {
   expect reading("K-2-XL.jpg", shop_of(["A,K,2,2XL"])) == "not in the synonym list: xl"
 }
 
+fn orders_of(parts: [Text]) -> List<List<Text>> {
+  if parts.is_empty() { return [[]] }
+  var orders = List<List<Text>>()
+  for rest in orders_of(parts[1..]) {
+    for at in 0..=rest.size { orders.push(rest[..at] + [parts[0]] + rest[at..]) }
+  }
+
+  orders
+}
+
+test "where codes, colors, sizes and views share words, a name is read as meant or set aside" {
+  products: List<Text> = ["ROSE", "DENIM", "GAMIS", "GAMIS ROSE", "KM2", "KM2-3"]
+  colors: List<Text> = ["gold", "rose gold", "blue", "blue denim"]
+  sizes: List<Text> = each(["XL", "2XL", "3XL"], ["2XL", "3XL"])
+  var rows = List<Text>()
+  for product in products {
+    for color in colors {
+      for size in sizes { rows.push("V{rows.size},{product},{color},{size}") }
+    }
+  }
+
+  list = synonyms.parse(synonym_list)
+  shop = catalog.parse(shop_of(rows), list)
+  vocabulary = Vocabulary { catalog: shop, synonyms: list }
+  (product, color, size) = (each(products), each(colors), each("xl", "2 xl", "3 xl"))
+  meant = Subject { product, color, size, view: 2 }
+  parts: List<Text> = [product, color, size, "detail 2"]
+  for order in orders_of(parts) {
+    for separator in [" ", "/"] {
+      subject = vocabulary.read_name(order.join(separator)).subject() catch _ { continue }
+      expect subject == meant
+    }
+  }
+
+  // Folders keep the parts apart, so there's always a way to name a variant.
+  if shop.sizes.has(size) {
+    expect vocabulary.read_name(parts.join("/")).subject() == meant
+  }
+}
+
 test "an unknown or contradictory name isn't guessed at" {
   expect reading("KM2 marun tua depan.jpg") == "not in the synonym list: marun, tua"
   expect reading("KM2 red biru.jpg") == "names both the color red and the color blue"
