@@ -40,10 +40,10 @@ pub fn Vocabulary.read_name(self, path: Str) -> Reading {
   }
 
   spans = @find_spans(name, 0, name.size, product)
-  reading.unknown_words = @unknown_words(written, name, spans, product)
   settled = spans.filter(span => not spans.any(other => other.contests(span)))
   visible = spans.filter(span => not settled.any(other => other.hides(span)))
   for span in visible { reading.meanings.push(span.meaning) }
+  reading.unknown_words = @unknown_words(written, name, settled, product)
   reading.unknown_sku = @unknown_sku(written, name, spans, product)
     else @partial_sku(written, visible, reading.meanings, product)
   reading
@@ -77,18 +77,36 @@ fn Vocabulary.take_codes(self, edit name: List<Text>) -> Reading {
     reading.products.push_unique(code.product)
     if code.color is some(color) { reading.meanings.push(:color(color)) }
     if code.size is some(size) { reading.meanings.push(:size(size)) }
-
-    // "KM01 2XL" names that size, even though it begins with the SKU KM01-2.
-    if code.color is not none or code.size is not none {
-      for span in @spans_over(name, end - 1, @catalog.products[code.product]) {
-        if span.meaning is :size(_) and span.crosses(end) { reading.meanings.push(span.meaning) }
-      }
+    for span in @spans_cut_by(name, start, end, code) {
+      if span.meaning is :color(_) | :size(_) { reading.meanings.push(span.meaning) }
     }
 
     for at in start..end { name[at] = boundary }
   }
 
   reading
+}
+
+// Returns the phrases that the code in `start..end` may have taken words from. "KM2 3XL" may name
+// that size even if KM2-3 is a code, but "KM2 XL" can't name 2XL, since KM alone isn't one.
+fn Vocabulary.spans_cut_by(
+  self,
+  name: [Text],
+  start: Size,
+  end: Size,
+  code: Subject,
+) -> List<Span> {
+  product = @catalog.products[code.product]
+  is_sku = code.color is not none or code.size is not none
+  before = @spans_over(name, start, product)
+    .filter(span => span.crosses(start) and @is_code_or_nothing(name, span.end, end))
+  after = @spans_over(name, end - 1, product)
+    .filter(span => span.crosses(end) and (is_sku or @is_code_or_nothing(name, start, span.start)))
+  before + after
+}
+
+fn Vocabulary.is_code_or_nothing(self, name: [Text], start: Size, end: Size) -> Bool {
+  start >= end or @catalog.codes.has(name[start..end].join(" "))
 }
 
 // Returns the end of the longest code that begins at `start`, and what it stands for.
