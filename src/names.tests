@@ -126,6 +126,20 @@ test "a fraction isn't dropped from a size" {
   expect reading(name) == "not in the synonym list: 41 5"
 }
 
+test "a fraction isn't dropped because it's a color or a size too" {
+  expect reading("RG 5.5.jpg", shop_of(["{each("A", "RG-5")},RG,Red,5"]))
+    == "not in the synonym list: 5 5"
+  expect reading("HD 7.7.jpg", shop_of(["A,HD,7,"])) == "not in the synonym list: 7 7"
+  expect reading("SP 41.5.jpg", shop_of(["A,SP,5,41"])) == "not in the synonym list: 41 5"
+}
+
+test "a number after a product's code, or after a color, needn't be a fraction" {
+  shop = shop_of(["A,HD7,7,5", "B,HD7,7,41"])
+  expect reading("HD7 7.jpg", shop) == "HD7|7||0"
+  expect reading("HD7 7 5.jpg", shop) == "HD7|7|5|0"
+  expect reading("HD7 41 7.jpg", shop) == "HD7|7|41|0"
+}
+
 test "an ignored number isn't dropped from a size" {
   expect reading(each("BB 9.jpg", "BB (9).jpg")) == "BB|||0"
   expect reading("SP1 black 41.9.jpg") == "not in the synonym list: 41 9"
