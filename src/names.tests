@@ -140,6 +140,19 @@ test "a number after a product's code, or after a color, needn't be a fraction" 
   expect reading("HD7 41 7.jpg", shop) == "HD7|7|41|0"
 }
 
+test "a number with a fraction is read whole if it's listed, and otherwise set aside" {
+  is_color = each(true, false)
+  listed: List<Text> = ["1", "2", "3", "4", "5", "6", "7", "8", "4.4", "6.5"]
+  shop = shop_of(listed.map(own => if is_color { "V{own},K,{own}," } else { "V{own},K,,{own}" }))
+  (whole, fraction) = (each(1..9), each(1..9))
+  answer = reading("K {whole}.{fraction}.jpg", shop)
+  if listed.has("{whole}.{fraction}") {
+    expect answer == if is_color { "K|{whole} {fraction}||0" } else { "K||{whole} {fraction}|0" }
+  } else {
+    expect not answer.contains("|")
+  }
+}
+
 test "an ignored number isn't dropped from a size" {
   expect reading(each("BB 9.jpg", "BB (9).jpg")) == "BB|||0"
   expect reading("SP1 black 41.9.jpg") == "not in the synonym list: 41 9"
