@@ -42,8 +42,12 @@ pub fn Vocabulary.read_name(self, path: Str) -> Reading {
   spans = @find_spans(name, 0, name.size, product)
   settled = spans.filter(span => not spans.any(other => other.contests(span)))
   visible = spans.filter(span => not settled.any(other => other.hides(span)))
-  for span in visible { reading.meanings.push(span.meaning) }
   reading.unknown_words = @unknown_words(written, name, settled, product)
+  for number in @fractions(written, visible, reading.meanings, product) {
+    reading.unknown_words.push_unique(number)
+  }
+
+  for span in visible { reading.meanings.push(span.meaning) }
   reading.unknown_sku = @unknown_sku(written, name, spans, product)
     else @partial_sku(written, visible, reading.meanings, product)
   reading
@@ -297,4 +301,31 @@ fn Vocabulary.longer_size(
     and @spans_over(written, at - 1, product)
       .any(span => span.end == at and span.meaning is :size(_))
   if follows_size { "{written[at - 1]} {written[at]}" } else { none }
+}
+
+// Returns the numbers whose two halves each mean something, and don't contradict each other, as
+// with 7.7 and the color 7, or 41.5 and the color 5. `in_skus` is what the name's SKUs stand for.
+fn Vocabulary.fractions(
+  self,
+  written: [Text],
+  spans: [Span],
+  in_skus: [Meaning],
+  product: Product,
+) -> List<Text> {
+  var found = List<Text>()
+  for span in spans {
+    at = span.start
+    digit = written[at]
+    if at == 0 or span.end > at + 1 or digit.size > 1 or not words.is_number(digit) { continue }
+    if not words.is_number(written[at - 1]) { continue }
+    for whole in @spans_over(written, at - 1, product) {
+      // The 7 that ends the code HD7 isn't a color.
+      if whole.end > at or not (spans.has(whole) or in_skus.has(whole.meaning)) { continue }
+      is_repeat = whole.meaning is :color(_) | :size(_) and whole.meaning == span.meaning
+      is_half = whole.meaning is :size(_) and digit == "5"
+      if is_repeat or is_half { found.push("{written[at - 1]} {digit}") }
+    }
+  }
+
+  found
 }
