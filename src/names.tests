@@ -196,6 +196,10 @@ test "however SKUs write a color, the start of one is read as that color or is s
   }
 }
 
+test "an unlisted product isn't taken for a shot of a listed one" {
+  expect reading("KM2-4 merah.jpg") == "looks like a code that isn't in the catalog: km 2 4"
+}
+
 test "a number that can't make a SKU still counts shots" {
   expect reading(each("KM01-1 2.jpg", "KM01 merah 2.jpg", "3 KM01-1 (2).jpg")) == "KM01|red||0"
   expect reading("SP1 2.jpg") == "SP1|||0"
