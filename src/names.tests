@@ -200,6 +200,17 @@ test "an unlisted product isn't taken for a shot of a listed one" {
   expect reading("KM2-4 merah.jpg") == "looks like a code that isn't in the catalog: km 2 4"
 }
 
+test "in a numbered family of products, a photo goes to its own product or to none" {
+  base = each("KM2", "GAMIS", "1001")
+  (opening, closing) = each(("-", ""), (" 0", ""), (" (", ")"), (" 2-", ""))
+  family = [3, 4, 9, 15].map(number => "{base}{opening}{number}{closing}")
+  shop = shop_of(["A,{base},Red,", "B,{family[0]},Red,"])
+  code = each(family)
+  name = each("{code} merah", "merah/{code}")
+  expect is_read_or_set_aside(name, shop, "{code}|")
+  expect reading("{base} merah 2", shop) == "{base}|red||0"
+}
+
 test "a number that can't make a SKU still counts shots" {
   expect reading(each("KM01-1 2.jpg", "KM01 merah 2.jpg", "3 KM01-1 (2).jpg")) == "KM01|red||0"
   expect reading("SP1 2.jpg") == "SP1|||0"
