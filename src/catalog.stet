@@ -29,6 +29,8 @@ pub type Catalog {
   pub readonly products: Map<Text, Product> = Map(),
   // What each product code and SKU stands for in a photo's name.
   pub readonly codes: Map<Phrase, Subject> = Map(),
+  // What comes before each number in a product's code, as "km 2" does in KM2-3.
+  pub readonly product_stems: Set<Phrase> = Set(),
   // The colors and sizes of all the products.
   pub readonly colors: Set<Phrase> = Set(),
   pub readonly sizes: Set<Phrase> = Set(),
@@ -134,6 +136,10 @@ fn Catalog.add(edit self, variant: Variant, entry: Entry, synonyms: Synonyms) {
 
   for code in product_codes {
     @add_code(code, Subject { product: variant.product }, entry.row)
+    parts = code.words().list()
+    for at in 1..parts.size {
+      if words.is_number(parts[at]) { @product_stems.add(parts[..at].join(" ")) }
+    }
   }
 
   for code in sku_codes {

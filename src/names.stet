@@ -48,7 +48,7 @@ pub fn Vocabulary.read_name(self, path: Str) -> Reading {
   }
 
   for span in visible { reading.meanings.push(span.meaning) }
-  reading.unknown_sku = @unknown_sku(written, name, spans, product)
+  reading.unknown_code = @unknown_code(written, name, spans, product)
     else @partial_sku(written, visible, reading.meanings, product)
   reading
 }
@@ -231,7 +231,7 @@ fn Vocabulary.unknown_words(
 }
 
 // With the SKUs KM01-1 and KM01-2, the 3 of "KM01-3" or "KM01/3" may stand for a third color.
-fn Vocabulary.unknown_sku(
+fn Vocabulary.unknown_code(
   self,
   written: [Text],
   name: [Text],
@@ -241,12 +241,21 @@ fn Vocabulary.unknown_sku(
   for at, word in name {
     if not words.is_number(word) or spans.any(span => span.gives_meaning_to_number(at)) { continue }
     if product.sku_digits.has(word.size) and not may_number_a_copy(name, at) { return word }
-    if @find_suffix(written[..at], product.sku_stems) is some(start) {
+    stem = @find_suffix(written[..at], product.sku_stems) else @product_stem(written, name, at)
+    if stem is some(start) {
       return written[start..at + 1].filter(each => each != "(").join(" ")
     }
   }
 
   none
+}
+
+// With the products KM2 and KM2-3, "KM2-4" may be a third, but "KM2/4" is a shot in KM2's folder.
+// Returns the start of the code that the number at `at` may continue.
+fn Vocabulary.product_stem(self, written: [Text], name: [Text], at: Size) -> Size? {
+  start = try @find_suffix(written[..at], @catalog.product_stems)
+  was_taken_as_code = name[start] != written[start]
+  if was_taken_as_code and written[at - 1] != boundary { start } else { none }
 }
 
 // With the SKU K-M-XL, the M of "K-M" may stand for merah, unless the name has a color already.
@@ -268,7 +277,7 @@ fn Vocabulary.partial_sku(
   none
 }
 
-// If the words end with one of these parts of SKUs, returns where it begins.
+// If the words end with one of these parts of codes, returns where it begins.
 fn Vocabulary.find_suffix(self, written: [Text], parts: Set<Text>) -> Size? {
   // A folder may end after each word.
   for start in reverse max(written.size - 2 * @most_words(), 0)..written.size {

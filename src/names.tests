@@ -101,7 +101,7 @@ test "a word with two meanings is read for its product" {
 }
 
 test "a number counts shots only if it can't be a color or a size" {
-  expect reading("KM2 2.jpg") == "KM2|||0"
+  expect reading("KM2 2.jpg", shop_of(["A,KM2,Red,2XL", "B,LP1,2,2"])) == "KM2|||0"
   expect reading(each("LP1 2.jpg", "LP1 (2).jpg")) == "LP1|2||0"
   expect reading("LP1 7.jpg") == "not in the synonym list: 7"
   expect reading("KM2 5XL.jpg") == "not in the synonym list: 5 xl"
@@ -167,7 +167,7 @@ test "the synonym list can give a product numbered colors and sizes" {
 }
 
 test "a number that could make a SKU isn't skipped" {
-  unlisted = "looks like a SKU that isn't in the catalog:"
+  unlisted = "looks like a code that isn't in the catalog:"
   expect reading(each("KM01-3.jpg", "KM01 3 back.jpg", "KM01/KM01_3 (2).jpg"))
     == "{unlisted} km 01 3"
   expect reading("KM01-9.jpg") == "{unlisted} km 01 9"
@@ -179,7 +179,7 @@ test "a number that could make a SKU isn't skipped" {
 test "a letter that stands for a color in a SKU isn't taken for a size" {
   shop = shop_of(["K-M-XL,K,Merah,XL", "K-B-M,K,Biru,M"])
   expect reading(each("K-M.jpg", "K-M-M.jpg"), shop)
-    == "looks like a SKU that isn't in the catalog: k m"
+    == "looks like a code that isn't in the catalog: k m"
   expect reading("M K.jpg", shop) == "K||m|0"
   expect reading("K M biru.jpg", shop) == "K|blue|m|0"
   expect reading("K-M.jpg", shop_of(["K-M-B,K,Biru,{each("M", "Medium")}"])) == "K||m|0"
@@ -198,6 +198,7 @@ test "however SKUs write a color, the start of one is read as that color or is s
 
 test "an unlisted product isn't taken for a shot of a listed one" {
   expect reading("KM2-4 merah.jpg") == "looks like a code that isn't in the catalog: km 2 4"
+  expect reading("K M 2.jpg", shop_of(["A,K,Red,M", "B,M100,Red,M"])) == "K||m|0"
 }
 
 test "in a numbered family of products, a photo goes to its own product or to none" {
@@ -218,7 +219,7 @@ test "a number that can't make a SKU still counts shots" {
 
 test "a number in brackets is part of a code only if the catalog writes it so" {
   expect reading(each("TS (2).jpg", "TS-2.jpg", "TS(2) (1).jpg")) == "TS|blue||0"
-  expect reading("TS (3).jpg") == "looks like a SKU that isn't in the catalog: ts 3"
+  expect reading("TS (3).jpg") == "looks like a code that isn't in the catalog: ts 3"
   expect reading(each("KM01 (2).jpg", "KM01 (1) (2).jpg", "KM01(2)/(1).jpg")) == "KM01|||0"
   expect reading(each("KM01 (2) belakang.jpg", "KM01 (3)/belakang.jpg")) == "KM01|||1"
   expect reading("KM2 (3) back.jpg") == "KM2|||1"
@@ -226,7 +227,7 @@ test "a number in brackets is part of a code only if the catalog writes it so" {
 }
 
 test "an unlisted barcode in brackets isn't taken for a copy's number" {
-  expect reading("KM2 (8990003).jpg") == "looks like a SKU that isn't in the catalog: 8990003"
+  expect reading("KM2 (8990003).jpg") == "looks like a code that isn't in the catalog: 8990003"
   expect reading("KM2 (8990001).jpg") == "KM2|pink|2 xl|0"
 }
 
@@ -351,7 +352,7 @@ test "whatever surrounds biru, blue is found, with or without a product" (around
 
 test "a very long name is read in good time" {
   set_time_limit(20s)
-  expect reading("KM2 {each("KM2 ", "1 ", "merah ", "KM2-MERAH ").repeat(1000)}")
+  expect reading("KM2/{each("KM2 ", "1 ", "merah ", "KM2-MERAH ").repeat(1000)}")
     .starts_with("KM2|")
 }
 

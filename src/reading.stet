@@ -8,7 +8,7 @@ pub data Reading {
   products: List<Text> = [],
   meanings: List<Meaning> = [],
   unknown_words: List<Text> = [],
-  unknown_sku: Text? = none,
+  unknown_code: Text? = none,
   code_or_copy: Text? = none,  // A code that may just be the number of a copy.
 }
 
@@ -17,7 +17,7 @@ pub type Unclear =
   | two_products(Text, Text)
   | conflict(Meaning, Meaning)
   | unknown_words(List<Text>)
-  | unknown_sku(Text)
+  | unknown_code(Text)
   | code_or_copy(Text)
 
 spec fn contradict(first: Meaning, second: Meaning) -> Bool {
@@ -34,7 +34,7 @@ pub spec fn Reading.is_clear(self) -> Bool {
   @products.size > 0
     and (every product in @products { product == @products[0] })
     and @unknown_words.is_empty()
-    and @unknown_sku is none
+    and @unknown_code is none
     and @code_or_copy is none
     and every first in @meanings {
       every second in @meanings { not contradict(first, second) }
@@ -74,7 +74,7 @@ pub fn Reading.subject(self) -> Subject {
   }
 
   if not @unknown_words.is_empty() { fail Unclear.unknown_words(@unknown_words) }
-  if @unknown_sku is some(sku) { fail Unclear.unknown_sku(sku) }
+  if @unknown_code is some(code) { fail Unclear.unknown_code(code) }
   if @code_or_copy is some(number) { fail Unclear.code_or_copy(number) }
   var subject = Subject { product }
   for at, meaning in @meanings {
@@ -140,7 +140,7 @@ pub fn Unclear.explain(self, synonyms: Synonyms) -> Text {
     :conflict(first, second) =>
       "names both {synonyms.describe(first)} and {synonyms.describe(second)}"
     :unknown_words(unknown) => "not in the synonym list: {unknown.join(", ")}"
-    :unknown_sku(sku) => "looks like a SKU that isn't in the catalog: {sku}"
+    :unknown_code(code) => "looks like a code that isn't in the catalog: {code}"
     :code_or_copy(number) => "({number}) may be a code, or the number of a copy"
   }
 }
