@@ -13,6 +13,10 @@ test "main is the first view, and the others keep their order" {
   expect parse("").views == ["main"]
 }
 
+test "a later row can add to the main view under another name" {
+  expect parse("view,depan,main\nview,depan,muka\n").meanings.get("muka") == :view(0)
+}
+
 test "rows of any length can be separated by semicolons" {
   expect parse("view;back\ncolor;red;merah;mrh\n").meanings.get("mrh") == :color("red")
 }
