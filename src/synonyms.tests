@@ -17,6 +17,18 @@ test "a later row can add to the main view under another name" {
   expect parse("view,depan,main\nview,depan,muka\n").meanings.get("muka") == :view(0)
 }
 
+test "two rows that start alike mean what one row with all their words does" {
+  start = "{each(Kind.all).name},{each("a", "main")}"
+  (first, second) = (each("b", "main"), each("c", "main"))
+  (one, two) = ("{start},{first},{second}\n", "{start},{first}\n{start},{second}\n")
+  whole = parse(one) catch _ {
+    expect parse(two) fails sheet.Problem { .. }
+    return
+  }
+
+  expect parse(two) == whole
+}
+
 test "rows of any length can be separated by semicolons" {
   expect parse("view;back\ncolor;red;merah;mrh\n").meanings.get("mrh") == :color("red")
 }
