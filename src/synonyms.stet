@@ -26,19 +26,24 @@ pub spec fn has_slot(meaning: Meaning, slot_count: Int) -> Bool {
 pub fn parse(text: Str) -> Synonyms {
   var synonyms = Synonyms { meanings: Map(), views: ["main"] }
   synonyms.meanings["main"] = :view(main_slot)
-  for row in sheet.rows(text) { synonyms.add(row) }
+  rows = sheet.rows(text)
+  main_names = rows.map(phrases_in).filter(each => each.has("main")).map(each => each[0])
+  for row in rows { synonyms.add(row, main_names) }
   synonyms
 }
 
-fn Synonyms.add(edit self, row: Row) {
+fn phrases_in(row: Row) -> List<Phrase> { row.cells[1..].filter_map(cell => words.phrase(cell)) }
+
+// A view's row is for the main view if it starts with one of `main_names`.
+fn Synonyms.add(edit self, row: Row, main_names: [Phrase]) {
   kind = Kind.from_name(row.cells[0].lower_ascii())
     else fail row.problem("a row starts with color, size, view or ignore, not \"{row.cells[0]}\"")
-  phrases = row.cells[1..].filter_map(cell => words.phrase(cell))
+  phrases = phrases_in(row)
   first = phrases.first() else fail row.problem("there are no words after \"{kind.name}\"")
   meaning: Meaning = match kind {
     :color => :color(first)
     :size => :size(first)
-    :view => :view(if phrases.has("main") { main_slot } else { @find_or_add_view(first) })
+    :view => :view(if main_names.has(first) { main_slot } else { @find_or_add_view(first) })
     :ignore => :ignored
   }
 
