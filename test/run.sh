@@ -45,3 +45,8 @@ refused stage --approve any --out linked/upload
 cmp catalog.csv catalog.before
 [ ! -e photos/page.html ]
 [ ! -e photos/upload ]
+
+# That includes a link to a file that doesn't exist yet.
+ln -s photos/new.html new.html
+refused preview --html new.html
+[ ! -e photos/new.html ]
