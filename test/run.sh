@@ -46,7 +46,12 @@ cmp catalog.csv catalog.before
 [ ! -e photos/page.html ]
 [ ! -e photos/upload ]
 
-# That includes a link to a file that doesn't exist yet.
-ln -s photos/new.html new.html
-refused preview --html new.html
-[ ! -e photos/new.html ]
+# However a link leads there, and whether or not its target exists, the photos stay as they are.
+ls -lAR photos > photos.before
+ln -s photos/new.html hop
+for target in photos/new.html "$PWD/photos/new.html" linked/new.html hop photos/K1-belakang.jpg; do
+  ln -sfn "$target" output
+  refused preview --html output
+  refused stage --approve any --out output
+done
+ls -lAR photos | cmp - photos.before
