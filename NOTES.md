@@ -37,6 +37,7 @@
 - Pictures are JPEG, PNG, GIF or WebP by their first bytes, which also decide the staged file's extension.
 - Names that start with a dot are skipped silently. Links and special files are listed as unused. A file that can't be read stops the run.
 - Staged pictures are numbered without holes. Only a gap at `main` holds a variant back, and `stage` refuses if every variant is held back.
+- An output that's a broken link is refused.
 - The approval code covers the staged paths and contents, so it outlasts changes that don't affect them.
 - The page links to the photos by their full paths, so it works only where those paths do.
 - A synonym list is refused if it gives a word two meanings. Rows of one kind that start with the same word add up.

@@ -71,6 +71,17 @@ fn print(text: Str) {
 
 // The next run would take an output in the photo folder for something that a seller sent.
 fn check_output(output: cli.File, options: Options) {
+  // A save follows a link to a file that doesn't exist yet, but is_within doesn't.
+  is_broken_link = (io.exists(output.path()) and io.stat(output.path()) is none) catch e {
+    fail Failure.bad_input(e.unquoted())
+  }
+
+  if is_broken_link {
+    fail Failure.refused(
+      "{output.text()} is a broken link, so what writing it would change is unknown"
+    )
+  }
+
   for input in [options.photos, options.catalog, options.synonyms] {
     overlaps = io.is_within(output.path(), input.path()) catch e {
       fail Failure.bad_input(e.unquoted())
