@@ -4,16 +4,23 @@
 - **Should a photo with an unknown word in its name be used?** It isn't, since the word could be a color that the synonym list lacks. The preview lists such words, for staff to define or ignore.
 - **Is a photo that names no view a main picture?** It is, so `KM01-merah.jpg` is enough to release the red variants.
 - **What if the same contents arrive under two colors of a product?** One name may be wrong, so neither is used. That also stops a size chart that was copied for each color: keep one copy, with no color in its name.
-- **Does a color named under one product restrict a copy under another?** It doesn't, since products name their colors differently and share size charts.
+- **Does a color named under one product restrict a copy under another?** It doesn't, since products name their colors differently, and share size charts and photos of outfits. So if `KM01.jpg` is a copy of `KM02 merah.jpg`, it appears under the blue KM01.
 - **Does a copy that names no product count?** Only a known color in its name does. So `merah/IMG_2041.jpg` stops a copy called `KM01.jpg` or `KM01 biru.jpg`, but `marun/IMG_2041.jpg` doesn't while `marun` is unknown.
-- **Is `KM01 biru.jpg` used while `KM01 baru.jpg` has the same contents?** It isn't, since the unknown word could be another color. `KM01 biru baru.jpg` wouldn't stop it.
+- **Is `KM01 biru.jpg` used while `KM01 baru.jpg` has the same contents?** It isn't, since the unknown word could be another color. `KM01 biru baru.jpg` wouldn't stop it, and nor would `KM01 biru tua.jpg` until dark blue is listed.
 - **When is a number a size that the product lacks, and when does it count shots?** If the product has numbered sizes, it's taken for a size, and the photo is set aside, unless it's one digit and under half of each size, or over ten times each. With the sizes 40 and 41, `SP1 42` is set aside, and `SP1 2` and `IMG_2041 SP1` are shared. So a US size 9 among European sizes would pass for a shot.
+- **Is `IMG_2041.jpg` a photo of the product or SKU 2041?** It is, once `img` is ignored, since `foto 2041.jpg` would be. A shop whose codes are numbers shouldn't ignore `img`. The alternative is a new kind of row, for words that come before a camera's counter.
+- **What if a variant's SKU is just its product's code?** The code means the product, so with the red SKU `KM01` and the blue `KM01-B`, `KM01.jpg` appears under both. The alternative is to refuse that catalog.
+- **Is `KM01 warna 2.jpg` the SKU `KM01-2`?** It isn't. With a word between them the 2 counts shots, so the photo is shared across colors. The alternative is to set aside all of that product's numbered shots.
+- **With the shade or size 2, is `LP1 (2).jpg` that variant or a second copy?** It's the variant. But `LP1 detail 2.jpg` is the view `detail 2`, if that's listed, for every shade. The alternative is to set both aside.
+- **With the products `K1` and `K1-L`, is `K1 L.jpg` the size L?** It isn't, since the longest code wins, or `K1-L` would have no name. `K1/L.jpg` is the size.
+- **Does `+` count in a name?** It doesn't, so `S21+.jpg` is a photo of `S21`, and a catalog with both is refused. The alternative is to read it as a word, though downloads also write it for a space.
+- **Should a picture be kept for the view that its copy names?** It isn't, since slots are filled in order. If `K1 1.jpg` is a copy of `K1 belakang.jpg`, it's the main picture and the back is a gap, even though `K1 2.jpg` could have been main.
 - **Is a color or a size more specific?** A color, since it changes more of what a buyer sees.
 
 ## Rules that must always hold
 1. A picture naming one color never appears under another, even through a copy that names the same product or none, and even if the rest of its own name is unclear.
 2. A picture appears only under the product, size and view that it names.
-3. A specific picture beats a general one for the same slot, and no slot is left empty that a picture could fill.
+3. A specific picture beats a general one for the same slot, and no slot is left empty that a picture could fill, unless an earlier slot shows that picture.
 4. No gallery shows the same contents twice.
 5. A variant without a main picture gets no upload folder, and every other variant gets one.
 6. Upload folders hold just what staff previewed, and appear complete or not at all.

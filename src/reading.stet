@@ -29,7 +29,7 @@ spec fn contradict(first: Meaning, second: Meaning) -> Bool {
   }
 }
 
-// The name has one product, nothing unknown, and at most one color, one size and one view.
+// The name has one product, nothing unknown or doubtful, and at most one color, size and view.
 pub spec fn Reading.is_clear(self) -> Bool {
   @products.size > 0
     and (every product in @products { product == @products[0] })
