@@ -274,3 +274,83 @@ test "the web page has each picture where the printed preview does" (heap: Heap)
     }
   })
 }
+
+// Previews a catalog with these rows. No two of the photos have the same contents.
+fn check_preview(rows: [Text], photos: [Text], expected: CommandResult, more_synonyms: Str = "") {
+  synonym_list = "view,main,depan\nview,back,belakang\ncolor,red,merah\ncolor,blue,biru\n"
+  scenarios.run(main, autostart: false, () => {
+    write_file("catalog.csv", "sku,product,color,size\n{rows.join("\n")}\n")
+    write_file("synonyms.csv", "{synonym_list}{more_synonyms}")
+    for index, name in photos {
+      write_file("photos/{name}", "GIF89a picture number {index + 1}")
+    }
+
+    expect run_command("preview {inputs}") == expected
+  })
+}
+
+test "a red SKU that's also the product's code doesn't release blue" with scenarios {
+  rows: List<Text> = ["KM01,KM01,merah,M", "KM01-RL,KM01,merah,L", "KM01-B,KM01,biru,M"]
+  photos: List<Text> = ["KM01.jpg"]
+  expected = """
+    KM01 (merah, M): ready
+      main  KM01.jpg
+      back  (gap)
+
+    KM01-RL (merah, L): ready
+      main  KM01.jpg
+      back  (gap)
+
+    KM01-B (biru, M): HELD BACK
+      main  (gap)
+      back  (gap)
+
+    Held back, with no main picture
+      KM01-B (biru, M)
+
+    2 variants ready (2 with gaps), 1 held back, 0 files unused.
+    Approval code: 16ec6a9fd3d88cb8
+
+    """
+  check_preview(rows, photos, CommandResult { stdout: expected })
+}
+
+test "such a code gives way to a color or another SKU, and other products still share"
+    with scenarios {
+  rows: List<Text> = [
+    "KM01,KM01,merah,", "KM01-B,KM01,biru,", "TS7,TS7,,", "TS7-R,TS7,merah,", "TS7-B,TS7,biru,",
+  ]
+  photos: List<Text> = [
+    "KM01.jpg",
+    "KM01 belakang.jpg",
+    "KM01/KM01-B.jpg",
+    "KM01 biru belakang.jpg",
+    "TS7.jpg",
+  ]
+  expected = """
+    KM01 (merah): ready
+      main  KM01.jpg
+      back  KM01 belakang.jpg
+
+    KM01-B (biru): ready
+      main  KM01/KM01-B.jpg
+      back  KM01 biru belakang.jpg
+
+    TS7: ready
+      main  TS7.jpg
+      back  (gap)
+
+    TS7-R (merah): ready
+      main  TS7.jpg
+      back  (gap)
+
+    TS7-B (biru): ready
+      main  TS7.jpg
+      back  (gap)
+
+    5 variants ready (3 with gaps), 0 held back, 0 files unused.
+    Approval code: 9fbf6983def4d98b
+
+    """
+  check_preview(rows, photos, CommandResult { stdout: expected })
+}
