@@ -11,9 +11,9 @@ const catalog_rows = """
   """
 
 // Each picture is a name, and a number that stands for its contents.
-fn plan_of(pictures: [(Text, u8)]) -> Plan {
+fn plan_of(pictures: [(Text, u8)], shop: Str = catalog_rows) -> Plan {
   list = synonyms.parse(synonym_list)
-  rows = catalog.parse(catalog_rows, list)
+  rows = catalog.parse(shop, list)
   files =
     pictures.map(((name, contents)) => File { name, contents: :picture(:jpg, [contents; 32]) })
   Plan(Vocabulary { catalog: rows, synonyms: list }, files)
@@ -116,6 +116,12 @@ fn Shot.colors(self) -> Set<Color> {
   colors
 }
 
+// What the name counts as if K1 is also a red variant's SKU. An unknown word could be its color.
+fn Shot.with_red_code(self) -> Shot {
+  has_no_color = @colors().is_empty() and @flaw != :unknown_word
+  if has_no_color and not @is_other_product { Shot { ..self, color: :red } } else { self }
+}
+
 // Follows the rule in NOTES.md about copies with unclear names.
 fn Shot.is_usable(self, shots: [Shot]) -> Bool {
   unclear = shots.filter(other => other.flaw is not none and other.image == @image)
@@ -126,12 +132,13 @@ fn Shot.is_usable(self, shots: [Shot]) -> Bool {
 }
 
 // Follows the README's words: for each view, tries each kind of name from the most specific down.
-fn model_gallery(shots: [Shot], is_other_product: Bool, color: Color?, size: Fit?) -> List<Text> {
+// Returns the positions of the shots that are shown.
+fn model_gallery(shots: [Shot], is_other_product: Bool, color: Color?, size: Fit?) -> List<Int> {
   own = shots.filter(shot => shot.is_other_product == is_other_product)
   var barred =
     own.filter(shot => shot.color is not none and shot.color != color).map(shot => shot.image)
   levels: List<(Color?, Fit?)> = [(color, size), (color, none), (none, size), (none, none)]
-  var shown = List<Text>()
+  var shown = List<Int>()
   for view in View.all {
     var wanted = List<(Color?, Fit?, View?)>()
     for (named_color, named_size) in levels {
@@ -148,7 +155,7 @@ fn model_gallery(shots: [Shot], is_other_product: Bool, color: Color?, size: Fit
 
     index = matches.first() else continue
     barred.push(shots[index].image)
-    shown.push(shots[index].name(index))
+    shown.push(index)
   }
 
   shown
@@ -156,17 +163,21 @@ fn model_gallery(shots: [Shot], is_other_product: Bool, color: Color?, size: Fit
 
 test "the galleries match a plain model, and each photo is either shown or unused" (
   shots: List<Shot>,
+  code_is_red_sku: Bool,
 ) {
   var pictures = List<(Text, u8)>()
   for index, shot in reverse shots { pictures.push((shot.name(index), u8(Int(shot.image)))) }
-  plan = plan_of(pictures)
+  shop = catalog_rows.replace("A,", if code_is_red_sku { "K1," } else { "A," })
+  plan = plan_of(pictures, shop)
+  meant = shots.map(shot => if code_is_red_sku { shot.with_red_code() } else { shot })
   shown = plan.galleries.map(gallery => gallery.photos.map(photo => photo.name))
-  expect shown == [
-    model_gallery(shots, false, :red, :m),
-    model_gallery(shots, false, :red, :l),
-    model_gallery(shots, false, :blue, :m),
-    model_gallery(shots, true, none, none),
-  ]
+  expect shown
+    == [
+      model_gallery(meant, false, :red, :m),
+      model_gallery(meant, false, :red, :l),
+      model_gallery(meant, false, :blue, :m),
+      model_gallery(meant, true, none, none),
+    ].map(gallery => gallery.map(index => shots[index].name(index)))
   for (name, _) in pictures {
     expect shown.any(gallery => gallery.has(name)) != plan.unused.any(file => file.name == name)
   }
@@ -182,5 +193,27 @@ test "whatever else its names say, a picture is never under a color that one of 
   for gallery in plan_of(copies.map(name => (name, 1))).galleries {
     other_color = if gallery.variant.color == "red" { "blue" } else { "red" }
     if copies.any(name => name.contains(other_color)) { expect gallery.photos.is_empty() }
+  }
+}
+
+test "whatever a SKU is, a picture named after it is under its variant and no other color" {
+  variants: List<Text> = ["red,M", "red,L", "blue,M", "green,"]
+  (own, sku) = (each(0..variants.size), each("K1", "k-1", "K1-X", "K1-2", "X-K1", "8990001"))
+  var shop = "sku,product,color,size\nPLAIN,K1,,\n"
+  for at, variant in variants {
+    shop.add("{if at == own { sku } else { "V{at}" }},K1,{variant}\n")
+  }
+
+  name = each("{sku}", "{sku} back", "K1/{sku}", "side/{sku} (3)")
+  galleries = plan_of([(name, 1)], shop).galleries
+  named = galleries[own + 1]
+  expect named.photos.size == 1
+  for gallery in galleries {
+    if gallery.variant.color != named.variant.color { expect gallery.photos.is_empty() }
+  }
+
+  other = each("K1", "K1 M", "PLAIN", "K1 red", "K1 blue back", "K1 green")
+  for gallery in plan_of([(name, 1), (other, 1)], shop).galleries {
+    if gallery.variant.color != named.variant.color { expect gallery.photos.is_empty() }
   }
 }
