@@ -1,6 +1,7 @@
 # Notes
 
 ## Open questions
+- **With the red SKU `KM01`, does `KM01 marun.jpg` count as red while `marun` is unknown?** It doesn't, since the word could be a color, and rule 1 comes first. So it stops a copy called `KM01.jpg` or `KM01 merah.jpg`, as a name with an unlisted SKU does. The alternative would show that picture under red.
 - **Should a photo with an unknown word in its name be used?** It isn't, since the word could be a color that the synonym list lacks. The preview lists such words, for staff to define or ignore.
 - **Is a photo that names no view a main picture?** It is, so `KM01-merah.jpg` is enough to release the red variants.
 - **What if the same contents arrive under two colors of a product?** One name may be wrong, so neither is used. That also stops a size chart that was copied for each color: keep one copy, with no color in its name.
@@ -9,7 +10,6 @@
 - **Is `KM01 biru.jpg` used while `KM01 baru.jpg` has the same contents?** It isn't, since the unknown word could be another color. `KM01 biru baru.jpg` wouldn't stop it, and nor would `KM01 biru tua.jpg` until dark blue is listed.
 - **When is a number a size that the product lacks, and when does it count shots?** If the product has numbered sizes, it's taken for a size, and the photo is set aside, unless it's one digit and under half of each size, or over ten times each. With the sizes 40 and 41, `SP1 42` is set aside, and `SP1 2` and `IMG_2041 SP1` are shared. So a US size 9 among European sizes would pass for a shot.
 - **Is `IMG_2041.jpg` a photo of the product or SKU 2041?** It is, once `img` is ignored, since `foto 2041.jpg` would be. A shop whose codes are numbers shouldn't ignore `img`. The alternative is a new kind of row, for words that come before a camera's counter.
-- **What if a variant's SKU is just its product's code?** The code means the product, so with the red SKU `KM01` and the blue `KM01-B`, `KM01.jpg` appears under both. The alternative is to refuse that catalog.
 - **Is `KM01 warna 2.jpg` the SKU `KM01-2`?** It isn't. With a word between them the 2 counts shots, so the photo is shared across colors. The alternative is to set aside all of that product's numbered shots.
 - **With the shade or size 2, is `LP1 (2).jpg` that variant or a second copy?** It's the variant. But `LP1 detail 2.jpg` is the view `detail 2`, if that's listed, for every shade. The alternative is to set both aside.
 - **With the products `K1` and `K1-L`, is `K1 L.jpg` the size L?** It isn't, since the longest code wins, or `K1-L` would have no name. `K1/L.jpg` is the size.
@@ -25,6 +25,7 @@
 5. A variant without a main picture gets no upload folder, and every other variant gets one.
 6. Upload folders hold just what staff previewed, and appear complete or not at all.
 7. The sellers' photos, the catalog and the synonym list are never changed.
+8. A picture named after one color's SKU never appears under another color, even if that SKU is also the product's code.
 
 ## Other rules
 - Case and punctuation don't count in names, and a word ends where digits begin or end: `KM-01` is `km01`, but not `KM1`.
@@ -38,6 +39,7 @@
 - Nor is a number skipped where a product's code has one. With the products `KM2` and `KM2-3`, `KM2-4` and `KM2 1` are set aside, but `KM2/1`, `KM2 (1)` and `KM2 merah 1` count shots.
 - A name with no color is set aside if it spells the start of a SKU, and the last word of that would be read as a view, or as a size that isn't the SKU's. With the red SKU `K-M-XL`, `K-M` is set aside, and `K ukuran M` is shared.
 - A number in round brackets, anywhere in a name, isn't part of a longer phrase, or of a code unless the catalog has the brackets too: `KM01 (2) belakang` is the back of `KM01`. If that number is a whole code, and not a repeat, the name is set aside, since it may number a copy. With three digits or more it's taken for a code, listed or not.
+- A color that a name gets from a product's code, because that's also a SKU, counts for ranking and for copies as a written one does.
 - Of two equally specific main pictures, one that names the view wins. Any other tie goes to the first name in byte order.
 - A photo with no color isn't used while a copy of it has an unknown word, an unlisted SKU or a contradictory name. Nor is a photo with a color, if that copy names its product, unless the copy also names that color and no other.
 - Copies are files with the same bytes. A resized or re-saved photo is a different picture.

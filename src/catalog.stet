@@ -5,6 +5,8 @@ import ./synonyms { Synonyms }
 import ./words { Phrase }
 
 pub data Product {
+  codes: List<Phrase> = [],    // The ways to write its own code.
+  code_color: Phrase? = none,  // The color of the variant that has that code as its SKU.
   colors: Set<Phrase> = Set(),
   sizes: Set<Phrase> = Set(),
   has_numbered_colors: Bool = false,  // As a lipstick has shades 01 and 02.
@@ -15,6 +17,11 @@ pub data Product {
   sku_digits: Set<Int> = Set(),
   // Its SKUs up to each word that's neither a number nor their size, as "k m" is of K-M-XL.
   sku_starts: Set<Phrase> = Set(),
+}
+
+// Returns the color that the product's code names by itself, if there's another to tell it from.
+pub fn Product.implied_color(self) -> Phrase? {
+  if @colors.size > 1 { @code_color } else { none }
 }
 
 // Whether a number that isn't one of the product's sizes could be a size that it lacks. One that's
@@ -147,7 +154,8 @@ fn Catalog.add(edit self, variant: Variant, entry: Entry, synonyms: Synonyms) {
     @add_code(code, subject, entry.row)
   }
 
-  edit product = @products.get_or_insert(variant.product, Product {})
+  edit product = @products.get_or_insert(variant.product, Product { codes: product_codes })
+  if sku_code == product_code { product.code_color = variant.color }
   for code in sku_codes {
     product.add_sku_numbers(code, product_codes, entry.size)
     product.add_sku_starts(code, variant.size, synonyms)

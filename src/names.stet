@@ -50,7 +50,19 @@ pub fn Vocabulary.read_name(self, path: Str) -> Reading {
   for span in visible { reading.meanings.push(span.meaning) }
   reading.unknown_code = @unknown_code(written, name, spans, product)
     else @partial_sku(written, visible, reading.meanings, product)
+  for color in @implied_colors(reading) { reading.meanings.push(:color(color)) }
   reading
+}
+
+// If KM01 is also the red variant's SKU, it names red, unless the name has a color or another SKU.
+// An unknown word or code could be one, so "KM01 marun" mustn't let its copies appear under red.
+fn Vocabulary.implied_colors(self, reading: Reading) -> List<Text> {
+  may_say_otherwise = reading.meanings.any(meaning => meaning is :color(_))
+    or reading.has_sku
+    or not reading.unknown_words.is_empty()
+    or reading.unknown_code is not none
+  if may_say_otherwise { return [] }
+  reading.products.filter_map(code => @catalog.products[code].implied_color())
 }
 
 fn split_path(path: Str) -> List<Text> {
@@ -79,6 +91,8 @@ fn Vocabulary.take_codes(self, edit name: List<Text>) -> Reading {
     if may_number_a_copy(name, start) and not taken.has(code) { reading.code_or_copy = name[start] }
     taken.push_unique(code)
     reading.products.push_unique(code.product)
+    product_codes = @catalog.products[code.product].codes
+    if not product_codes.has(name[start..end].join(" ")) { reading.has_sku = true }
     if code.color is some(color) { reading.meanings.push(:color(color)) }
     if code.size is some(size) { reading.meanings.push(:size(size)) }
     for span in @spans_cut_by(name, start, end, code) {

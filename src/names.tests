@@ -87,6 +87,26 @@ test "a SKU names its color and size" {
   expect reading("8990001 biru.jpg") == "names both the color pink and the color blue"
 }
 
+test "a product's code that's a SKU too names that color, unless the name says otherwise" {
+  shop = shop_of(["k-1,K1,Red,M", "K1-B,K1,Blue,XL", "K1-ANY,K1,,", "K1-BIG,K1,,XL"])
+  expect reading(each("K1", "K1/K1 (2)"), shop) == "K1|red||0"
+  expect reading("K1 XL back", shop) == "K1|red|xl|1"
+  expect reading("biru/K1", shop) == "K1|blue||0"
+  expect reading("K1/K1-B", shop) == "K1|blue|xl|0"
+  expect reading(each("K1-ANY", "K1/K1-ANY", "K1-ANY/K1"), shop) == "K1|||0"
+  expect reading("K1/K1-BIG", shop) == "K1||xl|0"
+}
+
+test "that code names no color if the product has just one, or the variant has none" {
+  expect reading("K1", shop_of(["K1,K1,Red,M", "A,K1,{each("Merah", "")},XL"])) == "K1|||0"
+  expect reading("K1", shop_of(["K1,K1,,M", "A,K1,Red,M", "B,K1,Blue,M"])) == "K1|||0"
+}
+
+test "that code's color doesn't settle the start of another SKU" {
+  expect reading("K-M", shop_of(["K,K,Biru,M", "K-M-XL,K,Merah,XL"]))
+    == "looks like a code that isn't in the catalog: k m"
+}
+
 test "a color counts even if the product doesn't come in it" {
   expect reading("KM2 green.jpg") == "KM2|green||0"
   expect reading("KM2 biru.jpg") == "KM2|blue||0"

@@ -75,6 +75,12 @@ test "a photo that's set aside still keeps its copies from other colors" {
   expect plan.galleries.all(gallery => gallery.photos.is_empty())
 }
 
+test "a copy with an unknown word or SKU isn't red just because its code is the red SKU" {
+  (name, other) = (each("K1", "K1 red"), each("K1 marun", "K1-3"))
+  plan = plan_of([(name, 1), (other, 1)], "sku,product,color,size\nK1,K1,red,\nK1-2,K1,blue,")
+  expect plan.unused.has(Unused { name, reason: :copy_of_unclear(other) })
+}
+
 test "a stray copy doesn't stop a photo that was named properly" {
   expect plan_of([("K1", 1), ("IMG_2041", 1)]).galleries[0].is_ready()
   expect plan_of([("K1 red", 1), ("K1 red salinan", 1)]).galleries[0].is_ready()

@@ -7,6 +7,7 @@ import ./synonyms { Meaning, Synonyms }
 pub data Reading {
   products: List<Text> = [],
   meanings: List<Meaning> = [],
+  has_sku: Bool = false,  // Other than one that's just its product's code.
   unknown_words: List<Text> = [],
   unknown_code: Text? = none,
   code_or_copy: Text? = none,  // A code that may just be the number of a copy.
