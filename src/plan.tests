@@ -11,8 +11,8 @@ const catalog_rows = """
   """
 
 // Each picture is a name, and a number that stands for its contents.
-fn plan_of(pictures: [(Text, u8)], shop: Str = catalog_rows) -> Plan {
-  list = synonyms.parse(synonym_list)
+fn plan_of(pictures: [(Text, u8)], shop: Str = catalog_rows, more_synonyms: Str = "") -> Plan {
+  list = synonyms.parse("{synonym_list}{more_synonyms}")
   rows = catalog.parse(shop, list)
   files =
     pictures.map(((name, contents)) => File { name, contents: :picture(:jpg, [contents; 32]) })
@@ -222,4 +222,43 @@ test "whatever a SKU is, a picture named after it is under its variant and no ot
   for gallery in plan_of([(name, 1), (other, 1)], shop).galleries {
     if gallery.variant.color != named.variant.color { expect gallery.photos.is_empty() }
   }
+}
+
+test "sizes, colors and codes that differ by a final + each get just their own picture" {
+  base = each("S24", "XL", "Pro Max", "41", "Café")
+  listed = "{base}{each("+", " Plus")}"
+
+  // The two variants, what else a name needs to be one's photo, and a row for the synonym list.
+  (rows, product, synonym) = each(
+    ("V1,K1,,{base}\nV2,K1,,{listed}", "K1", ""),
+    ("V1,K1,{base},\nV2,K1,{listed},", "K1", ""),
+    ("V1,{base},,\nV2,{listed},,", "", ""),
+    ("{base},K1,red,\n{listed},K1,blue,", "", ""),
+    ("K1-{base},K1,,{base}\nK1-{listed},K1,,{listed}", "K1", ""),
+    ("V1,K1,,small\nV2,K1,,big", "K1", "size,small,{base}\nsize,big,{listed}"),
+    ("V1,K1,red,\nV2,K1,blue,", "K1", "color,red,{base}\ncolor,blue,{listed}"),
+  )
+  (before, after) = each(
+    ("{product} ", ".jpg"),
+    ("{product}+", "_back"),
+    ("{product}-", "(back)"),
+    ("", "/{product}"),
+  )
+  names = ["{before}{base}{after}", "{before}{base}{each("+", "＋", "-plus")}{after}"]
+  plan = plan_of([(names[0], 0), (names[1], 1)], "sku,product,color,size\n{rows}", synonym)
+  expect plan.galleries.map(gallery => gallery.photos.map(photo => photo.name))
+    == [[names[0]], [names[1]]]
+}
+
+test "a picture isn't used for a size, a color or a code that it differs from by a final +" {
+  (listed, named) = each(("S24", "S24+"), ("S24+", "S24"), ("Pro", "Pro+"), ("41+", "41"))
+  (row, name) = each(
+    ("V1,K1,,{listed}", "K1 {named}"),
+    ("V1,K1,{listed},", "K1 {named}"),
+    ("V1,{listed},,", "{named}"),
+    ("{listed},K1,red,", "{named}"),
+    ("K1-{listed},K1,red,", "K1-{named}"),
+  )
+  plan = plan_of([("{name}{each(".jpg", " back")}", 1)], "sku,product,color,size\n{row}")
+  expect plan.galleries[0].photos.is_empty()
 }
