@@ -2,6 +2,7 @@
 
 ## Open questions
 - **With the red SKU `KM01`, does `KM01 marun.jpg` count as red while `marun` is unknown?** It doesn't, since the word could be a color, and rule 1 comes first. So it stops a copy called `KM01.jpg` or `KM01 merah.jpg`, as a name with an unlisted SKU does. The alternative would show that picture under red.
+- **Should `A++` differ from `A+`?** It doesn't, since the second `+` follows no letter or digit. A product with both is refused, and with just `A+`, a photo of `A++` appears under it. The alternative is to read each `+` of a final run as `plus`.
 - **Should a photo with an unknown word in its name be used?** It isn't, since the word could be a color that the synonym list lacks. The preview lists such words, for staff to define or ignore.
 - **Is a photo that names no view a main picture?** It is, so `KM01-merah.jpg` is enough to release the red variants.
 - **What if the same contents arrive under two colors of a product?** One name may be wrong, so neither is used. That also stops a size chart that was copied for each color: keep one copy, with no color in its name.
@@ -13,7 +14,6 @@
 - **Is `KM01 warna 2.jpg` the SKU `KM01-2`?** It isn't. With a word between them the 2 counts shots, so the photo is shared across colors. The alternative is to set aside all of that product's numbered shots.
 - **With the shade or size 2, is `LP1 (2).jpg` that variant or a second copy?** It's the variant. But `LP1 detail 2.jpg` is the view `detail 2`, if that's listed, for every shade. The alternative is to set both aside.
 - **With the products `K1` and `K1-L`, is `K1 L.jpg` the size L?** It isn't, since the longest code wins, or `K1-L` would have no name. `K1/L.jpg` is the size.
-- **Does `+` count in a name?** It doesn't, so `S21+.jpg` is a photo of `S21`, and a catalog with both is refused. The alternative is to read it as a word, though downloads also write it for a space.
 - **Should a picture be kept for the view that its copy names?** It isn't, since slots are filled in order. If `K1 1.jpg` is a copy of `K1 belakang.jpg`, it's the main picture and the back is a gap, even though `K1 2.jpg` could have been main.
 - **Is a color or a size more specific?** A color, since it changes more of what a buyer sees.
 
@@ -26,9 +26,11 @@
 6. Upload folders hold just what staff previewed, and appear complete or not at all.
 7. The sellers' photos, the catalog and the synonym list are never changed.
 8. A picture named after one color's SKU never appears under another color, even if that SKU is also the product's code.
+9. Two sizes, colors or codes that differ by a final `+` never get each other's pictures, within README.md's limit.
 
 ## Other rules
-- Case and punctuation don't count in names, and a word ends where digits begin or end: `KM-01` is `km01`, but not `KM1`.
+- Case and punctuation don't count in names, apart from a final `+`, and a word ends where digits begin or end: `KM-01` is `km01`, but not `KM1`.
+- The `plus` that a `+` stands for is unknown until something defines it. Labels and upload folders keep the catalog's spelling.
 - A phrase hides the shorter ones inside it, so `merah muda` isn't red, and an ignored `latar putih` isn't white. A size never hides a color.
 - A number that could belong to a size or to what's before it leaves the size unclear, as in `detail 2 XL`, or in `KM01 2XL` with the SKU `KM01-2` or the color 2. Otherwise, words that spell a SKU are that SKU, unless they begin a longer color.
 - A name is set aside if a word could belong to a code, or to a longer color or size, as in `Rose gold` with the product Rose and the color rose gold, or `KM2 3XL` with the products KM2 and KM2-3. Folders settle it: `Rose/gold`.

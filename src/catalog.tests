@@ -48,8 +48,9 @@ test "a SKU can't lead out of the upload folder" {
 test "rows that a photo's name couldn't tell apart are refused" {
   expect refusal("k1_a,K1,Blue,L") == "3: the SKU k1_a repeats K1-A"
   expect refusal("K1-B,K1,Merah,L") == "3: K1-B has the same product, color and size as K1-A"
-  expect refusal(each("K1,K2,Blue,L", "X,K1+,Blue,L"))
+  expect refusal(each("K1,K2,Blue,L", "X,K+1,Blue,L"))
     == "3: in a photo's name, \"k 1\" already stands for something in K1"
+  expect refusal("X,K1+,Blue,L") == "accepted"
 }
 
 test "a color can't be ignored or taken for a view" {

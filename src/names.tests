@@ -205,6 +205,14 @@ test "a letter that stands for a color in a SKU isn't taken for a size" {
   expect reading("K-M.jpg", shop_of(["K-M-B,K,Biru,{each("M", "Medium")}"])) == "K||m|0"
 }
 
+test "a + in a SKU is read as the word is, so a size that only starts that SKU is set aside" {
+  plus = each("+", "-Plus")
+  shop = shop_of(["K-XL,K,,XL", "K-XL{plus},K,,XL{plus}"])
+  expect reading("K/XL+", shop) == "K||xl plus|0"
+  expect reading(each("K-XL", "XL/K"), shop) == "K||xl|0"
+  expect reading("K/XL", shop) == "looks like a code that isn't in the catalog: k / xl"
+}
+
 test "however SKUs write a color, the start of one is read as that color or is set aside" {
   tag = each("merah", "R", "M", "L", "back", "1")
   parts: List<Text> = each(["K", tag, "XL"], ["K", "XL", tag, "A"], ["S", tag, "K", "XL"])

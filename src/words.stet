@@ -11,11 +11,25 @@ fn is_separator(c: Char) -> Bool {
   category.label.starts_with("P") or category.label.starts_with("Z") or category is :format
 }
 
-// A word ends at a separator, and wherever digits begin or end.
+// A mark, such as an accent, is part of its letter.
+fn is_letter_or_digit(c: Char) -> Bool {
+  unicode.is_letter(c) or unicode.is_digit(c) or unicode.category(c).label.starts_with("M")
+}
+
+// The + of "S24+" is part of what it names, but downloads also write one for a space: "KM01+merah".
+fn is_final_plus(chars: [Char], at: Size) -> Bool {
+  chars[at] == '+'
+    and chars.get(at - 1).map(is_letter_or_digit) == true
+    and chars.get(at + 1).map(is_letter_or_digit) != true
+}
+
+// A word ends at a separator, and wherever digits begin or end. A final + is the word "plus".
 pub fn split(text: Str) -> List<Text> {
   var found = List<Text>()
   var previous: Char? = none
-  for c in unicode.fold_full(unicode.nfkc(text)).chars {
+  chars = unicode.fold_full(unicode.nfkc(text)).char_list()
+  for at, c in chars {
+    if is_final_plus(chars, at) { found.push("plus") }
     if is_separator(c) {
       previous = none
       continue
@@ -57,5 +71,6 @@ pub fn is_number(text: Str) -> Bool { not text.is_empty() and text.bytes.all(b =
 expect phrase("KM01merah_Muda (2)") == "km 01 merah muda 2"
 expect phrase("ＫＭ０１–Cafe\u{301}") == "km 01 café"
 expect phrase("KM01 🔴") == "km 01 🔴"
+expect phrase("CS1+S24+ + merah") == "cs 1 s 24 plus merah"
 expect phrase(" - ") is none
 expect split_keeping_brackets("(a) ((2)(3 é") == ["a", "(", "2", ")", "3", "é"]
