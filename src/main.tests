@@ -436,3 +436,65 @@ test "upload folders keep a SKU's +" with scenarios {
     expect read_file("upload/C-S24+/01-main.gif") == picture("large")
   })
 }
+
+test "a camera's counter isn't taken for a product" with scenarios {
+  rows: List<Text> = ["2041-R,2041,merah,", "2041-B,2041,biru,", "KM01-R,KM01,merah,"]
+  photos: List<Text> = [
+    "IMG_2041.jpg",
+    "KM01 merah/IMG_2041.jpg",
+    "2041 merah/DSC00012.jpg",
+    "foto 2041 belakang.jpg",
+  ]
+  expected = """
+    2041-R (merah): ready
+      main  2041 merah/DSC00012.jpg
+      back  foto 2041 belakang.jpg
+
+    2041-B (biru): HELD BACK
+      main  (gap)
+      back  foto 2041 belakang.jpg
+
+    KM01-R (merah): ready
+      main  KM01 merah/IMG_2041.jpg
+      back  (gap)
+
+    Unused files
+      IMG_2041.jpg: names no product in the catalog
+
+    Held back, with no main picture
+      2041-B (biru)
+
+    2 variants ready (1 with gaps), 1 held back, 1 file unused.
+    Approval code: d331a7931f023d81
+
+    """
+  check_preview(rows, photos, CommandResult { stdout: expected }, "counter,img,dsc\nignore,foto\n")
+}
+
+test "a short number, or one in the next folder or file, isn't a counter" with scenarios {
+  rows: List<Text> = ["LPA,LP1,01,", "LPB,LP1,02,", "2041-R,2041,merah,"]
+  photos: List<Text> = ["LP1 01/IMG_3000.jpg", "LP1/img 02.jpg", "img/2041.jpg"]
+  expected = """
+    LPA (01): ready
+      main  LP1 01/IMG_3000.jpg
+      back  (gap)
+
+    LPB (02): ready
+      main  LP1/img 02.jpg
+      back  (gap)
+
+    2041-R (merah): ready
+      main  img/2041.jpg
+      back  (gap)
+
+    3 variants ready (3 with gaps), 0 held back, 0 files unused.
+    Approval code: 38ec54abaf0245c6
+
+    """
+  check_preview(rows, photos, CommandResult { stdout: expected }, "counter,img\n")
+}
+
+test "a color can't also come before a camera's counter" with scenarios {
+  expected = refusal(2, "synonyms.csv, line 5: \"merah\" is already the color red")
+  check_preview(["KM01-R,KM01,merah,"], ["KM01.jpg"], expected, "counter,img,merah\n")
+}
