@@ -386,6 +386,58 @@ test "a very long name is read in good time" {
 
 test "any text can be a name" (name: Text) { expect not reading("KM2 {name}").is_empty() }
 
+// Long numbers are codes, colors, sizes and views here, or parts of them.
+const numbered_rows = """
+  sku,product,color,size
+  2041-R,2041,Red,XL
+  8990001,KM2,Red,XL
+  8990002,KM2,Blue,2XL
+  KM2-1000,KM2-1000,,
+  LAMP-A,LAMP,3000,1200
+  LAMP-B,LAMP,4000 K,5000 mAh
+  KM01,KM01,Red,M
+  KM01-1001,KM01,Blue,M
+  """
+
+// Reads names with `rows` added to the synonym list.
+fn readings(paths: [Text], rows: Str) -> List<Reading> {
+  list = synonyms.parse("{synonym_list}\nview,2024\nview,2025 promo\ncolor,gold,7001\n{rows}")
+  shop = catalog.parse(numbered_rows, list)
+  paths.map(path => Vocabulary { catalog: shop, synonyms: list }.read_name(path))
+}
+
+const camera_words = "dsc,wa image"
+
+test "whatever a camera's counter is, a name says what it would without one" {
+  before = each("", "KM2 ", "KM2/merah/", "2041 ", "LAMP 1200 ", "LAMP/", "KM01-", "8990001_")
+  after = each(".jpg", "-R", " K", " mAh", " promo", " XL", "_5", " (2)", "_2041", "/KM2 back")
+  (opening, closing) = each(("DSC", ""), ("dsc_", ""), ("DSC (", ")"), ("WA-Image ", ""))
+  counters: List<Text> = [
+    "0000", "1000", "1001", "1200", "2024", "2025", "2041", "3000", "4000", "5000", "7001",
+  ] + ["8990001", "8990003", "２０４１", "9".repeat(30)]
+  names = counters.map(number => "{before}{opening}{number}{closing}{after}")
+  without = readings(["{before}{opening} {closing}{after}"], "ignore,{camera_words}")
+  for found in readings(names, "counter,{camera_words}") { expect found == without[0] }
+}
+
+test "any other number is read as it is after an ignored word" {
+  number = each("2", "999", "1200", "2024", "2041", "3000", "8990001", "8990003")
+  var ends: List<Text> = [
+    "dsc/{number}",
+    "{number} dsc",
+    "dsc 1 {number}",
+    "img {number}",
+    "image {number}",
+  ] + ["dsc (1) {number}", "dsc back {number}", "wa/image {number}"]
+  if number.size < 4 {
+    ends.append(["dsc{number}", "dsc ({number})", "wa image {number}"])
+  }
+
+  before = each("", "KM2 ", "LAMP/", "KM01 ")
+  names = ends.map(end => "{before}{end}")
+  expect readings(names, "counter,{camera_words}") == readings(names, "ignore,{camera_words}")
+}
+
 // The rest of this file draws what a seller means, writes it as a name, and reads that back.
 
 type SkuStyle = counted | barcode | spelled
