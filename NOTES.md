@@ -10,7 +10,6 @@
 - **Does a copy that names no product count?** Only a known color in its name does. So `merah/IMG_2041.jpg` stops a copy called `KM01.jpg` or `KM01 biru.jpg`, but `marun/IMG_2041.jpg` doesn't while `marun` is unknown.
 - **Is `KM01 biru.jpg` used while `KM01 baru.jpg` has the same contents?** It isn't, since the unknown word could be another color. `KM01 biru baru.jpg` wouldn't stop it, and nor would `KM01 biru tua.jpg` until dark blue is listed.
 - **When is a number a size that the product lacks, and when does it count shots?** If the product has numbered sizes, it's taken for a size, and the photo is set aside, unless it's one digit and under half of each size, or over ten times each. With the sizes 40 and 41, `SP1 42` is set aside, and `SP1 2` and `IMG_2041 SP1` are shared. So a US size 9 among European sizes would pass for a shot.
-- **Is `IMG_2041.jpg` a photo of the product or SKU 2041?** It is, once `img` is ignored, since `foto 2041.jpg` would be. A shop whose codes are numbers shouldn't ignore `img`. The alternative is a new kind of row, for words that come before a camera's counter.
 - **Is `KM01 warna 2.jpg` the SKU `KM01-2`?** It isn't. With a word between them the 2 counts shots, so the photo is shared across colors. The alternative is to set aside all of that product's numbered shots.
 - **With the shade or size 2, is `LP1 (2).jpg` that variant or a second copy?** It's the variant. But `LP1 detail 2.jpg` is the view `detail 2`, if that's listed, for every shade. The alternative is to set both aside.
 - **With the products `K1` and `K1-L`, is `K1 L.jpg` the size L?** It isn't, since the longest code wins, or `K1-L` would have no name. `K1/L.jpg` is the size.
@@ -27,6 +26,7 @@
 7. The sellers' photos, the catalog and the synonym list are never changed.
 8. A picture named after one color's SKU never appears under another color, even if that SKU is also the product's code.
 9. Two sizes, colors or codes that differ by a final `+` never get each other's pictures, within README.md's limit.
+10. Changing a camera's counter in a name never changes which variants and view the picture fits.
 
 ## Other rules
 - Case and punctuation don't count in names, apart from a final `+`, and a word ends where digits begin or end: `KM-01` is `km01`, but not `KM1`.
@@ -35,6 +35,7 @@
 - A number that could belong to a size or to what's before it leaves the size unclear, as in `detail 2 XL`, or in `KM01 2XL` with the SKU `KM01-2` or the color 2. Otherwise, words that spell a SKU are that SKU, unless they begin a longer color.
 - A name is set aside if a word could belong to a code, or to a longer color or size, as in `Rose gold` with the product Rose and the color rose gold, or `KM2 3XL` with the products KM2 and KM2-3. Folders settle it: `Rose/gold`.
 - A word that's both a color and a size is the color, unless the product has only that size.
+- A camera's counter, even in brackets, is never a code, a color, a size, a view or an unknown word, or part of one, so the rules about numbers here don't apply to it. Only the first number after a `counter` word can be one, and a shorter number is read as it is after an ignored word.
 - A number that isn't in the synonym list is a color or a size only if the product has it. Otherwise it counts shots and is skipped, unless the product has numbered colors or it could be a size, when it's an unknown word. Numbers in the synonyms of the product's colors and sizes count too.
 - A leftover number just before a size (`5XL`), or just after a numbered one (`41.5`, and so also `41-2`), is an unknown word, even if that number is ignored. `41 (2)` is a second shot. A 5 just after a numbered size, or a repeated digit as in the shade `7.7`, is unknown even if it's also a color, a size or a view.
 - A number isn't skipped, even if it's ignored, where one of the product's SKUs has a number that isn't its size. With the SKUs `KM01-1` and `KM01-2`, `KM01-3` and `KM01/1` are set aside, and so is a leftover number with as many digits as one that begins a SKU, such as a barcode.
@@ -51,5 +52,5 @@
 - An output that's a broken link is refused.
 - The approval code covers the staged paths and contents, so it outlasts changes that don't affect them.
 - The page links to the photos by their full paths, so it works only where those paths do.
-- A synonym list is refused if it gives a word two meanings. Rows of one kind that start with the same word add up.
+- A synonym list is refused if it gives a word two meanings, as a `counter` row and an `ignore` row would. Rows of one kind that start with the same word add up.
 - A catalog is refused if two rows have the same SKU or the same product, color and size, if two codes read the same in a name, if a SKU can't name a folder, or if a color or a size is also a view or an ignored word.

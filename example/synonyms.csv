@@ -10,4 +10,5 @@ color,white,putih
 size,M,medium,sedang
 size,L,large,besar
 size,XXL,2XL
-ignore,img,foto,tampak,warna,ukuran,final,copy,salinan,latar putih
+counter,img,dsc
+ignore,foto,tampak,warna,ukuran,final,copy,salinan,latar putih

@@ -1,5 +1,8 @@
 fn read_catalog(text: Str) -> Catalog {
-  parse(text, synonyms.parse("color,red,merah\nsize,L,besar\nview,back\nignore,polos\n"))
+  parse(
+    text,
+    synonyms.parse("color,red,merah\nsize,L,besar\nview,back\nignore,polos\ncounter,img\n"),
+  )
 }
 
 // Returns the message with which a catalog is refused, if this row follows a good one.
@@ -55,6 +58,7 @@ test "rows that a photo's name couldn't tell apart are refused" {
 
 test "a color can't be ignored or taken for a view" {
   expect refusal("K1-B,K1,Polos,L") == "3: the synonym list has \"polos\" as a word to ignore"
+  expect refusal("K1-B,K1,Img,L") == "3: the synonym list has \"img\" as a word to ignore"
   expect refusal("K1-B,K1,Back,L") == "3: the synonym list has \"back\" as the view back"
 }
 

@@ -14,7 +14,12 @@ data Span { start: Size, end: Size, meaning: Meaning }
 // Stands among a name's words wherever a phrase can't continue, as between two folders.
 const boundary = "/"
 
-fn is_mark(word: Str) -> Bool { word == boundary or word == "(" or word == ")" }
+// Takes the place of a camera's counter before a name is read, so that no rule can see its digits.
+const counter = "#"
+
+fn is_mark(word: Str) -> Bool {
+  word == boundary or word == counter or word == "(" or word == ")"
+}
 
 // A longer number in brackets is likelier to be a SKU, such as a barcode.
 fn may_number_a_copy(name: [Text], at: Size) -> Bool {
@@ -30,7 +35,7 @@ const no_product = Product {}
 pub fn Vocabulary.read_name(self, path: Str) -> Reading {
   claim every meaning in result.meanings { has_slot(meaning, @synonyms.views.size) }
 
-  written = split_path(path)
+  written = @mask_counters(split_path(path))
   var name = copy written
   var reading = @take_codes(edit name)
   product = if reading.products.first() is some(code) {
@@ -73,6 +78,14 @@ fn split_path(path: Str) -> List<Text> {
   }
 
   stem.split('/').list().flat_map(part => words.split_keeping_brackets(part) + [boundary])
+}
+
+fn Vocabulary.mask_counters(self, take name: List<Text>) -> List<Text> {
+  for at in 0..name.size {
+    if @synonyms.is_counter(name, at) { name[at] = counter }
+  }
+
+  name
 }
 
 // Returns what the name's product codes and SKUs stand for, and blanks them out.

@@ -3,7 +3,7 @@ import ./gallery { Slot, main_slot }
 import ./sheet { Row }
 import ./words { Phrase }
 
-type Kind = color | size | view | ignore
+type Kind = color | size | view | ignore | counter
 
 // A color or a size is known by the first phrase of its row.
 pub type Meaning = color(Phrase) | size(Phrase) | view(Slot) | ignored
@@ -14,6 +14,7 @@ pub type Synonyms {
   pub readonly views: List<Phrase>,
   pub readonly most_words: Size = 1,  // In any one phrase.
   numbered: Map<Meaning, List<Phrase>> = Map(),
+  camera_words: Set<Phrase> = Set(),  // The ignored phrases that a camera's counter may follow.
 }
   claim @views.size > 0
   claim every _, meaning in @meanings { has_slot(meaning, @views.size) }
@@ -36,22 +37,29 @@ fn phrases_in(row: Row) -> List<Phrase> { row.cells[1..].filter_map(cell => word
 
 // A view's row is for the main view if it starts with one of `main_names`.
 fn Synonyms.add(edit self, row: Row, main_names: [Phrase]) {
-  kind = Kind.from_name(row.cells[0].lower_ascii())
-    else fail row.problem("a row starts with color, size, view or ignore, not \"{row.cells[0]}\"")
+  kind = Kind.from_name(row.cells[0].lower_ascii()) else fail row.problem(
+    "a row starts with color, size, view, ignore or counter, not \"{row.cells[0]}\""
+  )
   phrases = phrases_in(row)
   first = phrases.first() else fail row.problem("there are no words after \"{kind.name}\"")
   meaning: Meaning = match kind {
     :color => :color(first)
     :size => :size(first)
     :view => :view(if main_names.has(first) { main_slot } else { @find_or_add_view(first) })
-    :ignore => :ignored
+    :ignore | :counter => :ignored
   }
 
   for phrase in phrases {
-    if @meanings.get(phrase) is some(earlier) and earlier != meaning {
+    if @camera_words.has(phrase) {
+      if kind == :counter { continue }
+      fail row.problem("\"{phrase}\" is already a word before a camera's counter")
+    }
+
+    if @meanings.get(phrase) is some(earlier) and (earlier != meaning or kind == :counter) {
       fail row.problem("\"{phrase}\" is already {@describe(earlier)}")
     }
 
+    if kind == :counter { @camera_words.add(phrase) }
     @meanings[phrase] = meaning
     @most_words = max(@most_words, words.count(phrase))
     if phrase.words().any(words.is_number) { @numbered.get_or_insert(meaning, []).push(phrase) }
@@ -84,4 +92,15 @@ pub fn Synonyms.size_of(self, phrase: Str) -> Phrase? {
 // Returns the meaning's phrases that have a number in them, such as "eu 40" for the size L.
 pub fn Synonyms.numbered_phrases(self, meaning: Meaning) -> [Phrase] {
   @numbered.get(meaning) else []
+}
+
+// Whether the word at `at` is a camera's counter, as 2041 is in IMG_2041 and in "IMG (2041)".
+pub fn Synonyms.is_counter(self, name: [Text], at: Size) -> Bool {
+  if name[at].size < 4 or not words.is_number(name[at]) { return false }
+  end = if name.get(at - 1) == "(" { at - 1 } else { at }
+  for start in max(end - @most_words, 0)..end {
+    if @camera_words.has(name[start..end].join(" ")) { return true }
+  }
+
+  false
 }

@@ -29,6 +29,15 @@ test "two rows that start alike mean what one row with all their words does" {
   expect parse(two) == whole
 }
 
+test "a word can't be in a counter row and in a row of another kind, in either order" {
+  other = each("color", "size", "view", "ignore")
+  expect parse("{other},img\ncounter,dsc,IMG\n") fails sheet.Problem { line: 2, .. }
+  expect parse("counter,dsc,IMG\n{other},img\n") fails sheet.Problem {
+    line: 2,
+    message: "\"img\" is already a word before a camera's counter",
+  }
+}
+
 test "rows of any length can be separated by semicolons" {
   expect parse("view;back\ncolor;red;merah;mrh\n").meanings.get("mrh") == :color("red")
 }
