@@ -262,3 +262,17 @@ test "a picture isn't used for a size, a color or a code that it differs from by
   plan = plan_of([("{name}{each(".jpg", " back")}", 1)], "sku,product,color,size\n{row}")
   expect plan.galleries[0].photos.is_empty()
 }
+
+test "a SKU or a color that holds a camera's word and a long number is under no other color" {
+  (red, blue, synonym, name) = each(
+    ("K1-DSC-1001,K1,red", "K1-DSC-1002,K1,blue", "", "K1-DSC-1001"),
+    ("K1-DSC-1001,K1,red", "K1,K1,blue", "", "K1-DSC-1001 back"),
+    ("K1-DSC(1001),K1,red", "B,K1,blue", "", "K1-DSC(1001)"),
+    ("DSC1001-K1,K1,red", "B,K1,blue", "", "DSC1001-K1"),
+    ("A,K1,DSC 1001", "B,K1,blue", "", "K1 DSC 1001"),
+    ("A,K1,red", "B,K1,blue", "color,red,dsc 1001", "K1/DSC_1001"),
+  )
+  shop = "sku,product,color,size\n{red},\n{blue},"
+  plan = plan_of([(name, 1), (each("K1 side", "K1 blue"), 1)], shop, "counter,dsc\n{synonym}")
+  expect plan.galleries[1].photos.is_empty()
+}
