@@ -3,6 +3,7 @@
 ## Open questions
 - **With the red SKU `KM01`, does `KM01 marun.jpg` count as red while `marun` is unknown?** It doesn't, since the word could be a color, and rule 1 comes first. So it stops a copy called `KM01.jpg` or `KM01 merah.jpg`, as a name with an unlisted SKU does. The alternative would show that picture under red.
 - **Should `A++` differ from `A+`?** It doesn't, since the second `+` follows no letter or digit. A product with both is refused, and with just `A+`, a photo of `A++` appears under it. The alternative is to read each `+` of a final run as `plus`.
+- **With `counter,dsc` and the red SKU `K1-DSC-1001`, is `K1-DSC-1001.jpg` shared across colors?** It isn't, since rules 1 and 8 come first. If a product has several colors, and a name with no color spells one of them, or its SKU, as far as a counter, the name is set aside whatever the counter is. The alternative is to refuse that catalog.
 - **Should a photo with an unknown word in its name be used?** It isn't, since the word could be a color that the synonym list lacks. The preview lists such words, for staff to define or ignore.
 - **Is a photo that names no view a main picture?** It is, so `KM01-merah.jpg` is enough to release the red variants.
 - **What if the same contents arrive under two colors of a product?** One name may be wrong, so neither is used. That also stops a size chart that was copied for each color: keep one copy, with no color in its name.
@@ -24,7 +25,7 @@
 5. A variant without a main picture gets no upload folder, and every other variant gets one.
 6. Upload folders hold just what staff previewed, and appear complete or not at all.
 7. The sellers' photos, the catalog and the synonym list are never changed.
-8. A picture named after one color's SKU never appears under another color, even if that SKU is also the product's code.
+8. A picture named after one color's SKU never appears under another color, even if that SKU is also the product's code. The exception is README.md's limit, a SKU straight after a `counter` word.
 9. Two sizes, colors or codes that differ by a final `+` never get each other's pictures, within README.md's limit.
 10. Changing a camera's counter in a name never changes which variants and view the picture fits.
 

@@ -17,6 +17,8 @@ pub data Product {
   sku_digits: Set<Int> = Set(),
   // Its SKUs up to each word that's neither a number nor their size, as "k m" is of K-M-XL.
   sku_starts: Set<Phrase> = Set(),
+  // What comes before each number in its colors and their SKUs that passes for a camera's counter.
+  counter_stems: Set<Phrase> = Set(),
 }
 
 // Returns the color that the product's code names by itself, if there's another to tell it from.
@@ -169,6 +171,10 @@ fn Catalog.add(edit self, variant: Variant, entry: Entry, synonyms: Synonyms) {
     if synonyms.numbered_phrases(:color(color)).any(phrase => words.is_number(phrase)) {
       product.has_numbered_colors = true
     }
+
+    for phrase in sku_codes + [color] + synonyms.numbered_phrases(:color(color)) {
+      product.add_counter_stems(phrase, synonyms)
+    }
   }
 
   if variant.size is some(size) {
@@ -203,6 +209,13 @@ fn Product.add_sku_starts(edit self, sku: Str, size: Phrase?, synonyms: Synonyms
   for at, word in parts {
     is_size = size is some(own) and (word == own or synonyms.size_of(word) == own)
     if not words.is_number(word) and not is_size { @sku_starts.add(parts[..at + 1].join(" ")) }
+  }
+}
+
+fn Product.add_counter_stems(edit self, phrase: Str, synonyms: Synonyms) {
+  parts = phrase.words().map(word => Text(word))
+  for at in 0..parts.size {
+    if synonyms.is_counter(parts, at) { @counter_stems.add(parts[..at].join(" ")) }
   }
 }
 

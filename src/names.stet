@@ -55,6 +55,7 @@ pub fn Vocabulary.read_name(self, path: Str) -> Reading {
   for span in visible { reading.meanings.push(span.meaning) }
   reading.unknown_code = @unknown_code(written, name, spans, product)
     else @partial_sku(written, visible, reading.meanings, product)
+  reading.color_or_counter = @color_or_counter(written, reading.meanings, product)
   for color in @implied_colors(reading) { reading.meanings.push(:color(color)) }
   reading
 }
@@ -66,6 +67,7 @@ fn Vocabulary.implied_colors(self, reading: Reading) -> List<Text> {
     or reading.has_sku
     or not reading.unknown_words.is_empty()
     or reading.unknown_code is not none
+    or reading.color_or_counter is not none
   if may_say_otherwise { return [] }
   reading.products.filter_map(code => @catalog.products[code].implied_color())
 }
@@ -298,6 +300,23 @@ fn Vocabulary.partial_sku(
     if span.end - span.start > 1 or span.meaning is :ignored { continue }
     if @find_suffix(written[..span.end], product.sku_starts) is some(start) {
       return written[start..span.end].join(" ")
+    }
+  }
+
+  none
+}
+
+// With the red SKU K1-DSC-1001, the counter of "K1-DSC-1001" may be all that gives it a color.
+fn Vocabulary.color_or_counter(
+  self,
+  written: [Text],
+  meanings: [Meaning],
+  product: Product,
+) -> Text? {
+  if product.colors.size < 2 or meanings.any(meaning => meaning is :color(_)) { return none }
+  for at, word in written {
+    if word == counter and @find_suffix(written[..at], product.counter_stems) is some(start) {
+      return written[start..at].filter(each => each != "(").join(" ")
     }
   }
 

@@ -42,8 +42,8 @@ const catalog_rows = """
 fn shop_of(rows: [Text]) -> Text { "sku,product,color,size\n{rows.join("\n")}" }
 
 // Returns "product|color|size|slot", or why the name is unclear.
-fn reading(path: Str, shop: Str = catalog_rows) -> Text {
-  list = synonyms.parse(synonym_list)
+fn reading(path: Str, shop: Str = catalog_rows, more_synonyms: Str = "") -> Text {
+  list = synonyms.parse("{synonym_list}\n{more_synonyms}")
   rows = catalog.parse(shop, list)
   subject = Vocabulary { catalog: rows, synonyms: list }.read_name(path).subject() catch e {
     return e.explain(list)
@@ -436,6 +436,19 @@ test "any other number is read as it is after an ignored word" {
   before = each("", "KM2 ", "LAMP/", "KM01 ")
   names = ends.map(end => "{before}{end}")
   expect readings(names, "counter,{camera_words}") == readings(names, "ignore,{camera_words}")
+}
+
+test "a counter sets a name aside only where it could be all that tells two colors apart" {
+  shop = shop_of([
+    "K-DSC-1001,K,Red,", "K-B,K,Blue,", "T-DSC-1001,T,Red,", "S-DSC-1,S,Red,", "S-B,S,Blue,",
+  ])
+  (number, row) = (each("1001", "5555"), "counter,dsc")
+  expect reading("K-DSC-{number}", shop, row)
+    == "the number after k dsc may give a color, or be a camera's counter"
+  expect reading("K-DSC-{number} merah", shop, row) == "K|red||0"
+  expect reading("DSC-{number} K", shop, row) == "K|||0"
+  expect reading("T-DSC-{number}", shop, row) == "T|||0"
+  expect reading("S-DSC-{number}", shop, row) == "S|||0"
 }
 
 // The rest of this file draws what a seller means, writes it as a name, and reads that back.

@@ -10,7 +10,8 @@ pub data Reading {
   has_sku: Bool = false,  // Other than one that's just its product's code.
   unknown_words: List<Text> = [],
   unknown_code: Text? = none,
-  code_or_copy: Text? = none,  // A code that may just be the number of a copy.
+  code_or_copy: Text? = none,      // A code that may just be the number of a copy.
+  color_or_counter: Text? = none,  // The words before a counter that may stand for a color.
 }
 
 pub type Unclear =
@@ -20,6 +21,7 @@ pub type Unclear =
   | unknown_words(List<Text>)
   | unknown_code(Text)
   | code_or_copy(Text)
+  | color_or_counter(Text)
 
 spec fn contradict(first: Meaning, second: Meaning) -> Bool {
   match (first, second) {
@@ -37,6 +39,7 @@ pub spec fn Reading.is_clear(self) -> Bool {
     and @unknown_words.is_empty()
     and @unknown_code is none
     and @code_or_copy is none
+    and @color_or_counter is none
     and every first in @meanings {
       every second in @meanings { not contradict(first, second) }
     }
@@ -77,6 +80,7 @@ pub fn Reading.subject(self) -> Subject {
   if not @unknown_words.is_empty() { fail Unclear.unknown_words(@unknown_words) }
   if @unknown_code is some(code) { fail Unclear.unknown_code(code) }
   if @code_or_copy is some(number) { fail Unclear.code_or_copy(number) }
+  if @color_or_counter is some(stem) { fail Unclear.color_or_counter(stem) }
   var subject = Subject { product }
   for at, meaning in @meanings {
     invariant subject.product == product and sums_up(subject, @meanings[..at])
@@ -143,5 +147,6 @@ pub fn Unclear.explain(self, synonyms: Synonyms) -> Text {
     :unknown_words(unknown) => "not in the synonym list: {unknown.join(", ")}"
     :unknown_code(code) => "looks like a code that isn't in the catalog: {code}"
     :code_or_copy(number) => "({number}) may be a code, or the number of a copy"
+    :color_or_counter(stem) => "the number after {stem} may give a color, or be a camera's counter"
   }
 }
