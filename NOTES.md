@@ -4,18 +4,6 @@
 - **With the red SKU `KM01`, does `KM01 marun.jpg` count as red while `marun` is unknown?** It doesn't, since the word could be a color, and rule 1 comes first. So it stops a copy called `KM01.jpg` or `KM01 merah.jpg`, as a name with an unlisted SKU does. The alternative would show that picture under red.
 - **Should `A++` differ from `A+`?** It doesn't, since the second `+` follows no letter or digit. A product with both is refused, and with just `A+`, a photo of `A++` appears under it. The alternative is to read each `+` of a final run as `plus`.
 - **With `counter,dsc` and the red SKU `K1-DSC-1001`, is `K1-DSC-1001.jpg` shared across colors?** It isn't, since rules 1 and 8 come first. If a product has several colors, and a name with no color spells one of them, or its SKU, as far as a counter, the name is set aside whatever the counter is. The alternative is to refuse that catalog.
-- **Should a photo with an unknown word in its name be used?** It isn't, since the word could be a color that the synonym list lacks. The preview lists such words, for staff to define or ignore.
-- **Is a photo that names no view a main picture?** It is, so `KM01-merah.jpg` is enough to release the red variants.
-- **What if the same contents arrive under two colors of a product?** One name may be wrong, so neither is used. That also stops a size chart that was copied for each color: keep one copy, with no color in its name.
-- **Does a color named under one product restrict a copy under another?** It doesn't, since products name their colors differently, and share size charts and photos of outfits. So if `KM01.jpg` is a copy of `KM02 merah.jpg`, it appears under the blue KM01.
-- **Does a copy that names no product count?** Only a known color in its name does. So `merah/IMG_2041.jpg` stops a copy called `KM01.jpg` or `KM01 biru.jpg`, but `marun/IMG_2041.jpg` doesn't while `marun` is unknown.
-- **Is `KM01 biru.jpg` used while `KM01 baru.jpg` has the same contents?** It isn't, since the unknown word could be another color. `KM01 biru baru.jpg` wouldn't stop it, and nor would `KM01 biru tua.jpg` until dark blue is listed.
-- **When is a number a size that the product lacks, and when does it count shots?** If the product has numbered sizes, it's taken for a size, and the photo is set aside, unless it's one digit and under half of each size, or over ten times each. With the sizes 40 and 41, `SP1 42` is set aside, and `SP1 2` and `IMG_2041 SP1` are shared. So a US size 9 among European sizes would pass for a shot.
-- **Is `KM01 warna 2.jpg` the SKU `KM01-2`?** It isn't. With a word between them the 2 counts shots, so the photo is shared across colors. The alternative is to set aside all of that product's numbered shots.
-- **With the shade or size 2, is `LP1 (2).jpg` that variant or a second copy?** It's the variant. But `LP1 detail 2.jpg` is the view `detail 2`, if that's listed, for every shade. The alternative is to set both aside.
-- **With the products `K1` and `K1-L`, is `K1 L.jpg` the size L?** It isn't, since the longest code wins, or `K1-L` would have no name. `K1/L.jpg` is the size.
-- **Should a picture be kept for the view that its copy names?** It isn't, since slots are filled in order. If `K1 1.jpg` is a copy of `K1 belakang.jpg`, it's the main picture and the back is a gap, even though `K1 2.jpg` could have been main.
-- **Is a color or a size more specific?** A color, since it changes more of what a buyer sees.
 
 ## Rules that must always hold
 1. A picture naming one color never appears under another, even through a copy that names the same product or none, and even if the rest of its own name is unclear.
@@ -32,20 +20,31 @@
 ## Other rules
 - Case and punctuation don't count in names, apart from a final `+`, and a word ends where digits begin or end: `KM-01` is `km01`, but not `KM1`.
 - The `plus` that a `+` stands for is unknown until something defines it. Labels and upload folders keep the catalog's spelling.
+- A photo with an unknown word isn't used, and the preview lists such words, for staff to define or ignore.
+- A photo that names no view is a main picture, so `KM01-merah.jpg` is enough to release the red variants.
+- The longest code wins. With the products `K1` and `K1-L`, `K1 L` is the second, and `K1/L` is the first in size L.
 - A phrase hides the shorter ones inside it, so `merah muda` isn't red, and an ignored `latar putih` isn't white. A size never hides a color.
 - A number that could belong to a size or to what's before it leaves the size unclear, as in `detail 2 XL`, or in `KM01 2XL` with the SKU `KM01-2` or the color 2. Otherwise, words that spell a SKU are that SKU, unless they begin a longer color.
 - A name is set aside if a word could belong to a code, or to a longer color or size, as in `Rose gold` with the product Rose and the color rose gold, or `KM2 3XL` with the products KM2 and KM2-3. Folders settle it: `Rose/gold`.
 - A word that's both a color and a size is the color, unless the product has only that size.
 - A camera's counter, even in brackets, is never a code, a color, a size, a view or an unknown word, or part of one, so the rules about numbers here don't apply to it. Only the first number after a `counter` word can be one, and a shorter number is read as it is after an ignored word.
 - A number that isn't in the synonym list is a color or a size only if the product has it. Otherwise it counts shots and is skipped, unless the product has numbered colors or it could be a size, when it's an unknown word. Numbers in the synonyms of the product's colors and sizes count too.
+- If a product has numbered sizes, another number could be a size unless it's one digit and under half of each size, or over ten times each. With the sizes 40 and 41, `SP1 42` is set aside, and `SP1 2` and `SP1 2041` are shared. So a US size 9 among European sizes passes for a shot.
+- With the shade or size 2, `LP1 (2)` is that variant, and not a second copy. But `LP1 detail 2` is the view `detail 2`, if that's listed, for every shade.
 - A leftover number just before a size (`5XL`), or just after a numbered one (`41.5`, and so also `41-2`), is an unknown word, even if that number is ignored. `41 (2)` is a second shot. A 5 just after a numbered size, or a repeated digit as in the shade `7.7`, is unknown even if it's also a color, a size or a view.
-- A number isn't skipped, even if it's ignored, where one of the product's SKUs has a number that isn't its size. With the SKUs `KM01-1` and `KM01-2`, `KM01-3` and `KM01/1` are set aside, and so is a leftover number with as many digits as one that begins a SKU, such as a barcode.
+- A number isn't skipped, even if it's ignored, where one of the product's SKUs has a number that isn't its size. With the SKUs `KM01-1` and `KM01-2`, `KM01-3` and `KM01/1` are set aside, and so is a leftover number with as many digits as one that begins a SKU, such as a barcode. With a word between them, as in `KM01 warna 2`, the 2 counts shots, so the photo is shared across colors.
 - Nor is a number skipped where a product's code has one. With the products `KM2` and `KM2-3`, `KM2-4` and `KM2 1` are set aside, but `KM2/1`, `KM2 (1)` and `KM2 merah 1` count shots.
 - A name with no color is set aside if it spells the start of a SKU, and the last word of that would be read as a view, or as a size that isn't the SKU's. With the red SKU `K-M-XL`, `K-M` is set aside, and `K ukuran M` is shared.
 - A number in round brackets, anywhere in a name, isn't part of a longer phrase, or of a code unless the catalog has the brackets too: `KM01 (2) belakang` is the back of `KM01`. If that number is a whole code, and not a repeat, the name is set aside, since it may number a copy. With three digits or more it's taken for a code, listed or not.
+- Square brackets are just punctuation, so `KM01 [2]` is the SKU `KM01-2`.
+- A color is more specific than a size.
 - A color that a name gets from a product's code, because that's also a SKU, counts for ranking and for copies as a written one does.
 - Of two equally specific main pictures, one that names the view wins. Any other tie goes to the first name in byte order.
-- A photo with no color isn't used while a copy of it has an unknown word, an unlisted SKU or a contradictory name. Nor is a photo with a color, if that copy names its product, unless the copy also names that color and no other.
+- Slots are filled in order, and a picture isn't kept for the view that its copy names. If `K1 1.jpg` is a copy of `K1 belakang.jpg`, it's the main picture and the back is a gap, even though `K1 2.jpg` could have been main.
+- If the same contents arrive under two colors of a product, neither is used. That also stops a size chart that was copied for each color: keep one copy, with no color in its name.
+- A color named under one product doesn't restrict a copy under another. If `KM01.jpg` is a copy of `KM02 merah.jpg`, it appears under the blue KM01.
+- A copy that names no product counts only if it has a known color. So `merah/IMG_2041.jpg` stops a copy called `KM01.jpg` or `KM01 biru.jpg`, but `marun/IMG_2041.jpg` doesn't while `marun` is unknown.
+- A photo with no color isn't used while a copy of it has an unknown word, an unlisted SKU or a contradictory name. Nor is a photo with a color, if that copy names its product, unless the copy also names that color and no other. So `KM01 baru.jpg` stops a copy called `KM01 biru.jpg`, but `KM01 biru baru.jpg` doesn't, and nor does `KM01 biru tua.jpg` until dark blue is listed.
 - Copies are files with the same bytes. A resized or re-saved photo is a different picture.
 - Pictures are JPEG, PNG, GIF or WebP by their first bytes, which also decide the staged file's extension.
 - Names that start with a dot are skipped silently. Links and special files are listed as unused. A file that can't be read stops the run.
@@ -54,4 +53,5 @@
 - The approval code covers the staged paths and contents, so it outlasts changes that don't affect them.
 - The page links to the photos by their full paths, so it works only where those paths do.
 - A synonym list is refused if it gives a word two meanings, as a `counter` row and an `ignore` row would. Rows of one kind that start with the same word add up.
-- A catalog is refused if two rows have the same SKU or the same product, color and size, if two codes read the same in a name, if a SKU can't name a folder, or if a color or a size is also a view or an ignored word.
+- A catalog is refused if two rows have the same SKU or the same product, color and size, if two codes read the same in a name, if a SKU starts with a dot or has a slash, a backslash or a control character, or if a color or a size is also a view or an ignored word.
+- A SKU that's too long for a folder's name passes the preview. If its variant is ready, `stage` then fails with exit code 3, and creates nothing.

@@ -254,6 +254,8 @@ test "a number in brackets is part of a code only if the catalog writes it so" {
   expect reading("KM01 (merah) ((2).jpg") == "KM01|red||0"
 }
 
+test "square brackets don't number a copy" { expect reading("KM01 [2].jpg") == "KM01|blue||0" }
+
 test "an unlisted barcode in brackets isn't taken for a copy's number" {
   expect reading("KM2 (8990003).jpg") == "looks like a code that isn't in the catalog: 8990003"
   expect reading("KM2 (8990001).jpg") == "KM2|pink|2 xl|0"

@@ -55,3 +55,13 @@ for target in photos/new.html "$PWD/photos/new.html" linked/new.html hop photos/
   refused stage --approve any --out output
 done
 ls -lAR photos | cmp - photos.before
+
+# A SKU that's too long for a folder passes the preview, and then nothing is staged.
+printf '%0300d,K1,Red,L\n' 0 >> catalog.csv
+galleries preview > preview.txt
+expect_text preview.txt '2 variants ready'
+mkdir long
+status=0
+galleries stage --approve "$(sed -n 's/^Approval code: //p' preview.txt)" --out long/upload || status=$?
+[ "$status" = 3 ]
+[ -z "$(ls -A long)" ]
