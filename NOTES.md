@@ -1,14 +1,12 @@
 # Notes
 
 ## Open questions
-- **With the red SKU `KM01`, does `KM01 marun.jpg` count as red while `marun` is unknown?** It doesn't, since the word could be a color, and rule 1 comes first. So it stops a copy called `KM01.jpg` or `KM01 merah.jpg`, as a name with an unlisted SKU does. The alternative would show that picture under red.
-- **Should `A++` differ from `A+`?** It doesn't, since the second `+` follows no letter or digit. A product with both is refused, and with just `A+`, a photo of `A++` appears under it. The alternative is to read each `+` of a final run as `plus`.
-- **With `counter,dsc` and the red SKU `K1-DSC-1001`, is `K1-DSC-1001.jpg` shared across colors?** It isn't, since rules 1 and 8 come first. If a product has several colors, and a name with no color spells one of them, or its SKU, as far as a counter, the name is set aside whatever the counter is. The alternative is to refuse that catalog.
+- **Is `no room in the gallery` the reason for a picture that even 99 wouldn't show?** It is, since only the limit keeps it out, though no limit that's allowed is large enough. The alternative is a reason of its own.
 
 ## Rules that must always hold
 1. A picture naming one color never appears under another, even through a copy that names the same product or none, and even if the rest of its own name is unclear.
 2. A picture appears only under the product, size and view that it names.
-3. A specific picture beats a general one for the same slot, and no slot is left empty that a picture could fill, unless an earlier slot shows that picture.
+3. A specific picture beats a general one for the same slot, and no slot is left empty that a picture could fill, unless an earlier slot has that picture or the limit leaves no room.
 4. No gallery shows the same contents twice.
 5. A variant without a main picture gets no upload folder, and every other variant gets one.
 6. Upload folders hold just what staff previewed, and appear complete or not at all.
@@ -16,9 +14,13 @@
 8. A picture named after one color's SKU never appears under another color, even if that SKU is also the product's code. The exception is README.md's limit, a SKU straight after a `counter` word.
 9. Two sizes, colors or codes that differ by a final `+` never get each other's pictures, within README.md's limit.
 10. Changing a camera's counter in a name never changes which variants and view the picture fits.
+11. No gallery has more pictures than `--max-pictures`, and an extra never costs a slot its picture.
+12. Raising the limit only adds pictures: those already there stay, in the same order, and the same variants are held back.
+13. Extras keep the rules above: never under another product, color or size, and never the same contents twice in a gallery.
 
 ## Other rules
 - Case and punctuation don't count in names, apart from a final `+`, and a word ends where digits begin or end: `KM-01` is `km01`, but not `KM1`.
+- A `+` is also `plus` directly after a `+` that is, unless a letter or a digit comes directly after it. So `A++` differs from `A+`.
 - The `plus` that a `+` stands for is unknown until something defines it. Labels and upload folders keep the catalog's spelling.
 - A photo with an unknown word isn't used, and the preview lists such words, for staff to define or ignore.
 - A photo that names no view is a main picture, so `KM01-merah.jpg` is enough to release the red variants.
@@ -28,6 +30,7 @@
 - A name is set aside if a word could belong to a code, or to a longer color or size, as in `Rose gold` with the product Rose and the color rose gold, or `KM2 3XL` with the products KM2 and KM2-3. Folders settle it: `Rose/gold`.
 - A word that's both a color and a size is the color, unless the product has only that size.
 - A camera's counter, even in brackets, is never a code, a color, a size, a view or an unknown word, or part of one, so the rules about numbers here don't apply to it. Only the first number after a `counter` word can be one, and a shorter number is read as it is after an ignored word.
+- If a product has several colors, and a name with no color spells one of them, or its SKU, as far as a counter, the name is set aside whatever the counter is. So with `counter,dsc` and the red SKU `K1-DSC-1001`, `K1-DSC-1001.jpg` isn't used.
 - A number that isn't in the synonym list is a color or a size only if the product has it. Otherwise it counts shots and is skipped, unless the product has numbered colors or it could be a size, when it's an unknown word. Numbers in the synonyms of the product's colors and sizes count too.
 - If a product has numbered sizes, another number could be a size unless it's one digit and under half of each size, or over ten times each. With the sizes 40 and 41, `SP1 42` is set aside, and `SP1 2` and `SP1 2041` are shared. So a US size 9 among European sizes passes for a shot.
 - With the shade or size 2, `LP1 (2)` is that variant, and not a second copy. But `LP1 detail 2` is the view `detail 2`, if that's listed, for every shade.
@@ -38,9 +41,13 @@
 - A number in round brackets, anywhere in a name, isn't part of a longer phrase, or of a code unless the catalog has the brackets too: `KM01 (2) belakang` is the back of `KM01`. If that number is a whole code, and not a repeat, the name is set aside, since it may number a copy. With three digits or more it's taken for a code, listed or not.
 - Square brackets are just punctuation, so `KM01 [2]` is the SKU `KM01-2`.
 - A color is more specific than a size.
-- A color that a name gets from a product's code, because that's also a SKU, counts for ranking and for copies as a written one does.
-- Of two equally specific main pictures, one that names the view wins. Any other tie goes to the first name in byte order.
+- A color that a name gets from a product's code, because that's also a SKU, counts for ranking and for copies as a written one does. A name with an unknown word or an unlisted SKU doesn't get it, so with the red SKU `KM01`, `KM01 marun.jpg` stops a copy called `KM01.jpg` or `KM01 merah.jpg`.
+- Of two equally specific main pictures, one that names the view wins. Any other tie goes by name order, and so does the choice of which copy a reason names.
+- Name order compares words, with the folders and without the extension. Case, punctuation and brackets don't count. Numbers go by value and come before other words, which go in byte order, and a name that runs out of words comes first. The byte order of the whole names settles what's left, and sorts the unused files.
 - Slots are filled in order, and a picture isn't kept for the view that its copy names. If `K1 1.jpg` is a copy of `K1 belakang.jpg`, it's the main picture and the back is a gap, even though `K1 2.jpg` could have been main.
+- With `--max-pictures N`, the first N filled slots keep their pictures, and each later one has no room, which isn't a gap. A slot that nothing fills is a gap wherever it is.
+- Extras take the room that's left. An extra could have filled a slot, and either names no view or is as specific as its slot's picture. They're taken by color and size, then color, then size, then neither, and among equals by slot and name order. So naming the main view doesn't put one extra ahead of another. Each follows its slot's picture.
+- With a limit, an unused picture has the reason `no room in the gallery` if a larger one would show it under any variant. The other reasons are the same for every limit, so one may name a picture that has no room itself.
 - If the same contents arrive under two colors of a product, neither is used. That also stops a size chart that was copied for each color: keep one copy, with no color in its name.
 - A color named under one product doesn't restrict a copy under another. If `KM01.jpg` is a copy of `KM02 merah.jpg`, it appears under the blue KM01.
 - A copy that names no product counts only if it has a known color. So `merah/IMG_2041.jpg` stops a copy called `KM01.jpg` or `KM01 biru.jpg`, but `marun/IMG_2041.jpg` doesn't while `marun` is unknown.
