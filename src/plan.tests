@@ -250,8 +250,30 @@ test "sizes, colors and codes that differ by a final + each get just their own p
     == [[names[0]], [names[1]]]
 }
 
+test "A+, A++ and A+++ each get just their own picture" {
+  grades: List<Text> = ["A+", "A++", "A+++"]
+  (before, after, product) = each(("K1,,", "", "K1 "), ("K1,", ",", "K1/"), ("", ",,", ""))
+  var shop = "sku,product,color,size\n", pictures = List<(Text, u8)>()
+  ending = each(".jpg", " back", "+back")
+  for at, grade in grades {
+    shop.add("V{at},{before}{grade}{after}\n")
+    pictures.push(("{product}{grade}{ending}", u8(at)))
+  }
+
+  for at, gallery in plan_of(pictures, shop).galleries {
+    expect gallery.photos.map(photo => photo.name) == [pictures[at].0]
+  }
+}
+
 test "a picture isn't used for a size, a color or a code that it differs from by a final +" {
-  (listed, named) = each(("S24", "S24+"), ("S24+", "S24"), ("Pro", "Pro+"), ("41+", "41"))
+  (listed, named) = each(
+    ("S24", "S24+"),
+    ("S24+", "S24"),
+    ("Pro", "Pro+"),
+    ("41+", "41"),
+    ("A+", "A++"),
+    ("A++", "A+"),
+  )
   (row, name) = each(
     ("V1,K1,,{listed}", "K1 {named}"),
     ("V1,K1,{listed},", "K1 {named}"),

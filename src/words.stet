@@ -17,19 +17,20 @@ fn is_letter_or_digit(c: Char) -> Bool {
 }
 
 // The + of "S24+" is part of what it names, but downloads also write one for a space: "KM01+merah".
-fn is_final_plus(chars: [Char], at: Size) -> Bool {
+fn is_final_plus(chars: [Char], at: Size, follows_final_plus: Bool) -> Bool {
   chars[at] == '+'
-    and chars.get(at - 1).map(is_letter_or_digit) == true
+    and (follows_final_plus or chars.get(at - 1).map(is_letter_or_digit) == true)
     and chars.get(at + 1).map(is_letter_or_digit) != true
 }
 
 // A word ends at a separator, and wherever digits begin or end. A final + is the word "plus".
 pub fn split(text: Str) -> List<Text> {
   var found = List<Text>()
-  var previous: Char? = none
+  var previous: Char? = none, is_plus = false
   chars = unicode.fold_full(unicode.nfkc(text)).char_list()
   for at, c in chars {
-    if is_final_plus(chars, at) { found.push("plus") }
+    is_plus = is_final_plus(chars, at, follows_final_plus: is_plus)
+    if is_plus { found.push("plus") }
     if is_separator(c) {
       previous = none
       continue
@@ -72,5 +73,6 @@ expect phrase("KM01merah_Muda (2)") == "km 01 merah muda 2"
 expect phrase("ＫＭ０１–Cafe\u{301}") == "km 01 café"
 expect phrase("KM01 🔴") == "km 01 🔴"
 expect phrase("CS1+S24+ + merah") == "cs 1 s 24 plus merah"
+expect phrase("A+++ B++C ++") == "a plus plus plus b plus c"
 expect phrase(" - ") is none
 expect split_keeping_brackets("(a) ((2)(3 é") == ["a", "(", "2", ")", "3", "é"]

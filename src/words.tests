@@ -16,15 +16,16 @@ table Piece | text: Str  | is_letter_or_digit: Bool {
 fn spell_out_pluses(pieces: [Piece]) -> Text {
   var text = ""
   for at, piece in pieces {
-    is_word = pieces.get(at - 1)?.is_letter_or_digit == true
-      and pieces.get(at + 1)?.is_letter_or_digit != true
+    before_pluses = pieces[..at].last_where(other => other != :plus)
+    is_word =
+      before_pluses?.is_letter_or_digit == true and pieces.get(at + 1)?.is_letter_or_digit != true
     text.add(if piece != :plus { piece.text } else if is_word { " plus " } else { " " })
   }
 
   text
 }
 
-test "a + is the word plus just where it ends a word, and otherwise a space" {
+test "a + is the word plus just where it ends a word or follows one that does, and otherwise a space" {
   pieces = [each(Piece.all), each(Piece.all), Piece.plus, each(Piece.all)][each(0..3)..each(3..5)]
   text = pieces.map(piece => piece.text).join("")
   expect split(text) == split(spell_out_pluses(pieces))
