@@ -498,3 +498,39 @@ test "a color can't also come before a camera's counter" with scenarios {
   expected = refusal(2, "synonyms.csv, line 5: \"merah\" is already the color red")
   check_preview(["KM01-R,KM01,merah,"], ["KM01.jpg"], expected, "counter,img,merah\n")
 }
+
+test "a tie goes by name order, and A++ isn't A+" with scenarios {
+  rows: List<Text> = ["KM01-R,KM01,merah,", "KM01-B,KM01,biru,", "LP1-X,LP1,,A+", "LP1-Y,LP1,,A++"]
+  photos: List<Text> = [
+    "KM01 merah 10.jpg", "km-01_MERAH_2.jpg", "KM01 biru.jpg", "KM01 biru (2).jpg", "LP1 A++.jpg",
+  ]
+  expected = """
+    KM01-R (merah): ready
+      main  km-01_MERAH_2.jpg
+      back  (gap)
+
+    KM01-B (biru): ready
+      main  KM01 biru.jpg
+      back  (gap)
+
+    LP1-X (A+): HELD BACK
+      main  (gap)
+      back  (gap)
+
+    LP1-Y (A++): ready
+      main  LP1 A++.jpg
+      back  (gap)
+
+    Unused files
+      KM01 biru (2).jpg: tied with KM01 biru.jpg, which comes first by name
+      KM01 merah 10.jpg: tied with km-01_MERAH_2.jpg, which comes first by name
+
+    Held back, with no main picture
+      LP1-X (A+)
+
+    3 variants ready (3 with gaps), 1 held back, 2 files unused.
+    Approval code: 42b2fdd3c5ef1cc8
+
+    """
+  check_preview(rows, photos, CommandResult { stdout: expected }, "counter,img\n")
+}

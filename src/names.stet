@@ -72,14 +72,24 @@ fn Vocabulary.implied_colors(self, reading: Reading) -> List<Text> {
   reading.products.filter_map(code => @catalog.products[code].implied_color())
 }
 
-fn split_path(path: Str) -> List<Text> {
+fn without_extension(path: Str) -> Str {
   var stem = path
   while stem.cut_last('.') is (before, some(extension))
       and extensions.has(extension.lower_ascii()) {
     stem = before
   }
 
-  stem.split('/').list().flat_map(part => words.split_keeping_brackets(part) + [boundary])
+  stem
+}
+
+fn split_path(path: Str) -> List<Text> {
+  parts = without_extension(path).split('/').list()
+  parts.flat_map(part => words.split_keeping_brackets(part) + [boundary])
+}
+
+// Sorts paths into name order, which settles ties: word by word, and then by their bytes.
+pub fn sort_key(path: Str) -> (List<words.SortKey>, Str) {
+  (words.split(without_extension(path)).map(word => words.sort_key(word)), path)
 }
 
 fn Vocabulary.mask_counters(self, take name: List<Text>) -> List<Text> {

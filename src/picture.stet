@@ -24,7 +24,7 @@ pub spec fn Picture.slot_is_below(self, slot_count: Int) -> Bool {
   if @subject is some(subject) { subject.slot() < slot_count }
 }
 
-// Returns the files that are pictures, in order of name.
+// Returns the files that are pictures, in name order.
 pub fn pictures_in(files: [File], vocabulary: Vocabulary) -> List<Picture> {
   claim every picture in result {
     picture.reading == vocabulary.read_name(picture.name)
@@ -38,7 +38,9 @@ pub fn pictures_in(files: [File], vocabulary: Vocabulary) -> List<Picture> {
     }
   }
 
-  files.sorted_by(file => file.name[..]).filter_map(file => picture_of(file, vocabulary))
+  files
+    .sorted_by(file => names.sort_key(file.name))
+    .filter_map(file => picture_of(file, vocabulary))
 }
 
 fn picture_of(file: File, vocabulary: Vocabulary) -> Picture? {

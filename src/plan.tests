@@ -46,6 +46,12 @@ test "every photo that isn't shown has a reason" {
   expect plan.gaps(plan.galleries[0]) == ["back", "side"]
 }
 
+test "a tie goes by name order, but the unused files are in byte order" {
+  plan = plan_of([("K1 red 10", 1), ("K1 red 9", 2), ("k1 red 2", 3)])
+  expect plan.galleries[0].photos.map(photo => photo.name) == ["k1 red 2"]
+  expect plan.unused.map(file => file.name) == ["K1 red 10", "K1 red 9"]
+}
+
 test "a copy with no color isn't shared while its other name is unclear" {
   other = each("K1 marun", "K1 red baru", "K1 red blue", "K1 K2 red")
   plan = plan_of([("K1", 1), (other, 1)])

@@ -69,6 +69,16 @@ pub fn count(phrase: Str) -> Size { phrase.words().count() }
 
 pub fn is_number(text: Str) -> Bool { not text.is_empty() and text.bytes.all(b => b.is_digit()) }
 
+// Whether it's anything but a number, how many digits a number has, and its bytes.
+pub type SortKey = (Bool, Size, Text)
+
+// Numbers come first, by value. They stay as digits, since one may be too long for an Int.
+pub fn sort_key(word: Str) -> SortKey {
+  if not is_number(word) { return (true, 0, word) }
+  digits = word[word.skip(0, "0")..]
+  (false, digits.size, digits)
+}
+
 expect phrase("KM01merah_Muda (2)") == "km 01 merah muda 2"
 expect phrase("ＫＭ０１–Cafe\u{301}") == "km 01 café"
 expect phrase("KM01 🔴") == "km 01 🔴"
