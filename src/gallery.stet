@@ -4,6 +4,9 @@
 pub type Slot = Size
 pub const main_slot: Slot = 0
 
+// The most pictures that the marketplace takes for one variant.
+pub type Limit = Int where 1 <= it <= 99
+
 // The SHA-256 of a file's bytes.
 pub type Digest = [u8; 32]
 
@@ -68,7 +71,13 @@ pub proof fn specific_beats_general(specific: Subject, general: Subject) {
   }
 }
 
-pub type Gallery { pub readonly variant: Variant, pub readonly photos: List<Photo> }
+pub type Gallery {
+  pub readonly variant: Variant,
+  pub readonly limit: Limit?,
+  pub readonly filled: List<Photo>,  // Each filled slot's picture, even if there's no room for it.
+  pub readonly photos: List<Photo>,  // What's shown and uploaded, in order.
+}
+  claim if @limit is some(limit) { @photos.size <= limit }
   // A picture naming one color never appears under another.
   claim every photo in @photos {
     if photo.subject.color is some(color) { @variant.color == color }
@@ -83,14 +92,21 @@ pub type Gallery { pub readonly variant: Variant, pub readonly photos: List<Phot
   }
 
 pub fn Gallery.photo_in(self, slot: Slot) -> read Photo? {
-  @photos.first_where(photo => photo.subject.slot() == slot)
+  @filled.first_where(photo => photo.subject.slot() == slot)
+}
+
+// A slot that shows nothing is either a gap, or filled with no room for its picture.
+pub fn Gallery.is_gap(self, slot: Slot) -> Bool { @photo_in(slot) is none }
+
+pub fn Gallery.shown_in(self, slot: Slot) -> List<Photo> {
+  @photos.filter(photo => photo.subject.slot() == slot)
 }
 
 // A gallery that isn't ready is held back.
 pub fn Gallery.is_ready(self) -> Bool {
   claim result == any photo in @photos { photo.subject.view is none or photo.subject.view == 0 }
 
-  @photo_in(main_slot) is not none
+  @photos.any(photo => photo.subject.slot() == main_slot)
 }
 
 // The photo fits the variant, and no copy of it names another color or may do so.
@@ -156,20 +172,25 @@ fn best_for(slot: Slot, candidates: [Photo], chosen: [Photo]) -> Photo? {
 
 // The gallery shows only compatible photos, and passes over none that would do better.
 pub spec fn is_best_choice(gallery: Gallery, photos: [Photo], slot_count: Int) -> Bool {
-  (every photo in gallery.photos {
+  (every photo in gallery.filled + gallery.photos {
     photos.has(photo) and is_compatible(photo, gallery.variant, photos)
   })
     and every photo in photos {
       if is_compatible(photo, gallery.variant, photos) and photo.subject.slot() < slot_count {
-        is_accounted_for(photo.subject, photo.digest, gallery.photos)
+        is_accounted_for(photo.subject, photo.digest, gallery.filled)
       }
     }
 }
 
 // Fills the slots in order, from the photos of the variant's product. A tie goes to the photo
 // that's earlier in the list.
-pub fn Gallery.fill(variant: Variant, photos: [Photo], slot_count: Size) -> Gallery {
-  claim result.variant == variant
+pub fn Gallery.fill(
+  variant: Variant,
+  photos: [Photo],
+  slot_count: Size,
+  limit: Limit? = none,
+) -> Gallery {
+  claim result.variant == variant and result.limit == limit
   claim is_best_choice(result, photos, slot_count)
 
   candidates = compatible_photos(variant, photos)
@@ -183,5 +204,6 @@ pub fn Gallery.fill(variant: Variant, photos: [Photo], slot_count: Size) -> Gall
     if best_for(slot, candidates, chosen) is some(best) { chosen.push(best) }
   }
 
-  Gallery { variant, photos: chosen }
+  room = limit else return Gallery { variant, limit, filled: chosen, photos: chosen }
+  Gallery { variant, limit, filled: chosen, photos: chosen.first_items(room) }
 }

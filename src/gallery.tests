@@ -6,8 +6,8 @@ fn sample(contents: u8, color: Text? = none, size: Text? = none, view: Slot? = n
 }
 
 // Returns the contents of the red, large variant's gallery.
-fn shown(photos: [Photo]) -> List<u8> {
-  Gallery.fill(red_large, photos, 3).photos.map(photo => photo.digest[0])
+fn shown(photos: [Photo], limit: Limit? = none) -> List<u8> {
+  Gallery.fill(red_large, photos, 3, limit).photos.map(photo => photo.digest[0])
 }
 
 test "color and size beat color, which beats size, which beats neither" {
@@ -36,6 +36,12 @@ test "a slot whose best picture is already shown takes the next best" {
 }
 
 test "a tie goes to the earlier photo" { expect shown([sample(2), sample(1)]) == [2] }
+
+test "the first filled slots keep their pictures, and a gap takes no room" {
+  photos = [sample(3, view: 2), sample(2, view: 1), sample(1)]
+  expect shown(photos, 2) == [1, 2]
+  expect shown(photos[..2], 2) == [2, 3]
+}
 
 test "a gallery is ready only with a main picture" {
   expect not Gallery.fill(red_large, [], 3).is_ready()

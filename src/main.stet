@@ -4,6 +4,7 @@ import error
 import io
 import system
 import ./catalog
+import ./gallery { Limit }
 import ./inbox
 import ./names { Vocabulary }
 import ./page
@@ -15,9 +16,10 @@ import ./upload { Upload }
 
 // Turns sellers' loosely named photos into a gallery for each product variant.
 data Options {
-  catalog: cli.File,   // a CSV file with the columns sku, product, color and size
-  synonyms: cli.File,  // a CSV file with rows such as color,red,merah
-  photos: cli.File,    // the sellers' photos
+  catalog: cli.File,     // a CSV file with the columns sku, product, color and size
+  synonyms: cli.File,    // a CSV file with rows such as color,red,merah
+  photos: cli.File,      // the sellers' photos
+  max_pictures: Limit?,  // the most pictures in a gallery, from 1 to 99
   command: Action,
 }
 
@@ -34,7 +36,10 @@ data Stage {
   out: cli.File,  // a new folder, to hold a folder for each variant
 }
 
-Options is cli.Cli { photos as "--photos FOLDER", command as "COMMAND" }
+Options is cli.Cli {
+  photos as "--photos FOLDER", max_pictures as "--max-pictures N", command as "COMMAND"
+}
+
 Preview is cli.Cli
 Stage is cli.Cli { approve as "--approve CODE", out as "--out FOLDER" }
 
@@ -46,7 +51,11 @@ claim never uses files except [files.read, preview, stage]
 
 fn read_plan(options: Options) -> Plan {
   claim if succeeds {
-    last Plan.new(_, _) returned made and made.galleries == result.galleries
+    last Plan.new(_, _, _) returned made and made.galleries == result.galleries
+  }
+
+  claim if succeeds {
+    every gallery in result.galleries { gallery.limit == options.max_pictures }
   }
 
   synonym_list = synonyms.parse(read_sheet(options.synonyms)) catch sheet.Problem(e) {
@@ -58,7 +67,7 @@ fn read_plan(options: Options) -> Plan {
   }
 
   files = inbox.scan(options.photos.path()) catch e { fail Failure.bad_input(e.unquoted()) }
-  Plan(Vocabulary { catalog: variants, synonyms: synonym_list }, files)
+  Plan(Vocabulary { catalog: variants, synonyms: synonym_list }, files, options.max_pictures)
 }
 
 fn read_sheet(file: cli.File) -> Text {

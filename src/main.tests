@@ -275,8 +275,8 @@ test "the web page has each picture where the printed preview does" (heap: Heap)
   })
 }
 
-// Previews a catalog with these rows. No two of the photos have the same contents.
-fn check_preview(rows: [Text], photos: [Text], expected: CommandResult, more_synonyms: Str = "") {
+// Sends a catalog with these rows. No two of the photos have the same contents.
+fn with_inputs(rows: [Text], photos: [Text], more_synonyms: Str, scene: fn()) {
   synonym_list = "view,main,depan\nview,back,belakang\ncolor,red,merah\ncolor,blue,biru\n"
   scenarios.run(main, autostart: false, () => {
     write_file("catalog.csv", "sku,product,color,size\n{rows.join("\n")}\n")
@@ -285,6 +285,12 @@ fn check_preview(rows: [Text], photos: [Text], expected: CommandResult, more_syn
       write_file("photos/{name}", "GIF89a picture number {index + 1}")
     }
 
+    scene()
+  })
+}
+
+fn check_preview(rows: [Text], photos: [Text], expected: CommandResult, more_synonyms: Str = "") {
+  with_inputs(rows, photos, more_synonyms, () => {
     expect run_command("preview {inputs}") == expected
   })
 }
@@ -533,4 +539,63 @@ test "a tie goes by name order, and A++ isn't A+" with scenarios {
 
     """
   check_preview(rows, photos, CommandResult { stdout: expected }, "counter,img\n")
+}
+
+const red_and_blue: List<Text> = ["KM01-R,KM01,merah,", "KM01-B,KM01,biru,"]
+
+test "a filled slot past the limit has no room, which isn't a gap" with scenarios {
+  photos: List<Text> = [
+    "KM01 merah 1.jpg",
+    "KM01 merah 2.jpg",
+    "KM01 merah belakang.jpg",
+    "KM01 biru.jpg",
+    "KM01 detail.jpg",
+    "KM01 tabel ukuran.jpg",
+  ]
+  expected = """
+    KM01-R (merah): ready
+      main        KM01 merah 1.jpg
+      back        KM01 merah belakang.jpg
+      detail      (no room)
+      size chart  (no room)
+
+    KM01-B (biru): ready
+      main        KM01 biru.jpg
+      back        (gap)
+      detail      KM01 detail.jpg
+      size chart  (no room)
+
+    Unused files
+      KM01 merah 2.jpg: tied with KM01 merah 1.jpg, which comes first by name
+      KM01 tabel ukuran.jpg: no room in the gallery
+
+    2 variants ready (1 with gaps), 0 held back, 2 files unused.
+    Approval code: ae7703ea256a8af1
+
+    """
+  with_inputs(
+    red_and_blue,
+    photos,
+    "counter,img\nview,detail\nview,size chart,tabel ukuran\n",
+    () => {
+      expect run_command("preview {inputs} --max-pictures 2 --html page.html")
+        == CommandResult { stdout: expected }
+      html = read_file("page.html") else panic("the page wasn't saved")
+      expect (html.count("<img "), html.count("No room"), html.count("No picture")) == (4, 3, 1)
+    },
+  )
+}
+
+test "the limit is a whole number from 1 to 99" with scenarios {
+  command = each("preview {inputs}", "{stage_to} upload")
+  with_shop(() => {
+    for limit in ["0", "100", "-1", "2.5", "two", "1e1", "0x10", "9".repeat(30)] {
+      result = run_command("{command} --max-pictures {limit}")
+      expect result.exit_code == 2
+        and result.stdout == ""
+        and result.stderr.contains("max-pictures")
+    }
+
+    expect run_command("{command} --max-pictures {each(2, 99)}").exit_code == 0
+  })
 }

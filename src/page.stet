@@ -36,17 +36,17 @@ pub fn preview(plan: Plan, approval_code: Str, photo_folder: Str) -> Html {
 fn gallery_section(plan: Plan, gallery: Gallery, photo_folder: Str) -> Html {
   var figures = List<Html>()
   for slot, view in plan.synonyms.views {
-    photo = gallery.photo_in(slot)
-    picture: Html = if photo is some(shown) {
-      source = Href.append_path("/", "{photo_folder}/{shown.name}".trim_prefix("/"))
-      "<img src='{source}' alt='{view}' loading='lazy'>"
-    } else {
-      "<div class='gap'>No picture</div>"
+    shown = gallery.shown_in(slot)
+    if gallery.is_gap(slot) {
+      figures.push(figure("<div class='gap'>No picture</div>", view))
+    } else if shown.is_empty() {
+      figures.push(figure("<div class='no-room'>No room</div>", view))
     }
 
-    figures.push(
-      "<figure>{picture}<figcaption><b>{view}</b><br>{photo?.name else ""}</figcaption></figure>\n"
-    )
+    for photo in shown {
+      source = Href.append_path("/", "{photo_folder}/{photo.name}".trim_prefix("/"))
+      figures.push(figure("<img src='{source}' alt='{view}' loading='lazy'>", view, photo.name))
+    }
   }
 
   """
@@ -56,4 +56,8 @@ fn gallery_section(plan: Plan, gallery: Gallery, photo_folder: Str) -> Html {
     </section>
 
     """
+}
+
+fn figure(picture: Html, label: Str, name: Str = "") -> Html {
+  "<figure>{picture}<figcaption><b>{label}</b><br>{name}</figcaption></figure>\n"
 }

@@ -2,7 +2,7 @@
 part proofs/plan
 
 import ./gallery {
-  Digest, Gallery, Photo, Variant, is_accounted_for, is_best_choice, is_compatible,
+  Digest, Gallery, Limit, Photo, Variant, is_accounted_for, is_best_choice, is_compatible,
 }
 import ./names { Vocabulary }
 import ./picture { File, Picture, are_photos_in, is_in_doubt, photos_in, pictures_in }
@@ -15,6 +15,7 @@ pub type Reason =
   | not_file
   | unclear(Unclear)
   | no_variant
+  | no_room
   | copy_of(Text)
   | copy_of_other_color(Text)
   | copy_of_unclear(Text)
@@ -58,14 +59,15 @@ spec fn overlooks_none(gallery: Gallery, pictures: [Picture]) -> Bool {
         and subject.fits(gallery.variant)
         and not is_of_other_color(picture.digest, gallery.variant, pictures)
         and not is_in_doubt(subject, picture.digest, pictures) {
-      is_accounted_for(subject, picture.digest, gallery.photos)
+      is_accounted_for(subject, picture.digest, gallery.filled)
     }
   }
 }
 
-pub fn Plan.new(vocabulary: Vocabulary, files: [File]) -> Plan {
+pub fn Plan.new(vocabulary: Vocabulary, files: [File], limit: Limit?) -> Plan {
   spec sent = pictures_in(files, vocabulary)
   claim result.galleries.map(gallery => gallery.variant) == vocabulary.catalog.variants
+  claim every gallery in result.galleries { gallery.limit == limit }
   claim result.synonyms.views == vocabulary.synonyms.views
   claim every gallery in result.galleries { shows_only(gallery, sent) }
   claim every gallery in result.galleries { shows_no_other_color(gallery, sent) }
@@ -74,7 +76,7 @@ pub fn Plan.new(vocabulary: Vocabulary, files: [File]) -> Plan {
   pictures = pictures_in(files, vocabulary)
   photos = photos_in(pictures)
   slot_count = vocabulary.synonyms.views.size
-  galleries = fill_galleries(vocabulary.catalog.variants, photos, slot_count)
+  galleries = fill_galleries(vocabulary.catalog.variants, photos, slot_count, limit)
   prove every gallery in galleries {
     shows_only(gallery, pictures)
       and shows_no_other_color(gallery, pictures)
@@ -115,15 +117,22 @@ fn unusable(files: [File], pictures: [Picture]) -> List<Unused> {
   unused
 }
 
-fn fill_galleries(variants: [Variant], photos: [Photo], slot_count: Size) -> List<Gallery> {
+fn fill_galleries(
+  variants: [Variant],
+  photos: [Photo],
+  slot_count: Size,
+  limit: Limit?,
+) -> List<Gallery> {
   claim result.size == variants.size
   claim every at, variant in variants {
-    result[at].variant == variant and is_filled_from(result[at], photos, slot_count)
+    result[at].variant == variant
+      and result[at].limit == limit
+      and is_filled_from(result[at], photos, slot_count)
   }
 
   by_product = photos.group_by(photo => photo.subject.product)
   variants.map(
-    variant => Gallery.fill(variant, by_product.get(variant.product) else [], slot_count)
+    variant => Gallery.fill(variant, by_product.get(variant.product) else [], slot_count, limit)
   )
 }
 
@@ -141,6 +150,7 @@ fn passed_over(photos: [Photo], galleries: [Gallery]) -> List<Unused> {
 // Says what took the photo's place in the first gallery that could have shown it.
 fn why_passed_over(photo: Photo, copies: [Photo], galleries: [Gallery]) -> Reason {
   if photo.unclear_copy is some(other) { return :copy_of_unclear(other) }
+  if galleries.any(gallery => gallery.filled.has(photo)) { return :no_room }
   var reason = Reason.no_variant
   for gallery in galleries {
     if not photo.subject.fits(gallery.variant) { continue }
@@ -150,7 +160,7 @@ fn why_passed_over(photo: Photo, copies: [Photo], galleries: [Gallery]) -> Reaso
       continue
     }
 
-    if gallery.photos.first_where(shown => shown.digest == photo.digest) is some(shown) {
+    if gallery.filled.first_where(shown => shown.digest == photo.digest) is some(shown) {
       return :copy_of(shown.name)
     }
 
@@ -167,7 +177,7 @@ fn why_passed_over(photo: Photo, copies: [Photo], galleries: [Gallery]) -> Reaso
 pub fn Plan.gaps(self, gallery: Gallery) -> List<Text> {
   var gaps = List<Text>()
   for slot, view in @synonyms.views {
-    if gallery.photo_in(slot) is none { gaps.push(view) }
+    if gallery.is_gap(slot) { gaps.push(view) }
   }
 
   gaps
@@ -190,6 +200,7 @@ pub fn Plan.explain(self, reason: Reason) -> Text {
     :not_file => "a link or a special file"
     :unclear(unclear) => unclear.explain(@synonyms)
     :no_variant => "the product has no variant of that color and size"
+    :no_room => "no room in the gallery"
     :copy_of(other) => "the same picture as {other}"
     :copy_of_other_color(other) => "the same picture as {other}, which names another color"
     :copy_of_unclear(other) => "the same picture as {other}, which may name a color"

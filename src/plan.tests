@@ -11,12 +11,17 @@ const catalog_rows = """
   """
 
 // Each picture is a name, and a number that stands for its contents.
-fn plan_of(pictures: [(Text, u8)], shop: Str = catalog_rows, more_synonyms: Str = "") -> Plan {
+fn plan_of(
+  pictures: [(Text, u8)],
+  shop: Str = catalog_rows,
+  more_synonyms: Str = "",
+  limit: Limit? = none,
+) -> Plan {
   list = synonyms.parse("{synonym_list}{more_synonyms}")
   rows = catalog.parse(shop, list)
   files =
     pictures.map(((name, contents)) => File { name, contents: :picture(:jpg, [contents; 32]) })
-  Plan(Vocabulary { catalog: rows, synonyms: list }, files)
+  Plan(Vocabulary { catalog: rows, synonyms: list }, files, limit)
 }
 
 test "every photo that isn't shown has a reason" {
@@ -44,6 +49,16 @@ test "every photo that isn't shown has a reason" {
   ]
   expect plan.unknown_words() == [("tua", 2), ("marun", 1)]
   expect plan.gaps(plan.galleries[0]) == ["back", "side"]
+}
+
+test "a picture that has no room under one variant says so, even if another has a better one" {
+  plan = plan_of([("K1", 1), ("K1 red back", 2), ("K1 back", 3), ("K1 side", 3)], limit: 1)
+  expect plan.unused.map(file => "{file.name}: {plan.explain(file.reason)}") == [
+    "K1 back: no room in the gallery",
+    "K1 red back: no room in the gallery",
+    "K1 side: no room in the gallery",
+  ]
+  expect plan.galleries[..3].map(gallery => plan.gaps(gallery).join(" ")) == ["", "", "side"]
 }
 
 test "a tie goes by name order, but the unused files are in byte order" {

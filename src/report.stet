@@ -42,12 +42,17 @@ fn title(gallery: Gallery) -> Text {
 fn gallery_lines(plan: Plan, gallery: Gallery) -> List<Text> {
   views = plan.synonyms.views
   width = views.map(view => unicode.display_width(view)).max() else panic("main is always a view")
-  var slots = List<Text>()
+  var rows = List<(Str, Text)>()
   for slot, view in views {
-    slots.push("{unicode.pad_end(view, width)}  {gallery.photo_in(slot)?.name else "(gap)"}")
+    shown = gallery.shown_in(slot)
+    if shown.is_empty() {
+      rows.push((view, if gallery.is_gap(slot) { "(gap)" } else { "(no room)" }))
+    }
+
+    for photo in shown { rows.push((view, photo.name)) }
   }
 
-  section(heading(gallery), slots)
+  section(heading(gallery), rows.map(((label, name)) => "{unicode.pad_end(label, width)}  {name}"))
 }
 
 fn held_back(plan: Plan) -> List<Text> {

@@ -6,7 +6,8 @@
   .slots { display: flex; flex-wrap: wrap; gap: 1rem; }
   figure { margin: 0; width: 10rem; }
   figcaption { font-size: .8rem; overflow-wrap: anywhere; }
-  img, .gap { box-sizing: border-box; width: 10rem; height: 10rem; border: 1px solid #ccc; border-radius: 4px; }
+  img, .gap, .no-room { box-sizing: border-box; width: 10rem; height: 10rem; border: 1px solid #ccc; border-radius: 4px; }
   img { display: block; object-fit: contain; background: #fff; }
   .gap { display: grid; place-items: center; border: 2px dashed #b26a00; color: #8a5200; }
+  .no-room { display: grid; place-items: center; background: #eee; color: #555; }
 </style>
