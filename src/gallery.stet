@@ -52,11 +52,14 @@ pub fn Subject.fits(self, variant: Variant) -> Bool {
     and (@size is none or @size == variant.size)
 }
 
-// A color outweighs a size, and a size outweighs saying that a main picture is one.
+// How closely the name singles out a variant. A color outweighs a size.
+pub fn Subject.closeness(self) -> Int {
+  (if @color is none { 0 } else { 2 }) + (if @size is none { 0 } else { 1 })
+}
+
+// A color or a size outweighs saying that a main picture is one.
 pub fn Subject.specificity(self) -> Int {
-  (if @color is none { 0 } else { 4 })
-    + (if @size is none { 0 } else { 2 })
-    + (if @view is none { 0 } else { 1 })
+  2 * @closeness() + (if @view is none { 0 } else { 1 })
 }
 
 pub proof fn specific_beats_general(specific: Subject, general: Subject) {
@@ -83,10 +86,10 @@ pub type Gallery {
     if photo.subject.color is some(color) { @variant.color == color }
   }
   claim every photo in @photos { photo.subject.fits(@variant) }
-  // The pictures are in slot order, one to a slot, and none repeats another's contents.
+  // The pictures are in slot order, and none repeats another's contents.
   claim every later in 0..@photos.size {
     every earlier in 0..later {
-      @photos[earlier].subject.slot() < @photos[later].subject.slot()
+      @photos[earlier].subject.slot() <= @photos[later].subject.slot()
         and @photos[earlier].digest != @photos[later].digest
     }
   }
@@ -98,6 +101,7 @@ pub fn Gallery.photo_in(self, slot: Slot) -> read Photo? {
 // A slot that shows nothing is either a gap, or filled with no room for its picture.
 pub fn Gallery.is_gap(self, slot: Slot) -> Bool { @photo_in(slot) is none }
 
+// Returns the slot's own picture, and then its extras.
 pub fn Gallery.shown_in(self, slot: Slot) -> List<Photo> {
   @photos.filter(photo => photo.subject.slot() == slot)
 }
@@ -170,6 +174,35 @@ fn best_for(slot: Slot, candidates: [Photo], chosen: [Photo]) -> Photo? {
     .min_by(photo => -photo.subject.specificity())
 }
 
+// A general back or size chart stays out once a specific one has replaced it.
+fn may_be_extra(subject: Subject, filled: [Photo]) -> Bool {
+  subject.view is none or filled.any(own => {
+    own.subject.slot() == subject.slot() and own.subject.specificity() == subject.specificity()
+  })
+}
+
+// Returns the extras in the order that they're taken, however many there are.
+fn extras_among(candidates: [Photo], filled: [Photo]) -> List<Photo> {
+  var eligible = candidates.filter(photo => may_be_extra(photo.subject, filled))
+  eligible.sort_by(photo => (-photo.subject.closeness(), photo.subject.slot()))
+  var taken = Set.of(filled.map(photo => photo.digest)), extras = List<Photo>()
+  for photo in eligible {
+    if taken.has(photo.digest) { continue }
+    taken.add(photo.digest)
+    extras.push(photo)
+  }
+
+  extras
+}
+
+// Of these photos with the same contents, returns the one that the gallery shows, or would show
+// with a large enough limit.
+pub fn Gallery.choice_among(self, copies: [Photo]) -> Photo? {
+  if @filled.first_where(own => own.digest == copies[0].digest) is some(own) { return own }
+  if @limit is none { return none }
+  extras_among(compatible_photos(@variant, copies), @filled).first()
+}
+
 // The gallery shows only compatible photos, and passes over none that would do better.
 pub spec fn is_best_choice(gallery: Gallery, photos: [Photo], slot_count: Int) -> Bool {
   (every photo in gallery.filled + gallery.photos {
@@ -182,8 +215,8 @@ pub spec fn is_best_choice(gallery: Gallery, photos: [Photo], slot_count: Int) -
     }
 }
 
-// Fills the slots in order, from the photos of the variant's product. A tie goes to the photo
-// that's earlier in the list.
+// Fills the slots in order, from the photos of the variant's product, and then any room that a
+// limit leaves. A tie goes to the photo that's earlier in the list.
 pub fn Gallery.fill(
   variant: Variant,
   photos: [Photo],
@@ -205,5 +238,9 @@ pub fn Gallery.fill(
   }
 
   room = limit else return Gallery { variant, limit, filled: chosen, photos: chosen }
-  Gallery { variant, limit, filled: chosen, photos: chosen.first_items(room) }
+  queue = chosen + extras_among(candidates, chosen)
+
+  // The sort is stable, so each extra follows its slot's picture, in the order taken.
+  shown = queue.first_items(room).sorted_by(photo => photo.subject.slot())
+  Gallery { variant, limit, filled: chosen, photos: shown }
 }

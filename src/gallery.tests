@@ -43,6 +43,37 @@ test "the first filled slots keep their pictures, and a gap takes no room" {
   expect shown(photos[..2], 2) == [2, 3]
 }
 
+test "extras are taken by color and size, then color, then size, then neither" {
+  photos = [
+    sample(5),
+    sample(4, size: "l"),
+    sample(3, "red"),
+    sample(1, "red", "l"),
+    sample(2, "red", "l"),
+  ]
+  in_order: List<u8> = [1, 2, 3, 4, 5]
+  limit = each(1..6)
+  expect shown(photos, limit) == in_order[..limit]
+}
+
+test "equal extras go by slot and then by name, even if one names the main view" {
+  photos = [
+    sample(4, view: 1),
+    sample(5, view: 1),
+    sample(2),
+    sample(1, view: 0),
+    sample(3, view: 0),
+  ]
+  expect shown(photos, 3) == [1, 2, 4]
+  expect shown(photos, 4) == [1, 2, 3, 4]
+  expect shown(photos, 5) == [1, 2, 3, 4, 5]
+}
+
+test "a general picture that names a view stays out once a specific one has its slot" {
+  view: Slot = each(0, 1)
+  expect shown([sample(1, view: view), sample(2, "red", view: view)], 9) == [2]
+}
+
 test "a gallery is ready only with a main picture" {
   expect not Gallery.fill(red_large, [], 3).is_ready()
   expect not Gallery.fill(red_large, [sample(1, view: 1)], 3).is_ready()

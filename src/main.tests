@@ -566,7 +566,7 @@ test "a filled slot past the limit has no room, which isn't a gap" with scenario
       size chart  (no room)
 
     Unused files
-      KM01 merah 2.jpg: tied with KM01 merah 1.jpg, which comes first by name
+      KM01 merah 2.jpg: no room in the gallery
       KM01 tabel ukuran.jpg: no room in the gallery
 
     2 variants ready (1 with gaps), 0 held back, 2 files unused.
@@ -597,5 +597,140 @@ test "the limit is a whole number from 1 to 99" with scenarios {
     }
 
     expect run_command("{command} --max-pictures {each(2, 99)}").exit_code == 0
+  })
+}
+
+const counter_and_chart = "counter,img\nview,size chart,tabel ukuran\n"
+
+test "numbered shots and a camera's folder become extras, after their slot's picture"
+    with scenarios {
+  photos: List<Text> = [
+    "KM01 merah 1.jpg",
+    "KM01 merah 2.jpg",
+    "KM01 merah 10.jpg",
+    "KM01/biru/IMG_9999.jpg",
+    "KM01/biru/IMG_10000.jpg",
+    "KM01 1.jpg",
+    "KM01 belakang.jpg",
+    "KM01 belakang (2).jpg",
+    "KM01 tabel ukuran.jpg",
+  ]
+  expected = """
+    KM01-R (merah): ready
+      main        KM01 merah 1.jpg
+      +           KM01 merah 2.jpg
+      +           KM01 merah 10.jpg
+      +           KM01 1.jpg
+      back        KM01 belakang.jpg
+      +           KM01 belakang (2).jpg
+      size chart  KM01 tabel ukuran.jpg
+
+    KM01-B (biru): ready
+      main        KM01/biru/IMG_9999.jpg
+      +           KM01/biru/IMG_10000.jpg
+      +           KM01 1.jpg
+      back        KM01 belakang.jpg
+      +           KM01 belakang (2).jpg
+      size chart  KM01 tabel ukuran.jpg
+
+    2 variants ready (0 with gaps), 0 held back, 0 files unused.
+    Approval code: c37a894968cfb635
+
+    """
+  with_inputs(red_and_blue, photos, counter_and_chart, () => {
+    expect run_command("preview {inputs} --max-pictures 9") == CommandResult { stdout: expected }
+  })
+}
+
+test "the most specific extras take the room, and are staged only with the approved limit"
+    with scenarios {
+  rows: List<Text> = ["KM01-R-M,KM01,merah,M", "KM01-R-XL,KM01,merah,XL"]
+  photos: List<Text> = [
+    "KM01 merah 1.jpg",
+    "KM01 merah 2.jpg",
+    "KM01 merah XL.jpg",
+    "KM01 merah belakang 1.jpg",
+    "KM01 merah belakang 2.jpg",
+    "KM01 1.jpg",
+    "KM01 tabel ukuran.jpg",
+  ]
+  expected = """
+    KM01-R-M (merah, M): ready
+      main        KM01 merah 1.jpg
+      +           KM01 merah 2.jpg
+      back        KM01 merah belakang 1.jpg
+      +           KM01 merah belakang 2.jpg
+      size chart  KM01 tabel ukuran.jpg
+
+    KM01-R-XL (merah, XL): ready
+      main        KM01 merah XL.jpg
+      +           KM01 merah 1.jpg
+      +           KM01 merah 2.jpg
+      back        KM01 merah belakang 1.jpg
+      size chart  KM01 tabel ukuran.jpg
+
+    Unused files
+      KM01 1.jpg: no room in the gallery
+
+    2 variants ready (0 with gaps), 0 held back, 1 file unused.
+    Approval code: 68e77dec61946c4c
+
+    """
+  with_inputs(rows, photos, counter_and_chart, () => {
+    expect run_command("preview {inputs} --max-pictures 5") == CommandResult { stdout: expected }
+    stage_with = "stage {inputs} --approve 68e77dec61946c4c --out upload --max-pictures"
+    expect run_command("{stage_with} 4")
+      == refusal(1, "these aren't the galleries that were approved, so preview them again")
+    expect run_command("{stage_with} 5")
+      == CommandResult { stdout: "Created 2 upload folders in upload.\n" }
+    staged = [("01-main", 1), ("02-main", 2), ("03-back", 4), ("04-back", 5), ("05-size-chart", 7)]
+    for (name, number) in staged {
+      expect read_file("upload/KM01-R-M/{name}.gif") == "GIF89a picture number {number}"
+    }
+  })
+}
+
+test "an extra repeats no contents, and doesn't release a variant" with scenarios {
+  photos: List<(Text, Int)> = [
+    ("KM01 merah 1.jpg", 1),
+    ("KM01 merah 2.jpg", 2),
+    ("KM01 merah 3.jpg", 3),
+    ("KM01 merah 4.jpg", 3),
+    ("KM01 merah belakang.jpg", 2),
+    ("KM01 5.jpg", 1),
+    ("KM01 belakang.jpg", 4),
+    ("KM01 biru belakang 1.jpg", 5),
+    ("KM01 biru belakang 2.jpg", 6),
+  ]
+  expected = """
+    KM01-R (merah): ready
+      main  KM01 merah 1.jpg
+      +     KM01 merah 3.jpg
+      back  KM01 merah belakang.jpg
+
+    KM01-B (biru): HELD BACK
+      main  (gap)
+      back  KM01 biru belakang 1.jpg
+      +     KM01 biru belakang 2.jpg
+
+    Unused files
+      KM01 5.jpg: the same picture as KM01 merah 1.jpg
+      KM01 belakang.jpg: less specific than KM01 merah belakang.jpg
+      KM01 merah 2.jpg: the same picture as KM01 merah belakang.jpg
+      KM01 merah 4.jpg: the same picture as KM01 merah 3.jpg
+
+    Held back, with no main picture
+      KM01-B (biru)
+
+    1 variant ready (0 with gaps), 1 held back, 4 files unused.
+    Approval code: 4d77934e01611375
+
+    """
+  with_inputs(red_and_blue, [], "counter,img\n", () => {
+    for (name, number) in photos {
+      write_file("photos/{name}", "GIF89a picture number {number}")
+    }
+
+    expect run_command("preview {inputs} --max-pictures 9") == CommandResult { stdout: expected }
   })
 }

@@ -43,9 +43,10 @@ fn gallery_section(plan: Plan, gallery: Gallery, photo_folder: Str) -> Html {
       figures.push(figure("<div class='no-room'>No room</div>", view))
     }
 
-    for photo in shown {
+    for at, photo in shown {
       source = Href.append_path("/", "{photo_folder}/{photo.name}".trim_prefix("/"))
-      figures.push(figure("<img src='{source}' alt='{view}' loading='lazy'>", view, photo.name))
+      label = if at == 0 { view } else { "+ extra {view}" }
+      figures.push(figure("<img src='{source}' alt='{view}' loading='lazy'>", label, photo.name))
     }
   }
 

@@ -139,20 +139,32 @@ fn fill_galleries(
 fn passed_over(photos: [Photo], galleries: [Gallery]) -> List<Unused> {
   shown = Set.of(galleries.flat_map(gallery => gallery.photos.map(photo => photo.name)))
   by_product = galleries.group_by(gallery => gallery.variant.product)
-  copies = photos.group_by(photo => (photo.subject.product, photo.digest))
-  photos.filter(photo => not shown.has(photo.name)).map(photo => {
-    product = photo.subject.product
-    reason = why_passed_over(photo, copies[(product, photo.digest)], by_product[product])
-    Unused { name: photo.name, reason }
-  })
+  var unused = List<Unused>()
+  for (product, _), copies in photos.group_by(photo => (photo.subject.product, photo.digest)) {
+    if copies.all(photo => shown.has(photo.name)) { continue }
+    choices = by_product[product].map(gallery => gallery.choice_among(copies))
+    for photo in copies {
+      if shown.has(photo.name) { continue }
+      reason = why_passed_over(photo, copies, by_product[product], choices)
+      unused.push(Unused { name: photo.name, reason })
+    }
+  }
+
+  unused
 }
 
-// Says what took the photo's place in the first gallery that could have shown it.
-fn why_passed_over(photo: Photo, copies: [Photo], galleries: [Gallery]) -> Reason {
+// Unless some gallery just lacks the room, says what took the photo's place in the first one that
+// could have shown it. `choices` has each gallery's choice among the copies.
+fn why_passed_over(
+  photo: Photo,
+  copies: [Photo],
+  galleries: [Gallery],
+  choices: [Photo?],
+) -> Reason {
   if photo.unclear_copy is some(other) { return :copy_of_unclear(other) }
-  if galleries.any(gallery => gallery.filled.has(photo)) { return :no_room }
+  if choices.any(choice => choice?.name == photo.name) { return :no_room }
   var reason = Reason.no_variant
-  for gallery in galleries {
+  for at, gallery in galleries {
     if not photo.subject.fits(gallery.variant) { continue }
     if copies.first_where(other => other.subject.names_other_color(gallery.variant))
         is some(other) {
@@ -160,10 +172,7 @@ fn why_passed_over(photo: Photo, copies: [Photo], galleries: [Gallery]) -> Reaso
       continue
     }
 
-    if gallery.filled.first_where(shown => shown.digest == photo.digest) is some(shown) {
-      return :copy_of(shown.name)
-    }
-
+    if choices[at] is some(choice) { return :copy_of(choice.name) }
     winner =
       gallery.photo_in(photo.subject.slot()) else panic("a slot that could be filled is filled")
     is_tie = winner.subject.specificity() == photo.subject.specificity()

@@ -49,7 +49,9 @@ fn gallery_lines(plan: Plan, gallery: Gallery) -> List<Text> {
       rows.push((view, if gallery.is_gap(slot) { "(gap)" } else { "(no room)" }))
     }
 
-    for photo in shown { rows.push((view, photo.name)) }
+    for at, photo in shown {
+      rows.push((if at == 0 { view } else { "+" }, photo.name))
+    }
   }
 
   section(heading(gallery), rows.map(((label, name)) => "{unicode.pad_end(label, width)}  {name}"))
