@@ -193,17 +193,28 @@ fn send(heap: Heap) {
   }
 }
 
+// A heap has four images, so a larger limit would make no difference.
+type SmallLimit = Int where 1 <= it <= 4
+
+fn inputs_with(limit: SmallLimit?) -> Text {
+  if limit is some(most) { "{inputs} --max-pictures {most}" } else { inputs }
+}
+
 fn all_files() -> Map<Text, List<u8>> { main_host().edit_disk(disk => copy disk.files) }
 
 // Returns the approval code, and the files that someone who read the preview would expect in `out`.
-fn previewed(out: Str) -> (Text, Map<Text, List<u8>>) {
-  output = run_command("preview {inputs}").stdout
+fn previewed(out: Str, options: Str) -> (Text, Map<Text, List<u8>>) {
+  output = run_command("preview {options}").stdout
   var files = Map<Text, List<u8>>()
   for section in output.split_text("\n\n") {
     lines = section.lines()
     if not lines[0].ends_with(": ready") { continue }
-    for index, line in lines[1..].filter(line => not line.ends_with("(gap)")) {
-      (view, some(name)) = line.trim().cut(' ') else panic("a slot has a view and a name")
+    var view = ""
+    for index, line in lines[1..].filter(
+      line => not line.ends_with("(gap)") and not line.ends_with("(no room)")
+    ) {
+      (label, some(name)) = line.trim().cut(' ') else panic("a slot has a view and a name")
+      if label != "+" { view = label }
       contents = read_file_bytes("photos/{name.trim()}") else panic("the photo exists")
       files["{out}/{lines[0].cut(' ').0}/0{index + 1}-{view}.gif"] = contents
     }
@@ -212,13 +223,15 @@ fn previewed(out: Str) -> (Text, Map<Text, List<u8>>) {
   (output.words().last() else panic("the preview ends with its code"), files)
 }
 
-test "staging adds just the files that the preview showed, and changes no other" (heap: Heap)
-    with scenarios {
+test "staging adds just the files that the preview showed, and changes no other" (
+  heap: Heap,
+  limit: SmallLimit?,
+) with scenarios {
   with_shop(() => {
     send(heap)
     var expected = all_files()
-    (code, files) = previewed("upload")
-    staged = run_command("stage {inputs} --approve {code} --out upload")
+    (code, files) = previewed("upload", inputs_with(limit))
+    staged = run_command("stage {inputs_with(limit)} --approve {code} --out upload")
     expect staged.exit_code == if files.is_empty() { 1 } else { 0 }
     for path, contents in files { expected[path] = contents }
     expect all_files() == expected
@@ -229,17 +242,21 @@ test "the approval code changes exactly when the files to upload do" (
   heap: Heap,
   first: Shot,
   second: Shot,
+  limit: SmallLimit?,
+  new_limit: SmallLimit?,
 ) with scenarios {
   with_shop(() => {
     send(heap)
-    (code, files) = previewed("upload")
+    (code, files) = previewed("upload", inputs_with(limit))
 
     // A swap can move a picture to another SKU or view, and leave the same contents in use.
     var swapped = heap
     swapped.swap(Int(first), Int(second))
     send(swapped)
-    (new_code, new_files) = previewed("upload")
-    expect (new_code == code) == (new_files == files)
+    for each_limit in [limit, new_limit] {
+      (new_code, new_files) = previewed("upload", inputs_with(each_limit))
+      expect (new_code == code) == (new_files == files)
+    }
   })
 }
 
@@ -256,10 +273,11 @@ test "a picture's first bytes choose its extension, and its view's words are joi
   })
 }
 
-test "the web page has each picture where the printed preview does" (heap: Heap) with scenarios {
+test "the web page has each picture where the printed preview does" (heap: Heap, limit: SmallLimit?)
+    with scenarios {
   with_shop(() => {
     send(heap)
-    output = run_command("preview {inputs} --html page.html").stdout
+    output = run_command("preview {inputs_with(limit)} --html page.html").stdout
     html = read_file("page.html") else panic("the page wasn't saved")
     for section in output.split_text("\n\n").list()[..2] {
       lines = section.lines()
@@ -268,8 +286,14 @@ test "the web page has each picture where the printed preview does" (heap: Heap)
       expect figures.size == lines.size
       for slot in 1..lines.size {
         name = (lines[slot].trim().cut(' ').1 else panic("a slot has a name")).trim()
-        source = if name == "(gap)" { "No picture" } else { "/photos/{name.replace(" ", "%20")}" }
+        source = match name {
+          "(gap)" => "No picture"
+          "(no room)" => "No room"
+          else => "/photos/{name.replace(" ", "%20")}"
+        }
+
         expect figures[slot].contains(source)
+        expect figures[slot].contains("<b>+ extra") == lines[slot].starts_with("  +")
       }
     }
   })

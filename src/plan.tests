@@ -188,26 +188,153 @@ fn model_gallery(shots: [Shot], is_other_product: Bool, color: Color?, size: Fit
   shown
 }
 
+// Follows the ticket's words. `filled` and the result are positions of shots.
+fn model_extras(
+  shots: [Shot],
+  filled: [Int],
+  is_other_product: Bool,
+  color: Color?,
+  size: Fit?,
+) -> List<Int> {
+  own = shots.filter(shot => shot.is_other_product == is_other_product)
+  var barred = filled.map(index => shots[index].image)
+    + own.filter(shot => shot.color is not none and shot.color != color).map(shot => shot.image)
+  levels: List<(Color?, Fit?)> = [(color, size), (color, none), (none, size), (none, none)]
+  var extras = List<Int>()
+  for level in levels {
+    for view in View.all {
+      has_level =
+        filled.any(at => shots[at].slot() == view and (shots[at].color, shots[at].size) == level)
+      for index, shot in shots {
+        if shot.is_other_product == is_other_product
+            and (shot.color, shot.size) == level
+            and shot.slot() == view
+            and (shot.view is none or has_level)
+            and not barred.has(shot.image)
+            and shot.is_usable(shots) {
+          barred.push(shot.image)
+          extras.push(index)
+        }
+      }
+    }
+  }
+
+  extras
+}
+
+fn Shot.slot(self) -> View { @view else View.main }
+
+// Returns the positions of the shots that each variant shows. `room` can be more than a limit can.
+fn model_plan(shots: [Shot], room: Size?) -> List<List<Int>> {
+  variants: List<(Bool, Color?, Fit?)> = [
+    (false, :red, :m),
+    (false, :red, :l),
+    (false, :blue, :m),
+    (true, none, none),
+  ]
+  variants.map(((is_other_product, color, size)) => {
+    filled = model_gallery(shots, is_other_product, color, size)
+    most = room else return filled
+    taken = filled + model_extras(shots, filled, is_other_product, color, size)
+    View.all.flat_map(view => taken.first_items(most).filter(index => shots[index].slot() == view))
+  })
+}
+
+fn plan_of_shots(shots: [Shot], limit: Limit?, shop: Str = catalog_rows) -> Plan {
+  var pictures = List<(Text, u8)>()
+  for index, shot in reverse shots { pictures.push((shot.name(index), u8(Int(shot.image)))) }
+  plan_of(pictures, shop, limit: limit)
+}
+
+fn names_shown(plan: Plan) -> List<List<Text>> {
+  plan.galleries.map(gallery => gallery.photos.map(photo => photo.name))
+}
+
+// There are six images, so these cover every limit that can leave one out, and one that can't.
+const limits: List<Limit> = [1, 2, 3, 4, 5, 99]
+
+fn check_against_model(shots: [Shot], code_is_red_sku: Bool, limit: Limit?) {
+  shop = catalog_rows.replace("A,", if code_is_red_sku { "K1," } else { "A," })
+  plan = plan_of_shots(shots, limit, shop)
+  meant = shots.map(shot => if code_is_red_sku { shot.with_red_code() } else { shot })
+  shown = names_shown(plan)
+  expect shown == model_plan(meant, limit.map(n => Size(n)))
+    .map(gallery => gallery.map(index => shots[index].name(index)))
+  with_room = model_plan(meant, limit.map(_ => shots.size))
+  for index, shot in shots {
+    name = shot.name(index)
+    reasons = plan.unused.filter(file => file.name == name).map(file => file.reason)
+    expect reasons.size == if shown.any(gallery => gallery.has(name)) { 0 } else { 1 }
+    reason = reasons.first() else continue
+    expect (reason == :no_room) == with_room.any(gallery => gallery.has(index))
+    check_reason(meant, index, reason)
+  }
+}
+
+// What a reason says about another shot has to be true.
+fn check_reason(shots: [Shot], index: Int, reason: Reason) {
+  :copy_of(name) | :tied_with(name) | :beaten_by(name) = reason else return
+  at = name.cut('/').0.to_int() else panic("a shot's folder is its position")
+  (shot, other) = (shots[index], shots[at])
+  expect at != index and other.is_other_product == shot.is_other_product
+  if reason is :copy_of(_) {
+    expect other.image == shot.image
+    return
+  }
+
+  expect other.slot() == shot.slot()
+  if reason is :tied_with(_) {
+    expect other.parts_named() == shot.parts_named() and at < index
+  } else {
+    expect other.parts_named() > shot.parts_named()
+  }
+}
+
+fn Shot.parts_named(self) -> (Bool, Bool, Bool) {
+  (@color is not none, @size is not none, @view is not none)
+}
+
 test "the galleries match a plain model, and each photo is either shown or unused" (
   shots: List<Shot>,
   code_is_red_sku: Bool,
 ) {
-  var pictures = List<(Text, u8)>()
-  for index, shot in reverse shots { pictures.push((shot.name(index), u8(Int(shot.image)))) }
-  shop = catalog_rows.replace("A,", if code_is_red_sku { "K1," } else { "A," })
-  plan = plan_of(pictures, shop)
-  meant = shots.map(shot => if code_is_red_sku { shot.with_red_code() } else { shot })
-  shown = plan.galleries.map(gallery => gallery.photos.map(photo => photo.name))
-  expect shown
-    == [
-      model_gallery(meant, false, :red, :m),
-      model_gallery(meant, false, :red, :l),
-      model_gallery(meant, false, :blue, :m),
-      model_gallery(meant, true, none, none),
-    ].map(gallery => gallery.map(index => shots[index].name(index)))
-  for (name, _) in pictures {
-    expect shown.any(gallery => gallery.has(name)) != plan.unused.any(file => file.name == name)
+  check_against_model(shots, code_is_red_sku, none)
+  for limit in limits { check_against_model(shots, code_is_red_sku, limit) }
+}
+
+// Most drawn shots are unclear, or copies under two colors, which would leave few extras.
+fn Shot.made_usable(self) -> Shot {
+  Shot { ..self, is_other_product: false, color: @color.map(_ => Color.red), flaw: none }
+}
+
+test "crowded galleries match the model too" (shots: List<Shot>) {
+  for limit in limits {
+    check_against_model(shots.map(shot => shot.made_usable()), false, limit)
   }
+}
+
+test "raising the limit only adds pictures, and holds back the same variants" (shots: List<Shot>) {
+  usable = shots.map(shot => shot.made_usable())
+  plain = plan_of_shots(usable, none)
+  var before = names_shown(plain).map(_ => List<Text>())
+  for limit in limits {
+    plan = plan_of_shots(usable, limit)
+    after = names_shown(plan)
+    for at, gallery in plan.galleries {
+      expect after[at].filter(name => before[at].has(name)) == before[at]
+      expect plain.galleries[at].photos.first_items(limit).all(photo => gallery.photos.has(photo))
+      expect gallery.is_ready() == plain.galleries[at].is_ready()
+      expect plan.gaps(gallery) == plain.gaps(plain.galleries[at])
+    }
+
+    before = after
+  }
+}
+
+test "a picture that even the largest limit leaves out has no room" {
+  var pictures = List<(Text, u8)>()
+  for shot in 1..=100 { pictures.push(("K2 {shot}", u8(shot))) }
+  expect plan_of(pictures, limit: 99).unused == [Unused { name: "K2 100", reason: :no_room }]
 }
 
 test "whatever else its names say, a picture is never under a color that one of them rules out" {
