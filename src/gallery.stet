@@ -90,9 +90,38 @@ pub type Gallery {
   claim every later in 0..@photos.size {
     every earlier in 0..later {
       @photos[earlier].subject.slot() <= @photos[later].subject.slot()
-        and @photos[earlier].digest != @photos[later].digest
     }
   }
+  claim all_differ(@photos)
+  claim is_one_to_a_slot(@filled) and all_differ(@filled)
+  // An extra never costs a slot its picture, and with no limit there are no extras.
+  claim if @limit is some(limit) {
+    every at, own in @filled {
+      if at < limit { @photos.has(own) }
+    }
+  } else {
+    @photos == @filled
+  }
+  // An extra comes after its slot's own picture.
+  claim every at, photo in @photos {
+    any own in @photos[..at + 1] {
+      @filled.has(own) and own.subject.slot() == photo.subject.slot()
+    }
+  }
+
+spec fn all_differ(photos: [Photo]) -> Bool {
+  every later in 0..photos.size {
+    every earlier in 0..later { photos[earlier].digest != photos[later].digest }
+  }
+}
+
+spec fn is_one_to_a_slot(photos: [Photo]) -> Bool {
+  every later in 0..photos.size {
+    every earlier in 0..later {
+      photos[earlier].subject.slot() < photos[later].subject.slot()
+    }
+  }
+}
 
 pub fn Gallery.photo_in(self, slot: Slot) -> read Photo? {
   @filled.first_where(photo => photo.subject.slot() == slot)
@@ -109,6 +138,7 @@ pub fn Gallery.shown_in(self, slot: Slot) -> List<Photo> {
 // A gallery that isn't ready is held back.
 pub fn Gallery.is_ready(self) -> Bool {
   claim result == any photo in @photos { photo.subject.view is none or photo.subject.view == 0 }
+  claim result == not @is_gap(main_slot)
 
   @photos.any(photo => photo.subject.slot() == main_slot)
 }
@@ -174,15 +204,42 @@ fn best_for(slot: Slot, candidates: [Photo], chosen: [Photo]) -> Photo? {
     .min_by(photo => -photo.subject.specificity())
 }
 
+fn fill_slots(candidates: [Photo], slot_count: Size) -> List<Photo> {
+  claim is_one_to_a_slot(result) and all_differ(result)
+  claim every photo in result { candidates.has(photo) }
+  claim every photo in candidates {
+    if photo.subject.slot() < slot_count { is_accounted_for(photo.subject, photo.digest, result) }
+  }
+
+  var chosen = List<Photo>()
+  for slot in 0..slot_count {
+    invariant every photo in chosen { candidates.has(photo) and photo.subject.slot() < slot }
+    invariant every photo in candidates {
+      if photo.subject.slot() < slot { is_accounted_for(photo.subject, photo.digest, chosen) }
+    }
+
+    if best_for(slot, candidates, chosen) is some(best) { chosen.push(best) }
+  }
+
+  chosen
+}
+
 // A general back or size chart stays out once a specific one has replaced it.
 fn may_be_extra(subject: Subject, filled: [Photo]) -> Bool {
-  subject.view is none or filled.any(own => {
-    own.subject.slot() == subject.slot() and own.subject.specificity() == subject.specificity()
+  filled.any(own => {
+    own.subject.slot() == subject.slot()
+      and (subject.view is none or own.subject.specificity() == subject.specificity())
   })
 }
 
 // Returns the extras in the order that they're taken, however many there are.
 fn extras_among(candidates: [Photo], filled: [Photo]) -> List<Photo> {
+  claim every photo in result {
+    candidates.has(photo) and may_be_extra(photo.subject, filled)
+  }
+
+  claim if all_differ(filled) { all_differ(filled + result) }
+
   var eligible = candidates.filter(photo => may_be_extra(photo.subject, filled))
   eligible.sort_by(photo => (-photo.subject.closeness(), photo.subject.slot()))
   var taken = Set.of(filled.map(photo => photo.digest)), extras = List<Photo>()
@@ -227,20 +284,11 @@ pub fn Gallery.fill(
   claim is_best_choice(result, photos, slot_count)
 
   candidates = compatible_photos(variant, photos)
-  var chosen = List<Photo>()
-  for slot in 0..slot_count {
-    invariant every photo in chosen { candidates.has(photo) and photo.subject.slot() < slot }
-    invariant every photo in candidates {
-      if photo.subject.slot() < slot { is_accounted_for(photo.subject, photo.digest, chosen) }
-    }
-
-    if best_for(slot, candidates, chosen) is some(best) { chosen.push(best) }
-  }
-
-  room = limit else return Gallery { variant, limit, filled: chosen, photos: chosen }
-  queue = chosen + extras_among(candidates, chosen)
-
-  // The sort is stable, so each extra follows its slot's picture, in the order taken.
-  shown = queue.first_items(room).sorted_by(photo => photo.subject.slot())
-  Gallery { variant, limit, filled: chosen, photos: shown }
+  filled = fill_slots(candidates, slot_count)
+  room = limit else return Gallery { variant, limit, filled, photos: filled }
+  queue = filled + extras_among(candidates, filled)
+  Gallery { variant, limit, filled, photos: in_slot_order(queue.first_items(room)) }
 }
+
+// The sort is stable, so each extra follows its slot's picture, in the order taken.
+fn in_slot_order(taken: [Photo]) -> List<Photo> { taken.sorted_by(photo => photo.subject.slot()) }
