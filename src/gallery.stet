@@ -1,4 +1,5 @@
 // Chooses the pictures for one variant's gallery.
+part proofs/gallery
 
 // A position in a gallery. Each view, such as the back, has one.
 pub type Slot = Size
@@ -232,6 +233,10 @@ fn may_be_extra(subject: Subject, filled: [Photo]) -> Bool {
   })
 }
 
+spec fn has_contents(photos: [Photo], digest: Digest) -> Bool {
+  any photo in photos { photo.digest == digest }
+}
+
 // Returns the extras in the order that they're taken, however many there are.
 fn extras_among(candidates: [Photo], filled: [Photo]) -> List<Photo> {
   claim every photo in result {
@@ -239,11 +244,18 @@ fn extras_among(candidates: [Photo], filled: [Photo]) -> List<Photo> {
   }
 
   claim if all_differ(filled) { all_differ(filled + result) }
+  claim every photo in candidates {
+    if may_be_extra(photo.subject, filled) { has_contents(filled + result, photo.digest) }
+  }
 
   var eligible = candidates.filter(photo => may_be_extra(photo.subject, filled))
   eligible.sort_by(photo => (-photo.subject.closeness(), photo.subject.slot()))
   var taken = Set.of(filled.map(photo => photo.digest)), extras = List<Photo>()
-  for photo in eligible {
+  for at, photo in eligible {
+    invariant every digest: Digest { taken.has(digest) == has_contents(filled + extras, digest) }
+    invariant every earlier in eligible[..at] { taken.has(earlier.digest) }
+    invariant if all_differ(filled) { all_differ(filled + extras) }
+
     if taken.has(photo.digest) { continue }
     taken.add(photo.digest)
     extras.push(photo)
@@ -272,6 +284,13 @@ pub spec fn is_best_choice(gallery: Gallery, photos: [Photo], slot_count: Int) -
     }
 }
 
+// The name has a view, whose slot a more specific picture has filled.
+spec fn is_replaced(subject: Subject, filled: [Photo]) -> Bool {
+  any own in filled {
+    subject.view == own.subject.slot() and own.subject.specificity() > subject.specificity()
+  }
+}
+
 // Fills the slots in order, from the photos of the variant's product, and then any room that a
 // limit leaves. A tie goes to the photo that's earlier in the list.
 pub fn Gallery.fill(
@@ -283,6 +302,29 @@ pub fn Gallery.fill(
   claim result.variant == variant and result.limit == limit
   claim is_best_choice(result, photos, slot_count)
 
+  claim every photo in result.photos { not is_replaced(photo.subject, result.filled) }
+
+  // No room is left while a picture could take it.
+  claim if limit is some(room) and result.photos.size < room {
+    every photo in photos {
+      if is_compatible(photo, variant, photos)
+          and photo.subject.slot() < slot_count
+          and not is_replaced(photo.subject, result.filled) {
+        has_contents(result.photos, photo.digest)
+      }
+    }
+  }
+
+  // The limit only decides how much of the queue is taken.
+  spec compatible = compatible_photos(variant, photos)
+  claim result.filled == fill_slots(compatible, slot_count)
+  claim if limit is some(room) {
+    is_arranged(
+      result.photos,
+      (result.filled + extras_among(compatible, result.filled)).first_items(room),
+    )
+  }
+
   candidates = compatible_photos(variant, photos)
   filled = fill_slots(candidates, slot_count)
   room = limit else return Gallery { variant, limit, filled, photos: filled }
@@ -291,4 +333,8 @@ pub fn Gallery.fill(
 }
 
 // The sort is stable, so each extra follows its slot's picture, in the order taken.
-fn in_slot_order(taken: [Photo]) -> List<Photo> { taken.sorted_by(photo => photo.subject.slot()) }
+fn in_slot_order(taken: [Photo]) -> List<Photo> {
+  claim is_arranged(result, taken)
+
+  taken.sorted_by(photo => photo.subject.slot())
+}
