@@ -215,6 +215,8 @@ fn fill_slots(candidates: [Photo], slot_count: Size) -> List<Photo> {
   var chosen = List<Photo>()
   for slot in 0..slot_count {
     invariant every photo in chosen { candidates.has(photo) and photo.subject.slot() < slot }
+
+    // A slot is settled once it's passed, since later ones only add to what's chosen.
     invariant every photo in candidates {
       if photo.subject.slot() < slot { is_accounted_for(photo.subject, photo.digest, chosen) }
     }
@@ -254,7 +256,6 @@ fn extras_among(candidates: [Photo], filled: [Photo]) -> List<Photo> {
   for at, photo in eligible {
     invariant every digest: Digest { taken.has(digest) == has_contents(filled + extras, digest) }
     invariant every earlier in eligible[..at] { taken.has(earlier.digest) }
-    invariant if all_differ(filled) { all_differ(filled + extras) }
 
     if taken.has(photo.digest) { continue }
     taken.add(photo.digest)

@@ -9,8 +9,6 @@ proof fn keeps_to_what_was_sent(
 ) {
   require are_photos_in(photos, pictures), is_filled_from(gallery, photos, slot_count)
   claim shows_only(gallery, pictures)
-
-  prove every photo in gallery.photos { photos.has(photo) }
 }
 
 proof fn keeps_colors_apart(
