@@ -265,12 +265,12 @@ fn extras_among(candidates: [Photo], filled: [Photo]) -> List<Photo> {
   extras
 }
 
-// Of these photos with the same contents, returns the one that the gallery shows, or would show
-// with a large enough limit.
-pub fn Gallery.choice_among(self, copies: [Photo]) -> Photo? {
-  if @filled.first_where(own => own.digest == copies[0].digest) is some(own) { return own }
+// Of these photos with the same contents, names the one that the gallery shows, or would show with
+// a large enough limit.
+pub fn Gallery.choice_among(self, copies: [Photo]) -> Text? {
+  if @filled.first_where(own => own.digest == copies[0].digest) is some(own) { return own.name }
   if @limit is none { return none }
-  extras_among(compatible_photos(@variant, copies), @filled).first()
+  extras_among(compatible_photos(@variant, copies), @filled).first()?.name
 }
 
 // The gallery shows only compatible photos, and passes over none that would do better.

@@ -138,7 +138,11 @@ fn fill_galleries(
 
 fn passed_over(photos: [Photo], galleries: [Gallery]) -> List<Unused> {
   shown = Set.of(galleries.flat_map(gallery => gallery.photos.map(photo => photo.name)))
-  by_product = galleries.group_by(gallery => gallery.variant.product)
+  var by_product = Map<Text, List<read Gallery>>()
+  for gallery in galleries {
+    by_product.get_or_insert(gallery.variant.product, []).push(gallery)
+  }
+
   var unused = List<Unused>()
   for (product, _), copies in photos.group_by(photo => (photo.subject.product, photo.digest)) {
     if copies.all(photo => shown.has(photo.name)) { continue }
@@ -158,11 +162,11 @@ fn passed_over(photos: [Photo], galleries: [Gallery]) -> List<Unused> {
 fn why_passed_over(
   photo: Photo,
   copies: [Photo],
-  galleries: [Gallery],
-  choices: [Photo?],
+  galleries: [read Gallery],
+  choices: [Text?],
 ) -> Reason {
   if photo.unclear_copy is some(other) { return :copy_of_unclear(other) }
-  if choices.any(choice => choice?.name == photo.name) { return :no_room }
+  if choices.has(photo.name) { return :no_room }
   var reason = Reason.no_variant
   for at, gallery in galleries {
     if not photo.subject.fits(gallery.variant) { continue }
@@ -172,7 +176,7 @@ fn why_passed_over(
       continue
     }
 
-    if choices[at] is some(choice) { return :copy_of(choice.name) }
+    if choices[at] is some(other) { return :copy_of(other) }
     winner =
       gallery.photo_in(photo.subject.slot()) else panic("a slot that could be filled is filled")
     is_tie = winner.subject.specificity() == photo.subject.specificity()
