@@ -42,9 +42,33 @@ Path("photos").mkdir()
 for name in names | set(expected.values()):
     Path(f"photos/{name}.jpg").write_bytes(jpeg(name))
 
-code = run("preview", "--html", "preview.html").split()[-1]
-run("stage", "--approve", code, "--out", "upload")
-assert set(Path("upload").iterdir()) == {path.parent for path in expected}
-assert set(Path("upload").glob("*/*")) == set(expected)
-for path, name in expected.items():
-    assert path.read_bytes() == jpeg(name), path
+
+def check_staging(out, files, *options):
+    code = run("preview", "--html", "preview.html", *options).split()[-1]
+    run("stage", "--approve", code, "--out", out, *options)
+    assert set(Path(out).iterdir()) == {path.parent for path in files}
+    assert set(Path(out).glob("*/*")) == set(files)
+    for path, name in files.items():
+        assert path.read_bytes() == jpeg(name), path
+
+
+check_staging("upload", expected)
+
+# A camera's folder has more shots than the largest limit, and its counter gains a digit.
+shots = [f"P1/biru/IMG_{counter}" for counter in range(9950, 12000)]
+Path("photos/P1/biru").mkdir(parents=True)
+for name in shots:
+    Path(f"photos/{name}.jpg").write_bytes(jpeg(name))
+Path("synonyms.csv").write_text("\n".join(synonyms + ["counter,img"]))
+
+filled = {}
+for folder in {path.parent for path in expected}:
+    mains = [expected[folder / "01-main.jpg"]]
+    if folder.name.endswith("-XL"):  # Its color's picture is an extra.
+        mains.append(mains[0].removesuffix(" XL"))
+    if folder.name.startswith("P1-blue"):
+        mains = (mains + shots)[:98]
+    for number, name in enumerate(mains, 1):
+        filled[Path(f"filled/{folder.name}/{number:02}-main.jpg")] = name
+    filled[Path(f"filled/{folder.name}/{len(mains) + 1:02}-back.jpg")] = expected[folder / "02-back.jpg"]
+check_staging("filled", filled, "--max-pictures", "99")
