@@ -19,7 +19,7 @@ data Options {
   catalog: cli.File,     // a CSV file with the columns sku, product, color and size
   synonyms: cli.File,    // a CSV file with rows such as color,red,merah
   photos: cli.File,      // the sellers' photos
-  max_pictures: Limit?,  // the most pictures in a gallery, from 1 to 99
+  max_pictures: Limit?,  // add extras, up to N pictures in a gallery
   command: Action,
 }
 
