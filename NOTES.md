@@ -1,12 +1,13 @@
 # Notes
 
 ## Open questions
-- **Is `no room in the gallery` the reason for a picture that even 99 wouldn't show?** It is, since only the limit keeps it out, though no limit that's allowed is large enough. The alternative is a reason of its own.
+- **Should skipping a file free its copies for other colors?** It doesn't. The ticket fills galleries as though the file hadn't been sent, but rules 1 and 8 come first. So if `KM01.jpg` is a copy of the skipped `KM01 merah.jpg`, it can appear under red, and not under blue. The cost is that a copy with the wrong color in its name still has to be renamed or removed.
+- **Should a skipped file's unknown word still stop its copies?** It doesn't, as the ticket says, since the word isn't known to be a color. So skipping `KM01 marun.jpg` shares a copy called `KM01.jpg` across colors, until `marun` is listed.
 
 ## Rules that must always hold
-1. A picture naming one color never appears under another, even through a copy that names the same product or none, and even if the rest of its own name is unclear.
+1. A picture naming one color never appears under another, even through a copy that names the same product or none, and even if it's skipped or the rest of its own name is unclear.
 2. A picture appears only under the product, size and view that it names.
-3. A specific picture beats a general one for the same slot, and no slot is left empty that a picture could fill, unless an earlier slot has that picture or the limit leaves no room.
+3. A specific picture beats a general one for the same slot, and no slot is left empty that a picture could fill, unless an earlier slot has that picture or the limit leaves no room. Skipped files don't count.
 4. No gallery shows the same contents twice.
 5. A variant without a main picture gets no upload folder, and every other variant gets one.
 6. Upload folders hold just what staff previewed, and appear complete or not at all.
@@ -17,6 +18,7 @@
 11. No gallery has more pictures than `--max-pictures`, and an extra never costs a slot its picture.
 12. Raising the limit only adds pictures: those already there stay, in the same order, and the same variants are held back.
 13. Extras keep the rules above: never under another product, color or size, and never the same contents twice in a gallery.
+14. A skipped file is in no gallery, as a slot's picture or as an extra.
 
 ## Other rules
 - Case and punctuation don't count in names, apart from a final `+`, and a word ends where digits begin or end: `KM-01` is `km01`, but not `KM1`.
@@ -47,14 +49,17 @@
 - Slots are filled in order, and a picture isn't kept for the view that its copy names. If `K1 1.jpg` is a copy of `K1 belakang.jpg`, it's the main picture and the back is a gap, even though `K1 2.jpg` could have been main.
 - With `--max-pictures N`, the first N filled slots keep their pictures, and each later one has no room, which isn't a gap. A slot that nothing fills is a gap wherever it is.
 - Extras take the room that's left. An extra could have filled a slot, and either names no view or is as specific as its slot's picture. They're taken by color and size, then color, then size, then neither, and among equals by slot and name order. So naming the main view doesn't put one extra ahead of another. Each follows its slot's picture.
-- With a limit, an unused picture has the reason `no room in the gallery` if a larger one would show it under any variant. The other reasons are the same for every limit, so one may name a picture that has no room itself.
+- With a limit, an unused picture has the reason `no room in the gallery` if a larger one would show it under any variant, even one above 99. The other reasons are the same for every limit, so one may name a picture that has no room itself.
 - If the same contents arrive under two colors of a product, neither is used. That also stops a size chart that was copied for each color: keep one copy, with no color in its name.
 - A color named under one product doesn't restrict a copy under another. If `KM01.jpg` is a copy of `KM02 merah.jpg`, it appears under the blue KM01.
 - A copy that names no product counts only if it has a known color. So `merah/IMG_2041.jpg` stops a copy called `KM01.jpg` or `KM01 biru.jpg`, but `marun/IMG_2041.jpg` doesn't while `marun` is unknown.
 - A photo with no color isn't used while a copy of it has an unknown word, an unlisted SKU or a contradictory name. Nor is a photo with a color, if that copy names its product, unless the copy also names that color and no other. So `KM01 baru.jpg` stops a copy called `KM01 biru.jpg`, but `KM01 biru baru.jpg` doesn't, and nor does `KM01 biru tua.jpg` until dark blue is listed.
+- A skipped file stops its copies in just two ways. A known color in its name keeps them from the other colors of the product that it names, or of every product if it names none. And a name like `K1-DSC-1001.jpg` above, whose counter may give its color, stops them as it does when it isn't skipped.
+- A reason names a skipped file only if that's what stops a copy. For a copy under another color, a file that isn't skipped is named first.
+- `--skip` takes the next argument as the name, even if it starts with a dash. If several names aren't listed, the message has them all.
 - Copies are files with the same bytes. A resized or re-saved photo is a different picture.
 - Pictures are JPEG, PNG, GIF or WebP by their first bytes, which also decide the staged file's extension.
-- Names that start with a dot are skipped silently. Links and special files are listed as unused. A file that can't be read stops the run.
+- Names that start with a dot are left out silently, so `--skip` refuses them. Links and special files are listed as unused. A file that can't be read stops the run, even if it's skipped.
 - Staged pictures are numbered without holes. Only a gap at `main` holds a variant back, and `stage` refuses if every variant is held back.
 - An output that's a broken link is refused.
 - The approval code covers the staged paths and contents, so it outlasts changes that don't affect them.
