@@ -51,7 +51,7 @@ claim never uses files except [files.read, preview, stage]
 
 fn read_plan(options: Options) -> Plan {
   claim if succeeds {
-    last Plan.new(_, _, _) returned made and made.galleries == result.galleries
+    last Plan.new(_, _, _, _) returned made and made.galleries == result.galleries
   }
 
   claim if succeeds {
@@ -67,7 +67,7 @@ fn read_plan(options: Options) -> Plan {
   }
 
   files = inbox.scan(options.photos.path()) catch e { fail Failure.bad_input(e.unquoted()) }
-  Plan(Vocabulary { catalog: variants, synonyms: synonym_list }, files, options.max_pictures)
+  Plan(Vocabulary { catalog: variants, synonyms: synonym_list }, files, options.max_pictures, Set())
 }
 
 fn read_sheet(file: cli.File) -> Text {

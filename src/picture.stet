@@ -12,6 +12,7 @@ pub type Picture {
   pub readonly digest: Digest,
   pub readonly reading: Reading,
   pub readonly subject: Subject?,
+  pub readonly is_skipped: Bool,
 }
   claim (@subject is not none) == @reading.is_clear()
   claim if @subject is some(subject) { @reading.describes(subject) }
@@ -25,9 +26,10 @@ pub spec fn Picture.slot_is_below(self, slot_count: Int) -> Bool {
 }
 
 // Returns the files that are pictures, in name order.
-pub fn pictures_in(files: [File], vocabulary: Vocabulary) -> List<Picture> {
+pub fn pictures_in(files: [File], vocabulary: Vocabulary, skipped: Set<Text>) -> List<Picture> {
   claim every picture in result {
     picture.reading == vocabulary.read_name(picture.name)
+      and picture.is_skipped == skipped.has(picture.name)
       and any file in files { picture.is_file(file) }
   }
 
@@ -40,16 +42,16 @@ pub fn pictures_in(files: [File], vocabulary: Vocabulary) -> List<Picture> {
 
   files
     .sorted_by(file => names.sort_key(file.name))
-    .filter_map(file => picture_of(file, vocabulary))
+    .filter_map(file => picture_of(file, vocabulary, skipped.has(file.name)))
 }
 
-fn picture_of(file: File, vocabulary: Vocabulary) -> Picture? {
+fn picture_of(file: File, vocabulary: Vocabulary, is_skipped: Bool) -> Picture? {
   claim if result is some(picture) { picture.slot_is_below(vocabulary.synonyms.views.size) }
 
   :picture(format, digest) = file.contents else return none
   reading = vocabulary.read_name(file.name)
   subject: Subject? = reading.subject() catch _ { none }
-  Picture { name: file.name, format, digest, reading, subject }
+  Picture { name: file.name, format, digest, reading, subject, is_skipped }
 }
 
 pub spec fn Picture.is_photo(self, photo: Photo) -> Bool {
@@ -57,22 +59,26 @@ pub spec fn Picture.is_photo(self, photo: Photo) -> Bool {
     and @format == photo.format
     and @digest == photo.digest
     and @subject == photo.subject
+    and not @is_skipped
 }
+
+// Whether the name is unclear in a way that can stop the picture's copies.
+fn Picture.is_doubtful(self) -> Bool { @subject is none and not @is_skipped }
 
 // A copy has an unclear name, which may give the photo another color.
 pub spec fn is_in_doubt(subject: Subject, digest: Digest, pictures: [Picture]) -> Bool {
   any other in pictures {
-    other.digest == digest and other.subject is none and other.reading.may_overrule(subject)
+    other.digest == digest and other.is_doubtful() and other.reading.may_overrule(subject)
   }
 }
 
-// The photos are just the pictures whose names are clear.
+// The photos are just the pictures whose names are clear, and that aren't skipped.
 pub spec fn are_photos_in(photos: [Photo], pictures: [Picture]) -> Bool {
   (every photo in photos {
     any picture in pictures { picture.is_photo(photo) }
   })
     and (every picture in pictures {
-      if picture.subject is not none {
+      if picture.subject is not none and not picture.is_skipped {
         any photo in photos { picture.is_photo(photo) }
       }
     })
@@ -84,7 +90,7 @@ pub spec fn are_photos_in(photos: [Photo], pictures: [Picture]) -> Bool {
 pub fn photos_in(pictures: [Picture]) -> List<Photo> {
   claim are_photos_in(result, pictures)
 
-  unclear = pictures.filter(picture => picture.subject is none).group_by(picture => picture.digest)
+  unclear = pictures.filter(picture => picture.is_doubtful()).group_by(picture => picture.digest)
   var photos = List<Photo>()
   for at, picture in pictures {
     invariant every photo in photos {
@@ -92,7 +98,7 @@ pub fn photos_in(pictures: [Picture]) -> List<Photo> {
     }
 
     invariant every each in pictures[..at] {
-      if each.subject is not none {
+      if each.subject is not none and not each.is_skipped {
         any photo in photos { each.is_photo(photo) }
       }
     }
@@ -101,10 +107,11 @@ pub fn photos_in(pictures: [Picture]) -> List<Photo> {
       (photo.unclear_copy is not none) == is_in_doubt(photo.subject, photo.digest, pictures)
     }
 
+    if picture.is_skipped { continue }
     subject = picture.subject else continue
     copies = unclear.get(picture.digest) else []
     prove copies
-      == pictures.filter(each => each.subject is none).filter(each => each.digest == picture.digest)
+      == pictures.filter(each => each.is_doubtful()).filter(each => each.digest == picture.digest)
 
     photo = photo_of(picture, subject, copies)
     prove (photo.unclear_copy is not none) == is_in_doubt(subject, picture.digest, pictures)

@@ -11,6 +11,7 @@ import ./synonyms { Synonyms }
 
 // Why a file is in no gallery. Each Text is the name of another photo.
 pub type Reason =
+  | skipped
   | not_picture
   | not_file
   | unclear(Unclear)
@@ -30,7 +31,7 @@ pub type Plan {
   pub readonly unused: List<Unused>,
 }
 
-// Each picture shown is one that a seller sent, and its name is clear.
+// Each picture shown is one that a seller sent, its name is clear, and it isn't skipped.
 spec fn shows_only(gallery: Gallery, pictures: [Picture]) -> Bool {
   every photo in gallery.photos {
     any picture in pictures { picture.is_photo(photo) }
@@ -56,6 +57,7 @@ spec fn shows_no_other_color(gallery: Gallery, pictures: [Picture]) -> Bool {
 spec fn overlooks_none(gallery: Gallery, pictures: [Picture]) -> Bool {
   every picture in pictures {
     if picture.subject is some(subject)
+        and not picture.is_skipped
         and subject.fits(gallery.variant)
         and not is_of_other_color(picture.digest, gallery.variant, pictures)
         and not is_in_doubt(subject, picture.digest, pictures) {
@@ -64,8 +66,9 @@ spec fn overlooks_none(gallery: Gallery, pictures: [Picture]) -> Bool {
   }
 }
 
-pub fn Plan.new(vocabulary: Vocabulary, files: [File], limit: Limit?) -> Plan {
-  spec sent = pictures_in(files, vocabulary)
+// `skipped` has the names of the files that staff want left out.
+pub fn Plan.new(vocabulary: Vocabulary, files: [File], limit: Limit?, skipped: Set<Text>) -> Plan {
+  spec sent = pictures_in(files, vocabulary, skipped)
   claim result.galleries.map(gallery => gallery.variant) == vocabulary.catalog.variants
   claim every gallery in result.galleries { gallery.limit == limit }
   claim result.synonyms.views == vocabulary.synonyms.views
@@ -73,7 +76,7 @@ pub fn Plan.new(vocabulary: Vocabulary, files: [File], limit: Limit?) -> Plan {
   claim every gallery in result.galleries { shows_no_other_color(gallery, sent) }
   claim every gallery in result.galleries { overlooks_none(gallery, sent) }
 
-  pictures = pictures_in(files, vocabulary)
+  pictures = pictures_in(files, vocabulary, skipped)
   photos = photos_in(pictures)
   slot_count = vocabulary.synonyms.views.size
   galleries = fill_galleries(vocabulary.catalog.variants, photos, slot_count, limit)
@@ -87,7 +90,7 @@ pub fn Plan.new(vocabulary: Vocabulary, files: [File], limit: Limit?) -> Plan {
     keeps_the_best(gallery, photos, pictures, slot_count)
   }
 
-  var unused = unusable(files, pictures) + passed_over(photos, galleries)
+  var unused = unusable(files, pictures, skipped) + passed_over(photos, galleries)
   unused.sort_by(file => file.name[..])
   Plan { synonyms: vocabulary.synonyms, galleries, unused }
 }
@@ -97,11 +100,12 @@ spec fn is_filled_from(gallery: Gallery, photos: [Photo], slot_count: Int) -> Bo
   is_best_choice(gallery, own, slot_count)
 }
 
-// Returns the files that aren't pictures, and the pictures whose names are unclear.
-fn unusable(files: [File], pictures: [Picture]) -> List<Unused> {
+// Returns the files that are skipped or aren't pictures, and the pictures whose names are unclear.
+fn unusable(files: [File], pictures: [Picture], skipped: Set<Text>) -> List<Unused> {
   var unused = List<Unused>()
   for file in files {
     match file.contents {
+      _ if skipped.has(file.name) => unused.push(Unused { name: file.name, reason: :skipped })
       :not_picture => unused.push(Unused { name: file.name, reason: :not_picture })
       :not_file => unused.push(Unused { name: file.name, reason: :not_file })
       :picture(_, _) => {}
@@ -109,6 +113,7 @@ fn unusable(files: [File], pictures: [Picture]) -> List<Unused> {
   }
 
   for picture in pictures {
+    if picture.is_skipped { continue }
     _ = picture.reading.subject() catch why {
       unused.push(Unused { name: picture.name, reason: :unclear(why) })
     }
@@ -209,6 +214,7 @@ pub fn Plan.unknown_words(self) -> List<(Text, Int)> {
 
 pub fn Plan.explain(self, reason: Reason) -> Text {
   match reason {
+    :skipped => "skipped"
     :not_picture => "not a JPEG, PNG, GIF or WebP picture"
     :not_file => "a link or a special file"
     :unclear(unclear) => unclear.explain(@synonyms)

@@ -16,12 +16,17 @@ fn plan_of(
   shop: Str = catalog_rows,
   more_synonyms: Str = "",
   limit: Limit? = none,
+  skipped: [Text] = [],
 ) -> Plan {
   list = synonyms.parse("{synonym_list}{more_synonyms}")
   rows = catalog.parse(shop, list)
   files =
     pictures.map(((name, contents)) => File { name, contents: :picture(:jpg, [contents; 32]) })
-  Plan(Vocabulary { catalog: rows, synonyms: list }, files, limit)
+  Plan(Vocabulary { catalog: rows, synonyms: list }, files, limit, Set.of(skipped))
+}
+
+fn reasons_of(plan: Plan) -> List<Text> {
+  plan.unused.map(file => "{file.name}: {plan.explain(file.reason)}")
 }
 
 test "every photo that isn't shown has a reason" {
@@ -37,7 +42,7 @@ test "every photo that isn't shown has a reason" {
     ("K1 tua marun", 7),
     ("K2 tua", 8),
   ])
-  expect plan.unused.map(file => "{file.name}: {plan.explain(file.reason)}") == [
+  expect reasons_of(plan) == [
     "K1: less specific than K1 red 1",
     "K1 blue L: the product has no variant of that color and size",
     "K1 blue back: the same picture as K1 green back, which names another color",
@@ -53,7 +58,7 @@ test "every photo that isn't shown has a reason" {
 
 test "a picture that has no room under one variant says so, even if another has a better one" {
   plan = plan_of([("K1", 1), ("K1 red back", 2), ("K1 back", 3), ("K1 side", 3)], limit: 1)
-  expect plan.unused.map(file => "{file.name}: {plan.explain(file.reason)}") == [
+  expect reasons_of(plan) == [
     "K1 back: no room in the gallery",
     "K1 red back: no room in the gallery",
     "K1 side: no room in the gallery",
@@ -106,6 +111,26 @@ test "a stray copy doesn't stop a photo that was named properly" {
   expect plan_of([("K1", 1), ("IMG_2041", 1)]).galleries[0].is_ready()
   expect plan_of([("K1 red", 1), ("K1 red salinan", 1)]).galleries[0].is_ready()
   expect plan_of([("K1 red", 1), ("K2 green baru", 1)]).galleries[0].is_ready()
+}
+
+test "the next best picture takes a skipped one's slot, and the next extra its room" {
+  pictures: List<(Text, u8)> = [("K1 red 1", 1), ("K1 red 2", 2), ("K1 red 3", 3), ("K1", 4)]
+  plan = plan_of(pictures, limit: 2, skipped: ["K1 red 1", "K1 red 3"])
+  expect names_shown(plan) == [["K1 red 2", "K1"], ["K1 red 2", "K1"], ["K1"], []]
+  expect reasons_of(plan) == ["K1 red 1: skipped", "K1 red 3: skipped"]
+}
+
+test "a skipped file has no other reason, and its unknown words don't count" {
+  name = each("K1 red baru", "K1 red blue", "IMG_2041", "K1 green", "K1 red 2", "K1 red M")
+  plan = plan_of([("K1 red", 1), ("K2 baru", 2), (name, 3)], skipped: [name])
+  expect reasons_of(plan) == ["{name}: skipped", "K2 baru: not in the synonym list: baru"]
+  expect plan.unknown_words() == [("baru", 1)]
+}
+
+test "a skipped name with no known color doesn't stop its copies" {
+  (name, other) = (each("K1", "K1 blue"), each("K1 buram", "K1 M L", "K1 K2", "K1 1"))
+  plan = plan_of([(name, 1), (other, 1)], skipped: [other])
+  expect plan.galleries == plan_of([(name, 1)]).galleries and plan.galleries[2].is_ready()
 }
 
 type Color = red | blue | green
