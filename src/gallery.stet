@@ -34,6 +34,15 @@ pub data Photo {
   // A copy whose unclear name may give the picture another color. Such a photo is never shown, but
   // its own color still keeps its other copies from being shown under a different one.
   unclear_copy: Text? = none,
+  // Skipping a file doesn't change what its copies show, so the colors that it names still count.
+  skipped_colors: List<NamedColor> = [],
+}
+
+pub data NamedColor { file: Text, color: Text }
+
+// Names a skipped copy that gives the photo another color than the variant's.
+pub fn Photo.skipped_of_other_color(self, variant: Variant) -> Text? {
+  @skipped_colors.first_where(named => named.color != variant.color)?.file
 }
 
 pub fn Subject.slot(self) -> Slot { @view else main_slot }
@@ -146,11 +155,14 @@ pub fn Gallery.is_ready(self) -> Bool {
 
 // The photo fits the variant, and no copy of it names another color or may do so.
 pub spec fn is_compatible(photo: Photo, variant: Variant, photos: [Photo]) -> Bool {
-  photo.subject.fits(variant) and photo.unclear_copy is none and every other in photos {
-    if other.digest == photo.digest {
-      other.subject.color is none or other.subject.color == variant.color
+  photo.subject.fits(variant)
+    and photo.unclear_copy is none
+    and (every named in photo.skipped_colors { named.color == variant.color })
+    and every other in photos {
+      if other.digest == photo.digest {
+        other.subject.color is none or other.subject.color == variant.color
+      }
     }
-  }
 }
 
 fn compatible_photos(variant: Variant, photos: [Photo]) -> List<Photo> {
@@ -174,6 +186,7 @@ fn compatible_photos(variant: Variant, photos: [Photo]) -> List<Photo> {
   photos.filter(photo => {
     photo.subject.fits(variant)
       and photo.unclear_copy is none
+      and photo.skipped_of_other_color(variant) is none
       and not of_other_colors.has(photo.digest)
   })
 }

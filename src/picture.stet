@@ -1,5 +1,5 @@
 // The files that sellers sent, and which of them can be chosen for a gallery.
-import ./gallery { Digest, Format, Photo, Subject }
+import ./gallery { Digest, Format, NamedColor, Photo, Subject }
 import ./names { Vocabulary }
 import ./reading { Reading }
 
@@ -62,8 +62,11 @@ pub spec fn Picture.is_photo(self, photo: Photo) -> Bool {
     and not @is_skipped
 }
 
-// Whether the name is unclear in a way that can stop the picture's copies.
-fn Picture.is_doubtful(self) -> Bool { @subject is none and not @is_skipped }
+// Whether the name is unclear in a way that can stop the picture's copies. Once it's skipped, that
+// takes a name that may spell a color or its SKU.
+fn Picture.is_doubtful(self) -> Bool {
+  @subject is none and (not @is_skipped or @reading.color_or_counter is not none)
+}
 
 // A copy has an unclear name, which may give the photo another color.
 pub spec fn is_in_doubt(subject: Subject, digest: Digest, pictures: [Picture]) -> Bool {
@@ -91,6 +94,7 @@ pub fn photos_in(pictures: [Picture]) -> List<Photo> {
   claim are_photos_in(result, pictures)
 
   unclear = pictures.filter(picture => picture.is_doubtful()).group_by(picture => picture.digest)
+  skipped = pictures.filter(picture => picture.is_skipped).group_by(picture => picture.digest)
   var photos = List<Photo>()
   for at, picture in pictures {
     invariant every photo in photos {
@@ -113,7 +117,7 @@ pub fn photos_in(pictures: [Picture]) -> List<Photo> {
     prove copies
       == pictures.filter(each => each.is_doubtful()).filter(each => each.digest == picture.digest)
 
-    photo = photo_of(picture, subject, copies)
+    photo = photo_of(picture, subject, copies, skipped.get(picture.digest) else [])
     prove (photo.unclear_copy is not none) == is_in_doubt(subject, picture.digest, pictures)
     photos.push(photo)
   }
@@ -122,7 +126,12 @@ pub fn photos_in(pictures: [Picture]) -> List<Photo> {
 }
 
 // If "K1.jpg" is a copy of "K1 marun.jpg", sharing it would put maroon under every color.
-fn photo_of(picture: Picture, subject: Subject, unclear_copies: [Picture]) -> Photo {
+fn photo_of(
+  picture: Picture,
+  subject: Subject,
+  unclear_copies: [Picture],
+  skipped_copies: [Picture],
+) -> Photo {
   claim (result.unclear_copy is not none)
     == any other in unclear_copies { other.reading.may_overrule(subject) }
 
@@ -133,5 +142,20 @@ fn photo_of(picture: Picture, subject: Subject, unclear_copies: [Picture]) -> Ph
     digest: picture.digest,
     format: picture.format,
     unclear_copy: doubtful?.name,
+    skipped_colors: colors_named(skipped_copies, subject.product),
   }
+}
+
+// Each color comes once, with the first of the pictures that names it.
+fn colors_named(pictures: [Picture], product: Str) -> List<NamedColor> {
+  var found = List<NamedColor>()
+  for picture in pictures {
+    for color in picture.reading.colors_for(product) {
+      if found.all(named => named.color != color) {
+        found.push(NamedColor { file: picture.name, color })
+      }
+    }
+  }
+
+  found
 }

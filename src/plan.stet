@@ -39,7 +39,7 @@ spec fn shows_only(gallery: Gallery, pictures: [Picture]) -> Bool {
 }
 
 // Some file with these contents names another color, with the variant's product or with none. The
-// rest of that name may be clear or not.
+// rest of that name may be clear or not, and the file may be skipped.
 spec fn is_of_other_color(digest: Digest, variant: Variant, pictures: [Picture]) -> Bool {
   any other in pictures {
     other.digest == digest and other.reading.names_other_color(variant.product, variant.color)
@@ -175,9 +175,9 @@ fn why_passed_over(
   var reason = Reason.no_variant
   for at, gallery in galleries {
     if not photo.subject.fits(gallery.variant) { continue }
-    if copies.first_where(other => other.subject.names_other_color(gallery.variant))
-        is some(other) {
-      reason = :copy_of_other_color(other.name)
+    of_other_color = copies.first_where(other => other.subject.names_other_color(gallery.variant))
+    if (of_other_color?.name else photo.skipped_of_other_color(gallery.variant)) is some(other) {
+      reason = :copy_of_other_color(other)
       continue
     }
 

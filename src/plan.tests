@@ -133,6 +133,28 @@ test "a skipped name with no known color doesn't stop its copies" {
   expect plan.galleries == plan_of([(name, 1)]).galleries and plan.galleries[2].is_ready()
 }
 
+test "a skipped name with a color keeps its copies from the other colors, and only from those" {
+  other = each("K1 red", "A", "K1 merah baru", "K1 red M L", "merah/IMG_2041", "K2 K1 red")
+  plan = plan_of([("K1", 1), (other, 1)], skipped: [other])
+  expect names_shown(plan) == [["K1"], ["K1"], [], []]
+
+  misnamed = plan_of([("K1 blue", 1), (other, 1)], skipped: [other])
+  expect names_shown(misnamed) == [[], [], [], []]
+  expect misnamed.unused.has(Unused { name: "K1 blue", reason: :copy_of_other_color(other) })
+}
+
+test "a skipped name's color doesn't restrict a copy under another product" {
+  expect plan_of([("K2", 1), ("K1 red", 1)], skipped: ["K1 red"]).galleries[3].is_ready()
+}
+
+test "a reason names the first copy of another color, and a skipped one last" {
+  skipped: List<Text> = ["K1 blue 1", "K1 green 10", "K1 green 9"]
+  copies: List<(Text, u8)> = [("K1 blue", 1)] + skipped.map(name => (name, u8(1)))
+  expect plan_of(copies, skipped: skipped).unused[0].reason == :copy_of_other_color("K1 green 9")
+  expect plan_of(copies + [("K1 red", 1)], skipped: skipped).unused[0].reason
+    == :copy_of_other_color("K1 red")
+}
+
 type Color = red | blue | green
 type Fit = m | l
 type View = main | back | side
@@ -369,9 +391,14 @@ test "whatever else its names say, a picture is never under a color that one of 
     if each(false, true) { copies.push(name) }
   }
 
-  for gallery in plan_of(copies.map(name => (name, 1))).galleries {
-    other_color = if gallery.variant.color == "red" { "blue" } else { "red" }
-    if copies.any(name => name.contains(other_color)) { expect gallery.photos.is_empty() }
+  colored = copies.filter(name => name.contains("red") or name.contains("blue"))
+  var skips: List<List<Text>> = [[], colored]
+  for name in copies { skips.push([name]) }
+  for skipped in skips {
+    for gallery in plan_of(copies.map(name => (name, 1)), skipped: skipped).galleries {
+      other_color = if gallery.variant.color == "red" { "blue" } else { "red" }
+      if copies.any(name => name.contains(other_color)) { expect gallery.photos.is_empty() }
+    }
   }
 }
 
@@ -392,7 +419,8 @@ test "whatever a SKU is, a picture named after it is under its variant and no ot
   }
 
   other = each("K1", "K1 M", "PLAIN", "K1 red", "K1 blue back", "K1 green")
-  for gallery in plan_of([(name, 1), (other, 1)], shop).galleries {
+  skipped: List<Text> = if each(false, true) { [name] } else { [] }
+  for gallery in plan_of([(name, 1), (other, 1)], shop, skipped: skipped).galleries {
     if gallery.variant.color != named.variant.color { expect gallery.photos.is_empty() }
   }
 }
@@ -468,6 +496,8 @@ test "a SKU or a color that holds a camera's word and a long number is under no 
     ("A,K1,red", "B,K1,blue", "color,red,dsc 1001", "K1/DSC_1001"),
   )
   shop = "sku,product,color,size\n{red},\n{blue},"
-  plan = plan_of([(name, 1), (each("K1 side", "K1 blue"), 1)], shop, "counter,dsc\n{synonym}")
+  copies: List<(Text, u8)> = [(name, 1), (each("K1 side", "K1 blue"), 1)]
+  skipped: List<Text> = if each(false, true) { [name] } else { [] }
+  plan = plan_of(copies, shop, "counter,dsc\n{synonym}", skipped: skipped)
   expect plan.galleries[1].photos.is_empty()
 }
