@@ -168,6 +168,7 @@ data Shot {
   view: View?,
   image: Image,
   flaw: Flaw?,
+  is_skipped: Bool,
 }
 
 fn Shot.name(self, index: Int) -> Text {
@@ -198,19 +199,24 @@ fn Shot.with_red_code(self) -> Shot {
 
 // Follows the rule in NOTES.md about copies with unclear names.
 fn Shot.is_usable(self, shots: [Shot]) -> Bool {
-  unclear = shots.filter(other => other.flaw is not none and other.image == @image)
-  @flaw is none and unclear.all(other => {
+  sent = shots.filter(other => not other.is_skipped)
+  unclear = sent.filter(other => other.flaw is not none and other.image == @image)
+  not @is_skipped and @flaw is none and unclear.all(other => {
     @color is not none
       and (other.is_other_product != @is_other_product or other.colors() == @colors())
   })
 }
 
+// The images that some shot of the product names with another color, even if that one is skipped.
+fn of_other_colors(shots: [Shot], is_other_product: Bool, color: Color?) -> List<Image> {
+  own = shots.filter(shot => shot.is_other_product == is_other_product)
+  own.filter(shot => shot.colors().any(named => named != color)).map(shot => shot.image)
+}
+
 // Follows the README's words: for each view, tries each kind of name from the most specific down.
 // Returns the positions of the shots that are shown.
 fn model_gallery(shots: [Shot], is_other_product: Bool, color: Color?, size: Fit?) -> List<Int> {
-  own = shots.filter(shot => shot.is_other_product == is_other_product)
-  var barred =
-    own.filter(shot => shot.color is not none and shot.color != color).map(shot => shot.image)
+  var barred = of_other_colors(shots, is_other_product, color)
   levels: List<(Color?, Fit?)> = [(color, size), (color, none), (none, size), (none, none)]
   var shown = List<Int>()
   for view in View.all {
@@ -243,9 +249,8 @@ fn model_extras(
   color: Color?,
   size: Fit?,
 ) -> List<Int> {
-  own = shots.filter(shot => shot.is_other_product == is_other_product)
-  var barred = filled.map(index => shots[index].image)
-    + own.filter(shot => shot.color is not none and shot.color != color).map(shot => shot.image)
+  var barred =
+    filled.map(index => shots[index].image) + of_other_colors(shots, is_other_product, color)
   levels: List<(Color?, Fit?)> = [(color, size), (color, none), (none, size), (none, none)]
   var extras = List<Int>()
   for level in levels {
@@ -288,9 +293,13 @@ fn model_plan(shots: [Shot], room: Size?) -> List<List<Int>> {
 }
 
 fn plan_of_shots(shots: [Shot], limit: Limit?, shop: Str = catalog_rows) -> Plan {
-  var pictures = List<(Text, u8)>()
-  for index, shot in reverse shots { pictures.push((shot.name(index), u8(Int(shot.image)))) }
-  plan_of(pictures, shop, limit: limit)
+  var pictures = List<(Text, u8)>(), skipped = List<Text>()
+  for index, shot in reverse shots {
+    pictures.push((shot.name(index), u8(Int(shot.image))))
+    if shot.is_skipped { skipped.push(shot.name(index)) }
+  }
+
+  plan_of(pictures, shop, limit: limit, skipped: skipped)
 }
 
 fn names_shown(plan: Plan) -> List<List<Text>> {
@@ -314,6 +323,7 @@ fn check_against_model(shots: [Shot], code_is_red_sku: Bool, limit: Limit?) {
     expect reasons.size == if shown.any(gallery => gallery.has(name)) { 0 } else { 1 }
     reason = reasons.first() else continue
     expect (reason == :no_room) == with_room.any(gallery => gallery.has(index))
+    expect (reason == :skipped) == shot.is_skipped
     check_reason(meant, index, reason)
   }
 }
@@ -323,7 +333,7 @@ fn check_reason(shots: [Shot], index: Int, reason: Reason) {
   :copy_of(name) | :tied_with(name) | :beaten_by(name) = reason else return
   at = name.cut('/').0.to_int() else panic("a shot's folder is its position")
   (shot, other) = (shots[index], shots[at])
-  expect at != index and other.is_other_product == shot.is_other_product
+  expect at != index and other.is_other_product == shot.is_other_product and not other.is_skipped
   if reason is :copy_of(_) {
     expect other.image == shot.image
     return
@@ -341,12 +351,19 @@ fn Shot.parts_named(self) -> (Bool, Bool, Bool) {
   (@color is not none, @size is not none, @view is not none)
 }
 
+// About half of the drawn shots are skipped, which would leave few full galleries.
+fn with_and_without_skips(shots: [Shot]) -> List<List<Shot>> {
+  [shots, shots.map(shot => Shot { ..shot, is_skipped: false })]
+}
+
 test "the galleries match a plain model, and each photo is either shown or unused" (
   shots: List<Shot>,
   code_is_red_sku: Bool,
 ) {
-  check_against_model(shots, code_is_red_sku, none)
-  for limit in limits { check_against_model(shots, code_is_red_sku, limit) }
+  for heap in with_and_without_skips(shots) {
+    check_against_model(heap, code_is_red_sku, none)
+    for limit in limits { check_against_model(heap, code_is_red_sku, limit) }
+  }
 }
 
 // Most drawn shots are unclear, or copies under two colors, which would leave few extras.
@@ -355,13 +372,36 @@ fn Shot.made_usable(self) -> Shot {
 }
 
 test "crowded galleries match the model too" (shots: List<Shot>) {
-  for limit in limits {
-    check_against_model(shots.map(shot => shot.made_usable()), false, limit)
+  for heap in with_and_without_skips(shots.map(shot => shot.made_usable())) {
+    for limit in limits { check_against_model(heap, false, limit) }
   }
 }
 
+test "skipping files is the same as not sending them, unless they give a copy its color" (
+  shots: List<Shot>,
+) {
+  var pictures = List<(Text, u8)>(), skipped = List<Text>()
+  for index, shot in shots {
+    // A skipped shot with a color gets contents that no other kind has.
+    offset = if shot.is_skipped and not shot.colors().is_empty() { Image.all.size } else { 0 }
+    pictures.push((shot.name(index), u8(Int(shot.image) + offset)))
+    if shot.is_skipped { skipped.push(shot.name(index)) }
+  }
+
+  rest = pictures.filter(((name, _)) => not skipped.has(name))
+  limit: Limit? = each(none, 2, 99)
+  (plan, unsent) = (plan_of(pictures, limit: limit, skipped: skipped), plan_of(rest, limit: limit))
+  expect plan.galleries == unsent.galleries
+  expect plan.unused.filter(file => not skipped.has(file.name)) == unsent.unused
+}
+
 test "raising the limit only adds pictures, and holds back the same variants" (shots: List<Shot>) {
-  usable = shots.map(shot => shot.made_usable())
+  for heap in with_and_without_skips(shots.map(shot => shot.made_usable())) {
+    check_raising_the_limit(heap)
+  }
+}
+
+fn check_raising_the_limit(usable: [Shot]) {
   plain = plan_of_shots(usable, none)
   var before = names_shown(plain).map(_ => List<Text>())
   for limit in limits {
