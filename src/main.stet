@@ -8,6 +8,7 @@ import ./gallery { Limit }
 import ./inbox
 import ./names { Vocabulary }
 import ./page
+import ./picture { File }
 import ./plan { Plan }
 import ./report
 import ./sheet
@@ -16,10 +17,11 @@ import ./upload { Upload }
 
 // Turns sellers' loosely named photos into a gallery for each product variant.
 data Options {
-  catalog: cli.File,     // a CSV file with the columns sku, product, color and size
-  synonyms: cli.File,    // a CSV file with rows such as color,red,merah
-  photos: cli.File,      // the sellers' photos
-  max_pictures: Limit?,  // add extras, up to N pictures in a gallery
+  catalog: cli.File,        // a CSV file with the columns sku, product, color and size
+  synonyms: cli.File,       // a CSV file with rows such as color,red,merah
+  photos: cli.File,         // the sellers' photos
+  max_pictures: Limit?,     // add extras, up to N pictures in a gallery
+  skip: List<cli.AnyText>,  // leave out the file with this exact name in the photo folder
   command: Action,
 }
 
@@ -37,7 +39,10 @@ data Stage {
 }
 
 Options is cli.Cli {
-  photos as "--photos FOLDER", max_pictures as "--max-pictures N", command as "COMMAND"
+  photos as "--photos FOLDER",
+  max_pictures as "--max-pictures N",
+  skip as "--skip NAME",
+  command as "COMMAND"
 }
 
 Preview is cli.Cli
@@ -67,7 +72,23 @@ fn read_plan(options: Options) -> Plan {
   }
 
   files = inbox.scan(options.photos.path()) catch e { fail Failure.bad_input(e.unquoted()) }
-  Plan(Vocabulary { catalog: variants, synonyms: synonym_list }, files, options.max_pictures, Set())
+  skipped = Set.of(options.skip.map(name => name.text()))
+  check_skipped(skipped, files)
+  Plan(
+    Vocabulary { catalog: variants, synonyms: synonym_list },
+    files,
+    options.max_pictures,
+    skipped,
+  )
+}
+
+// With a mistyped name, the photo that staff meant to skip would be uploaded.
+fn check_skipped(skipped: Set<Text>, files: [File]) {
+  var unlisted = copy skipped
+  for file in files { _ = unlisted.swap_remove(file.name) }
+  if unlisted.is_empty() { return }
+  quoted = unlisted.keys().sorted().map(name => "\"{name}\"")
+  fail Failure.bad_input("--skip: the preview lists no file called {quoted.join(" or ")}")
 }
 
 fn read_sheet(file: cli.File) -> Text {

@@ -226,12 +226,17 @@ fn previewed(out: Str, options: Str) -> (Text, Map<Text, List<u8>>) {
 test "staging adds just the files that the preview showed, and changes no other" (
   heap: Heap,
   limit: SmallLimit?,
+  unwanted: Shot?,
 ) with scenarios {
   with_shop(() => {
     send(heap)
-    var expected = all_files()
-    (code, files) = previewed("upload", inputs_with(limit))
-    staged = run_command("stage {inputs_with(limit)} --approve {code} --out upload")
+    var expected = all_files(), options = inputs_with(limit)
+    if unwanted is some(shot) and heap[Int(shot)] is not none {
+      options.add(" --skip '{shot.name}'")
+    }
+
+    (code, files) = previewed("upload", options)
+    staged = run_command("stage {options} --approve {code} --out upload")
     expect staged.exit_code == if files.is_empty() { 1 } else { 0 }
     for path, contents in files { expected[path] = contents }
     expect all_files() == expected
@@ -756,5 +761,199 @@ test "an extra repeats no contents, and doesn't release a variant" with scenario
     }
 
     expect run_command("preview {inputs} --max-pictures 9") == CommandResult { stdout: expected }
+  })
+}
+
+fn skipping(names: [Text]) -> Text { names.map(name => "--skip '{name}'").join(" ") }
+
+test "a skipped shot gives way to the next, and is staged only with the same skip" with scenarios {
+  photos: List<Text> = [
+    "KM01/merah/IMG_2041.jpg",
+    "KM01/merah/IMG_2042.jpg",
+    "KM01/merah/IMG_2043.jpg",
+    "KM01/merah/IMG_2044.jpg",
+    "KM01 biru.jpg",
+  ]
+  expected = """
+    KM01-R (merah): ready
+      main  KM01/merah/IMG_2042.jpg
+      +     KM01/merah/IMG_2043.jpg
+      back  (gap)
+
+    KM01-B (biru): ready
+      main  KM01 biru.jpg
+      back  (gap)
+
+    Unused files
+      KM01/merah/IMG_2041.jpg: skipped
+      KM01/merah/IMG_2044.jpg: no room in the gallery
+
+    2 variants ready (2 with gaps), 0 held back, 2 files unused.
+    Approval code: 823fbc8730540770
+
+    """
+  with_inputs(red_and_blue, photos, "counter,img\n", () => {
+    skip = "--skip KM01/merah/IMG_2041.jpg"
+    expect run_command("preview {inputs} --max-pictures 2 {skip}")
+      == CommandResult { stdout: expected }
+    stage_two = "stage {inputs} --max-pictures 2 --approve 823fbc8730540770 --out upload"
+    expect run_command(stage_two)
+      == refusal(1, "these aren't the galleries that were approved, so preview them again")
+    expect run_command("{stage_two} {skip}")
+      == CommandResult { stdout: "Created 2 upload folders in upload.\n" }
+    expect all_files().keys().filter(path => path.starts_with("upload/KM01-R/")).sorted()
+      == ["upload/KM01-R/01-main.gif", "upload/KM01-R/02-main.gif"]
+    expect read_file("upload/KM01-R/01-main.gif") == "GIF89a picture number 2"
+    expect read_file("upload/KM01-R/02-main.gif") == "GIF89a picture number 3"
+  })
+}
+
+test "skipping can leave a general picture, a gap or a variant that's held back" with scenarios {
+  photos: List<Text> = [
+    "KM01 merah.jpg",
+    "KM01 merah belakang.jpg",
+    "KM01 belakang.jpg",
+    "KM01 biru.jpg",
+    "TS7.jpg",
+    "TS7 belakang.jpg",
+  ]
+  skips =
+    skipping(["TS7 belakang.jpg", "KM01 merah belakang.jpg", "KM01 biru.jpg", "TS7 belakang.jpg"])
+  expected = """
+    KM01-R (merah): ready
+      main  KM01 merah.jpg
+      back  KM01 belakang.jpg
+
+    KM01-B (biru): HELD BACK
+      main  (gap)
+      back  KM01 belakang.jpg
+
+    TS7-1: ready
+      main  TS7.jpg
+      back  (gap)
+
+    Unused files
+      KM01 biru.jpg: skipped
+      KM01 merah belakang.jpg: skipped
+      TS7 belakang.jpg: skipped
+
+    Held back, with no main picture
+      KM01-B (biru)
+
+    2 variants ready (1 with gaps), 1 held back, 3 files unused.
+    Approval code: 5e64dec8317c595d
+
+    """
+  with_inputs(red_and_blue + ["TS7-1,TS7,,"], photos, "counter,img\n", () => {
+    expect run_command("preview {inputs} {skips}") == CommandResult { stdout: expected }
+  })
+}
+
+test "skipping a file frees its copy for another slot" with scenarios {
+  photos: List<Text> = ["KM01 merah 1.jpg", "KM01 merah 2.jpg", "KM01 biru.jpg"]
+  expected = """
+    KM01-R (merah): ready
+      main  KM01 merah 2.jpg
+      back  KM01 merah belakang.jpg
+
+    KM01-B (biru): ready
+      main  KM01 biru.jpg
+      back  (gap)
+
+    Unused files
+      KM01 merah 1.jpg: skipped
+
+    2 variants ready (1 with gaps), 0 held back, 1 file unused.
+    Approval code: 79a9044bcc73f0c3
+
+    """
+  with_inputs(red_and_blue, photos, "counter,img\n", () => {
+    write_file("photos/KM01 merah belakang.jpg", "GIF89a picture number 1")
+    expect run_command("preview {inputs} --skip 'KM01 merah 1.jpg'")
+      == CommandResult { stdout: expected }
+  })
+}
+
+test "any listed file can be skipped, and the page says so too" with scenarios {
+  photos: List<Text> = [
+    "KM01 merah.jpg",
+    "KM01 merah 2.jpg",
+    "KM01 biru.jpg",
+    "KM01 biru baru.jpg",
+    "KM01 merah buram, baru.jpg",
+  ]
+  skipped: List<Text> = ["harga.txt", "KM01 merah buram, baru.jpg", "KM01 merah 2.jpg"]
+  expected = """
+    KM01-R (merah): ready
+      main  KM01 merah.jpg
+      back  (gap)
+
+    KM01-B (biru): ready
+      main  KM01 biru.jpg
+      back  (gap)
+
+    Unused files
+      KM01 biru baru.jpg: not in the synonym list: baru
+      KM01 merah 2.jpg: skipped
+      KM01 merah buram, baru.jpg: skipped
+      harga.txt: skipped
+
+    Words to add to the synonym list
+      baru (1 photo)
+
+    2 variants ready (2 with gaps), 0 held back, 4 files unused.
+    Approval code: 254d16c033baffdb
+
+    """
+  with_inputs(red_and_blue, photos, "counter,img\n", () => {
+    write_file("photos/harga.txt", "KM01 Rp 50.000, semua warna\n")
+    expect run_command("preview {inputs} {skipping(skipped)} --html page.html")
+      == CommandResult { stdout: expected }
+    html = read_file("page.html") else panic("the page wasn't saved")
+    expect html.contains("<h2>Unused files (4)</h2>") and html.contains("4 files unused.")
+    expect skipped.all(name => html.contains("<li><b>{name}</b>: skipped</li>"))
+    expect html.count("<img ") == 2
+  })
+}
+
+test "a name that the preview doesn't list is a bad option, and nothing is written" with scenarios {
+  name = each(
+    "km01 biru.jpg",
+    "KM01/merah",
+    "KM01/merah/",
+    "IMG_2041.jpg",
+    "./KM01 biru.jpg",
+    "photos/KM01 biru.jpg",
+    "../catalog.csv",
+    ".KM01.jpg",
+    "",
+  )
+  photos: List<Text> = ["KM01/merah/IMG_2041.jpg", "KM01 biru.jpg", ".KM01.jpg"]
+  with_inputs(red_and_blue, photos, "counter,img\n", () => {
+    (code, _) = previewed("upload", "{inputs} --skip KM01/merah/IMG_2041.jpg")
+    before = all_files()
+    for command in ["preview", "preview --html page.html", "stage --approve {code} --out upload"] {
+      for skips in [skipping([name]), skipping(["KM01/merah/IMG_2041.jpg", name])] {
+        expect run_command("{command} {inputs} {skips}")
+          == refusal(2, "--skip: the preview lists no file called \"{name}\"")
+      }
+    }
+
+    expect all_files() == before
+  })
+}
+
+test "each name that isn't listed is in the message, once" with scenarios {
+  with_shop(() => {
+    expect run_command("preview {inputs} {skipping(["b", "K1 marun.gif", "a", "b"])}")
+      == refusal(2, "--skip: the preview lists no file called \"a\" or \"b\"")
+  })
+}
+
+test "a seller's name that looks like an option can be skipped" with scenarios {
+  name = each("-K1 blue.gif", "--html")
+  with_shop(() => {
+    write_file("photos/{name}", picture("blue"))
+    expect run_command("preview {inputs} --skip '{name}'").stdout.contains("  {name}: skipped\n")
   })
 }
