@@ -61,14 +61,24 @@ for name in shots:
     Path(f"photos/{name}.jpg").write_bytes(jpeg(name))
 Path("synonyms.csv").write_text("\n".join(synonyms + ["counter,img"]))
 
-filled = {}
-for folder in {path.parent for path in expected}:
-    mains = [expected[folder / "01-main.jpg"]]
-    if folder.name.endswith("-XL"):  # Its color's picture is an extra.
-        mains.append(mains[0].removesuffix(" XL"))
-    if folder.name.startswith("P1-blue"):
-        mains = (mains + shots)[:98]
-    for number, name in enumerate(mains, 1):
-        filled[Path(f"filled/{folder.name}/{number:02}-main.jpg")] = name
-    filled[Path(f"filled/{folder.name}/{len(mains) + 1:02}-back.jpg")] = expected[folder / "02-back.jpg"]
-check_staging("filled", filled, "--max-pictures", "99")
+
+def filled_with(shots, out):
+    filled = {}
+    for folder in {path.parent for path in expected}:
+        mains = [expected[folder / "01-main.jpg"]]
+        if folder.name.endswith("-XL"):  # Its color's picture is an extra.
+            mains.append(mains[0].removesuffix(" XL"))
+        if folder.name.startswith("P1-blue"):
+            mains = (mains + shots)[:98]
+        for number, name in enumerate(mains, 1):
+            filled[Path(f"{out}/{folder.name}/{number:02}-main.jpg")] = name
+        filled[Path(f"{out}/{folder.name}/{len(mains) + 1:02}-back.jpg")] = expected[folder / "02-back.jpg"]
+    return filled
+
+
+check_staging("filled", filled_with(shots, "filled"), "--max-pictures", "99")
+
+# Staff keep one shot in 25, which is too few to fill the galleries.
+kept = shots[::25]
+skips = [f"--skip={name}.jpg" for name in shots if name not in kept]
+check_staging("thinned", filled_with(kept, "thinned"), "--max-pictures", "99", *skips)

@@ -29,6 +29,11 @@ galleries stage --approve "$(sed -n 's/^Approval code: //p' preview.txt)" --out 
 cmp 'photos/K1 merah #1.jpg' upload/K1-R/01-main.jpg
 cmp photos/K1-belakang.jpg upload/K1-R/02-back.jpg
 
+# A link, a pipe and a name that isn't UTF-8 can all be skipped.
+galleries preview --skip K1-blue.jpg --skip K1.jpg --skip "$(printf 'K1-\377.jpg')" > preview.txt
+[ "$(grep -c ': skipped$' preview.txt)" = 3 ]
+expect_text preview.txt '1 variant ready (0 with gaps), 1 held back, 3 files unused.'
+
 # An output can't reach an input through a link.
 ln -s photos linked
 ln -s catalog.csv page.html
