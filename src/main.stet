@@ -4,7 +4,7 @@ import error
 import io
 import system
 import ./catalog
-import ./gallery { Limit }
+import ./gallery { Gallery, Limit }
 import ./inbox
 import ./names { Vocabulary }
 import ./page
@@ -54,6 +54,12 @@ type Failure = refused(Text) | bad_input(Text) | write_failed(Text)
 // Only `preview` and `stage` write, and their own claims say when.
 claim never uses files except [files.read, preview, stage]
 
+spec fn leaves_out(gallery: Gallery, skipped: [cli.AnyText]) -> Bool {
+  every photo in gallery.photos {
+    every name in skipped { photo.name != name.text() }
+  }
+}
+
 fn read_plan(options: Options) -> Plan {
   claim if succeeds {
     last Plan.new(_, _, _, _) returned made and made.galleries == result.galleries
@@ -61,6 +67,10 @@ fn read_plan(options: Options) -> Plan {
 
   claim if succeeds {
     every gallery in result.galleries { gallery.limit == options.max_pictures }
+  }
+
+  claim if succeeds {
+    every gallery in result.galleries { leaves_out(gallery, options.skip) }
   }
 
   synonym_list = synonyms.parse(read_sheet(options.synonyms)) catch sheet.Problem(e) {
@@ -84,10 +94,14 @@ fn read_plan(options: Options) -> Plan {
 
 // With a mistyped name, the photo that staff meant to skip would be uploaded.
 fn check_skipped(skipped: Set<Text>, files: [File]) {
-  var unlisted = copy skipped
-  for file in files { _ = unlisted.swap_remove(file.name) }
+  claim succeeds == every name in skipped {
+    any file in files { file.name == name }
+  }
+
+  found = Set.of(files.filter(file => skipped.has(file.name)).map(file => file.name))
+  unlisted = skipped.keys().filter(name => not found.has(name))
   if unlisted.is_empty() { return }
-  quoted = unlisted.keys().sorted().map(name => "\"{name}\"")
+  quoted = unlisted.sorted().map(name => "\"{name}\"")
   fail Failure.bad_input("--skip: the preview lists no file called {quoted.join(" or ")}")
 }
 
@@ -145,6 +159,10 @@ fn stage(options: Options, request: Stage) {
   claim before Upload.write(written, _, _) {
     last read_plan(_) returned made
       and written.galleries == made.galleries.filter(gallery => gallery.is_ready())
+  }
+
+  claim before Upload.write(written, _, _) {
+    every gallery in written.galleries { leaves_out(gallery, options.skip) }
   }
 
   claim before Upload.write(_, _, _) { check_output(request.out, _) returned _ }

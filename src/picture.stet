@@ -71,7 +71,21 @@ fn Picture.is_doubtful(self) -> Bool {
 // A copy has an unclear name, which may give the photo another color.
 pub spec fn is_in_doubt(subject: Subject, digest: Digest, pictures: [Picture]) -> Bool {
   any other in pictures {
-    other.digest == digest and other.is_doubtful() and other.reading.may_overrule(subject)
+    other.digest == digest
+      and other.subject is none
+      and (if other.is_skipped { other.reading.color_or_counter is not none })
+      and other.reading.may_overrule(subject)
+  }
+}
+
+// The photo has just the colors that its skipped copies name, with its product or with none.
+pub spec fn has_skipped_colors(photo: Photo, pictures: [Picture]) -> Bool {
+  every color: Text? {
+    (any named in photo.skipped_colors { named.color != color }) == any other in pictures {
+      other.is_skipped
+        and other.digest == photo.digest
+        and other.reading.names_other_color(photo.subject.product, color)
+    }
   }
 }
 
@@ -87,6 +101,7 @@ pub spec fn are_photos_in(photos: [Photo], pictures: [Picture]) -> Bool {
     })
     and every photo in photos {
       (photo.unclear_copy is not none) == is_in_doubt(photo.subject, photo.digest, pictures)
+        and has_skipped_colors(photo, pictures)
     }
 }
 
@@ -111,14 +126,21 @@ pub fn photos_in(pictures: [Picture]) -> List<Photo> {
       (photo.unclear_copy is not none) == is_in_doubt(photo.subject, photo.digest, pictures)
     }
 
+    invariant every photo in photos { has_skipped_colors(photo, pictures) }
+
     if picture.is_skipped { continue }
     subject = picture.subject else continue
     copies = unclear.get(picture.digest) else []
     prove copies
       == pictures.filter(each => each.is_doubtful()).filter(each => each.digest == picture.digest)
 
-    photo = photo_of(picture, subject, copies, skipped.get(picture.digest) else [])
+    skipped_copies = skipped.get(picture.digest) else []
+    prove skipped_copies
+      == pictures.filter(each => each.is_skipped).filter(each => each.digest == picture.digest)
+
+    photo = photo_of(picture, subject, copies, skipped_copies)
     prove (photo.unclear_copy is not none) == is_in_doubt(subject, picture.digest, pictures)
+    prove has_skipped_colors(photo, pictures)
     photos.push(photo)
   }
 
@@ -134,6 +156,10 @@ fn photo_of(
 ) -> Photo {
   claim (result.unclear_copy is not none)
     == any other in unclear_copies { other.reading.may_overrule(subject) }
+  claim every color: Text? {
+    (any named in result.skipped_colors { named.color != color })
+      == any other in skipped_copies { other.reading.names_other_color(subject.product, color) }
+  }
 
   doubtful = unclear_copies.first_where(other => other.reading.casts_doubt_on(subject))
   Photo {
@@ -148,13 +174,30 @@ fn photo_of(
 
 // Each color comes once, with the first of the pictures that names it.
 fn colors_named(pictures: [Picture], product: Str) -> List<NamedColor> {
+  claim every color: Text? {
+    (any named in result { named.color != color })
+      == any picture in pictures { picture.reading.names_other_color(product, color) }
+  }
+
+  first_of_each_color(pictures.flat_map(picture => {
+    picture.reading.colors_for(product).map(color => NamedColor { file: picture.name, color })
+  }))
+}
+
+fn first_of_each_color(all: [NamedColor]) -> List<NamedColor> {
+  claim every named in result { all.has(named) }
+  claim every named in all {
+    any first in result { first.color == named.color }
+  }
+
   var found = List<NamedColor>()
-  for picture in pictures {
-    for color in picture.reading.colors_for(product) {
-      if found.all(named => named.color != color) {
-        found.push(NamedColor { file: picture.name, color })
-      }
+  for at, named in all {
+    invariant every first in found { all.has(first) }
+    invariant every earlier in all[..at] {
+      any first in found { first.color == earlier.color }
     }
+
+    if found.all(first => first.color != named.color) { found.push(named) }
   }
 
   found

@@ -75,6 +75,9 @@ pub fn Plan.new(vocabulary: Vocabulary, files: [File], limit: Limit?, skipped: S
   claim every gallery in result.galleries { shows_only(gallery, sent) }
   claim every gallery in result.galleries { shows_no_other_color(gallery, sent) }
   claim every gallery in result.galleries { overlooks_none(gallery, sent) }
+  claim every gallery in result.galleries {
+    every photo in gallery.photos { not skipped.has(photo.name) }
+  }
 
   pictures = pictures_in(files, vocabulary, skipped)
   photos = photos_in(pictures)

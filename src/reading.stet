@@ -99,6 +99,10 @@ pub spec fn Reading.names_other_color(self, product: Str, color: Text?) -> Bool 
 
 // Returns the colors in the name, unless it's just about other products.
 pub fn Reading.colors_for(self, product: Str) -> List<Text> {
+  claim every color: Text? {
+    (any named in result { named != color }) == @names_other_color(product, color)
+  }
+
   if not @products.is_empty() and not @products.has(product) { return [] }
   @meanings.filter_map(meaning => if meaning is :color(color) { color } else { none })
 }
