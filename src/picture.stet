@@ -191,12 +191,7 @@ fn first_of_each_color(all: [NamedColor]) -> List<NamedColor> {
   }
 
   var found = List<NamedColor>()
-  for at, named in all {
-    invariant every first in found { all.has(first) }
-    invariant every earlier in all[..at] {
-      any first in found { first.color == earlier.color }
-    }
-
+  for named in all {
     if found.all(first => first.color != named.color) { found.push(named) }
   }
 

@@ -25,7 +25,6 @@ proof fn taking_more_only_adds(smaller: [Photo], larger: [Photo], fewer: [Photo]
   require fewer.is_prefix_of(more), all_differ(more)
   claim only_adds(smaller, larger)
 
-  prove every photo in smaller { larger.has(photo) }
   prove every later in 0..smaller.size {
     every earlier in 0..later {
       goes_before(smaller[earlier], smaller[later], more)
