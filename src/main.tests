@@ -957,3 +957,73 @@ test "a seller's name that looks like an option can be skipped" with scenarios {
     expect run_command("preview {inputs} --skip '{name}'").stdout.contains("  {name}: skipped\n")
   })
 }
+
+test "skipping a file that may name a color doesn't free its copy" with scenarios {
+  rows: List<Text> = ["K1-R,K1,Merah,", "K1-B,K1,Biru,"]
+  photos: List<Text> = ["K1 marun.jpg", "K1-G.jpg", "K1 biru baru.jpg"]
+  expected = """
+    K1-R (Merah): HELD BACK
+      main  (gap)
+      back  (gap)
+
+    K1-B (Biru): ready
+      main  K1 biru.jpg
+      back  (gap)
+
+    Unused files
+      K1 biru baru.jpg: skipped
+      K1 marun.jpg: skipped
+      K1 merah.jpg: the same picture as K1-G.jpg, which may name a color
+      K1-G.jpg: skipped
+      K1.jpg: the same picture as K1 marun.jpg, which may name a color
+
+    Held back, with no main picture
+      K1-R (Merah)
+
+    1 variant ready (1 with gaps), 1 held back, 5 files unused.
+    Approval code: 7f93366bf430825f
+
+    """
+  skips = skipping(["K1 marun.jpg", "K1-G.jpg", "K1 biru baru.jpg"])
+  with_inputs(rows, photos, "", () => {
+    write_file("photos/K1.jpg", "GIF89a picture number 1")
+    write_file("photos/K1 merah.jpg", "GIF89a picture number 2")
+    write_file("photos/K1 biru.jpg", "GIF89a picture number 3")
+    expect run_command("preview {inputs} {skips}") == CommandResult { stdout: expected }
+  })
+}
+
+test "skipping a misfiled shade doesn't put its copy under the other" with scenarios {
+  rows: List<Text> = ["K1-R,K1,Merah,", "LP1-A,LP1,01,", "LP1-B,LP1,02,"]
+  photos: List<Text> = ["K1/LP1 02.jpg", "K1 merah.jpg"]
+  expected = """
+    K1-R (Merah): ready
+      main  K1 merah.jpg
+      back  (gap)
+
+    LP1-A (01): HELD BACK
+      main  (gap)
+      back  (gap)
+
+    LP1-B (02): HELD BACK
+      main  (gap)
+      back  (gap)
+
+    Unused files
+      K1/LP1 02.jpg: skipped
+      LP1.jpg: the same picture as K1/LP1 02.jpg, which may name a color
+
+    Held back, with no main picture
+      LP1-A (01)
+      LP1-B (02)
+
+    1 variant ready (1 with gaps), 2 held back, 2 files unused.
+    Approval code: c4f679f9bf1d3ca0
+
+    """
+  skips = skipping(["K1/LP1 02.jpg"])
+  with_inputs(rows, photos, "", () => {
+    write_file("photos/LP1.jpg", "GIF89a picture number 1")
+    expect run_command("preview {inputs} {skips}") == CommandResult { stdout: expected }
+  })
+}
