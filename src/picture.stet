@@ -68,13 +68,10 @@ fn Picture.is_doubtful(self) -> Bool {
   @subject is none and (not @is_skipped or @reading.color_or_counter is not none)
 }
 
-// A copy has an unclear name, which may give the photo another color.
+// A copy has an unclear name, which may give the photo another color. It may be skipped or not.
 pub spec fn is_in_doubt(subject: Subject, digest: Digest, pictures: [Picture]) -> Bool {
   any other in pictures {
-    other.digest == digest
-      and other.subject is none
-      and (if other.is_skipped { other.reading.color_or_counter is not none })
-      and other.reading.may_overrule(subject)
+    other.digest == digest and other.subject is none and other.reading.may_overrule(subject)
   }
 }
 

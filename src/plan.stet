@@ -52,6 +52,10 @@ spec fn shows_no_other_color(gallery: Gallery, pictures: [Picture]) -> Bool {
   }
 }
 
+spec fn shows_none_in_doubt(gallery: Gallery, pictures: [Picture]) -> Bool {
+  every photo in gallery.photos { not is_in_doubt(photo.subject, photo.digest, pictures) }
+}
+
 // Each picture that could be shown is, unless its slot has one that's as specific, or an earlier
 // slot has its contents.
 spec fn overlooks_none(gallery: Gallery, pictures: [Picture]) -> Bool {
@@ -74,6 +78,7 @@ pub fn Plan.new(vocabulary: Vocabulary, files: [File], limit: Limit?, skipped: S
   claim result.synonyms.views == vocabulary.synonyms.views
   claim every gallery in result.galleries { shows_only(gallery, sent) }
   claim every gallery in result.galleries { shows_no_other_color(gallery, sent) }
+  claim every gallery in result.galleries { shows_none_in_doubt(gallery, sent) }
   claim every gallery in result.galleries { overlooks_none(gallery, sent) }
   claim every gallery in result.galleries {
     every photo in gallery.photos { not skipped.has(photo.name) }
@@ -86,6 +91,7 @@ pub fn Plan.new(vocabulary: Vocabulary, files: [File], limit: Limit?, skipped: S
   prove every gallery in galleries {
     shows_only(gallery, pictures)
       and shows_no_other_color(gallery, pictures)
+      and shows_none_in_doubt(gallery, pictures)
       and overlooks_none(gallery, pictures)
   } by {
     keeps_to_what_was_sent(gallery, photos, pictures, slot_count)

@@ -442,6 +442,36 @@ test "whatever else its names say, a picture is never under a color that one of 
   }
 }
 
+// One name of each kind: clear, with each sort of doubt, and with no product.
+const copy_names: List<Text> = [
+  "K1", "K1 red", "K1 blue back", "K1 M", "K1-1", "LP1", "LP1 01", "K1 marun", "K1 red baru",
+  "K1-3", "K1 (7)", "K1-DSC-1001", "K1 red blue", "K1 M L", "K1 back side", "K1/LP1 02",
+  "LP1 02 K1", "LP1 03", "merah/DSC_2041", "DSC_2041",
+]
+
+test "whatever its copies are called, skipping some puts a picture under no more variants" (
+  third: u8?,
+) {
+  shop = """
+    sku,product,color,size
+    K1-1,K1,red,M
+    K1-DSC-1001,K1,red,L
+    7,K1,blue,M
+    A,LP1,01,
+    B,LP1,02,
+    """
+  var names: List<Text> = [each(copy_names)]
+  names.push_unique(each(copy_names))
+  if third is some(at) { names.push_unique(copy_names[Int(at) % copy_names.size]) }
+  copies = names.map(name => (name, u8(1)))
+  unskipped = names_shown(plan_of(copies, shop, "counter,dsc"))
+  for count in 1..names.size {
+    for at, shown in names_shown(plan_of(copies, shop, "counter,dsc", skipped: names[..count])) {
+      if unskipped[at].is_empty() { expect shown.is_empty() }
+    }
+  }
+}
+
 test "whatever a SKU is, a picture named after it is under its variant and no other color" {
   variants: List<Text> = ["red,M", "red,L", "blue,M", "green,"]
   (own, sku) = (each(0..variants.size), each("K1", "k-1", "K1-X", "K1-2", "X-K1", "8990001"))

@@ -19,6 +19,7 @@ proof fn keeps_colors_apart(
 ) {
   require are_photos_in(photos, pictures), is_filled_from(gallery, photos, slot_count)
   claim shows_no_other_color(gallery, pictures)
+  claim shows_none_in_doubt(gallery, pictures)
 
   variant = gallery.variant
   own = photos.filter(photo => photo.subject.product == variant.product)
