@@ -1,8 +1,7 @@
 # Notes
 
 ## Open questions
-- **Should skipping a file free its copies for other colors?** It doesn't. The ticket fills galleries as though the file hadn't been sent, but rules 1 and 8 come first. So if `KM01.jpg` is a copy of the skipped `KM01 merah.jpg`, it can appear under red, and not under blue. The cost is that a copy with the wrong color in its name still has to be renamed or removed.
-- **Should a skipped file's unknown word still stop its copies?** It doesn't, as the ticket says, since the word isn't known to be a color. So skipping `KM01 marun.jpg` shares a copy called `KM01.jpg` across colors, until `marun` is listed.
+None.
 
 ## Rules that must always hold
 1. A picture naming one color never appears under another, even through a copy that names the same product or none, and even if it's skipped or the rest of its own name is unclear.
@@ -19,6 +18,7 @@
 12. Raising the limit only adds pictures: those already there stay, in the same order, and the same variants are held back.
 13. Extras keep the rules above: never under another product, color or size, and never the same contents twice in a gallery.
 14. A skipped file is in no gallery, as a slot's picture or as an extra.
+15. Skipping a file never lets a copy appear under a color that the file's name kept it from.
 
 ## Other rules
 - Case and punctuation don't count in names, apart from a final `+`, and a word ends where digits begin or end: `KM-01` is `km01`, but not `KM1`.
@@ -54,8 +54,8 @@
 - A color named under one product doesn't restrict a copy under another. If `KM01.jpg` is a copy of `KM02 merah.jpg`, it appears under the blue KM01.
 - A copy that names no product counts only if it has a known color. So `merah/IMG_2041.jpg` stops a copy called `KM01.jpg` or `KM01 biru.jpg`, but `marun/IMG_2041.jpg` doesn't while `marun` is unknown.
 - A photo with no color isn't used while a copy of it has an unknown word, an unlisted SKU or a contradictory name. Nor is a photo with a color, if that copy names its product, unless the copy also names that color and no other. So `KM01 baru.jpg` stops a copy called `KM01 biru.jpg`, but `KM01 biru baru.jpg` doesn't, and nor does `KM01 biru tua.jpg` until dark blue is listed.
-- A skipped file stops its copies in just two ways. A known color in its name keeps them from the other colors of the product that it names, or of every product if it names none. And a name like `K1-DSC-1001.jpg` above, whose counter may give its color, stops them as it does when it isn't skipped.
-- A reason names a skipped file only if that's what stops a copy. For a copy under another color, a file that isn't skipped is named first.
+- A skipped name stops its copies just as it does when it isn't skipped. So a copy with the wrong color or an unknown word in its name has to be renamed or removed, or its word listed, though a skipped file's words aren't among the words to add.
+- A reason names a skipped file only if that's what stops a copy. For a copy under another color, a file that isn't skipped is named first. Among unclear copies, name order decides, skipped or not.
 - `--skip` takes the next argument as the name, even if it starts with a dash. If several names aren't listed, the message has them all.
 - Copies are files with the same bytes. A resized or re-saved photo is a different picture.
 - Pictures are JPEG, PNG, GIF or WebP by their first bytes, which also decide the staged file's extension.

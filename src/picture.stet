@@ -62,12 +62,6 @@ pub spec fn Picture.is_photo(self, photo: Photo) -> Bool {
     and not @is_skipped
 }
 
-// Whether the name is unclear in a way that can stop the picture's copies. Once it's skipped, that
-// takes a name that may spell a color or its SKU.
-fn Picture.is_doubtful(self) -> Bool {
-  @subject is none and (not @is_skipped or @reading.color_or_counter is not none)
-}
-
 // A copy has an unclear name, which may give the photo another color. It may be skipped or not.
 pub spec fn is_in_doubt(subject: Subject, digest: Digest, pictures: [Picture]) -> Bool {
   any other in pictures {
@@ -105,7 +99,7 @@ pub spec fn are_photos_in(photos: [Photo], pictures: [Picture]) -> Bool {
 pub fn photos_in(pictures: [Picture]) -> List<Photo> {
   claim are_photos_in(result, pictures)
 
-  unclear = pictures.filter(picture => picture.is_doubtful()).group_by(picture => picture.digest)
+  unclear = pictures.filter(picture => picture.subject is none).group_by(picture => picture.digest)
   skipped = pictures.filter(picture => picture.is_skipped).group_by(picture => picture.digest)
   var photos = List<Photo>()
   for at, picture in pictures {
@@ -129,7 +123,7 @@ pub fn photos_in(pictures: [Picture]) -> List<Photo> {
     subject = picture.subject else continue
     copies = unclear.get(picture.digest) else []
     prove copies
-      == pictures.filter(each => each.is_doubtful()).filter(each => each.digest == picture.digest)
+      == pictures.filter(each => each.subject is none).filter(each => each.digest == picture.digest)
 
     skipped_copies = skipped.get(picture.digest) else []
     prove skipped_copies

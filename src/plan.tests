@@ -127,20 +127,42 @@ test "a skipped file has no other reason, and its unknown words don't count" {
   expect plan.unknown_words() == [("baru", 1)]
 }
 
-test "a skipped name with no known color doesn't stop its copies" {
-  (name, other) = (each("K1", "K1 blue"), each("K1 buram", "K1 M L", "K1 K2", "K1 1"))
+test "a skipped name that's unclear stops its copies, for the same reason as before the skip" {
+  name = each("K1", "K1 blue")
+  other = each(
+    "K1 buram",
+    "K1 M L",
+    "K1 K2",
+    "K1 merah baru",
+    "K1 red M L",
+    "merah/IMG_2041",
+    "K2 K1 red",
+  )
+  plan = plan_of([(name, 1), (other, 1)], skipped: [other])
+  expect names_shown(plan) == [[], [], [], []]
+  expect plan.unused.has(Unused { name, reason: :copy_of_unclear(other) })
+}
+
+test "a skipped name that can't hold a color doesn't stop its copies" {
+  (name, other) = (each("K1", "K1 blue"), each("K1 1", "K1 M back", "IMG_2041"))
   plan = plan_of([(name, 1), (other, 1)], skipped: [other])
   expect plan.galleries == plan_of([(name, 1)]).galleries and plan.galleries[2].is_ready()
 }
 
-test "a skipped name with a color keeps its copies from the other colors, and only from those" {
-  other = each("K1 red", "A", "K1 merah baru", "K1 red M L", "merah/IMG_2041", "K2 K1 red")
+test "a clear skipped name keeps its copies from the other colors, and only from those" {
+  other = each("K1 red", "A")
   plan = plan_of([("K1", 1), (other, 1)], skipped: [other])
   expect names_shown(plan) == [["K1"], ["K1"], [], []]
 
   misnamed = plan_of([("K1 blue", 1), (other, 1)], skipped: [other])
   expect names_shown(misnamed) == [[], [], [], []]
   expect misnamed.unused.has(Unused { name: "K1 blue", reason: :copy_of_other_color(other) })
+}
+
+test "a skipped name that's unclear lets through a copy with its one color" {
+  other = each("K1 merah baru", "K1 red M L", "merah/IMG_2041", "K2 K1 red")
+  plan = plan_of([("K1 red", 1), (other, 1)], skipped: [other])
+  expect names_shown(plan) == [["K1 red"], ["K1 red"], [], []]
 }
 
 test "a skipped name's color doesn't restrict a copy under another product" {
@@ -197,10 +219,10 @@ fn Shot.with_red_code(self) -> Shot {
   if has_no_color and not @is_other_product { Shot { ..self, color: :red } } else { self }
 }
 
-// Follows the rule in NOTES.md about copies with unclear names.
+// Follows the rule in NOTES.md about copies with unclear names, which count even if they're
+// skipped.
 fn Shot.is_usable(self, shots: [Shot]) -> Bool {
-  sent = shots.filter(other => not other.is_skipped)
-  unclear = sent.filter(other => other.flaw is not none and other.image == @image)
+  unclear = shots.filter(other => other.flaw is not none and other.image == @image)
   not @is_skipped and @flaw is none and unclear.all(other => {
     @color is not none
       and (other.is_other_product != @is_other_product or other.colors() == @colors())
@@ -377,13 +399,14 @@ test "crowded galleries match the model too" (shots: List<Shot>) {
   }
 }
 
-test "skipping files is the same as not sending them, unless they give a copy its color" (
+test "skipping files is the same as not sending them, unless they may give a copy its color" (
   shots: List<Shot>,
 ) {
   var pictures = List<(Text, u8)>(), skipped = List<Text>()
   for index, shot in shots {
-    // A skipped shot with a color gets contents that no other kind has.
-    offset = if shot.is_skipped and not shot.colors().is_empty() { Image.all.size } else { 0 }
+    // A skipped shot with a color or an unclear name gets contents that no other kind has.
+    may_stop_copies = shot.color is not none or shot.flaw is not none
+    offset = if shot.is_skipped and may_stop_copies { Image.all.size } else { 0 }
     pictures.push((shot.name(index), u8(Int(shot.image) + offset)))
     if shot.is_skipped { skipped.push(shot.name(index)) }
   }
