@@ -1027,3 +1027,40 @@ test "skipping a misfiled shade doesn't put its copy under the other" with scena
     expect run_command("preview {inputs} {skips}") == CommandResult { stdout: expected }
   })
 }
+
+test "a shade's number isn't taken for a shot's if its synonym has a word too" with scenarios {
+  rows: List<Text> = ["LP1-N,LP1,Nude,", "LP1-R,LP1,Rose,", "K1-R,K1,Merah,"]
+  photos: List<Text> = ["LP1 02.jpg", "LP1 shade 01.jpg", "K1 02.jpg"]
+  expected = """
+    LP1-N (Nude): ready
+      main  LP1 shade 01.jpg
+      back  (gap)
+
+    LP1-R (Rose): HELD BACK
+      main  (gap)
+      back  (gap)
+
+    K1-R (Merah): ready
+      main  K1 02.jpg
+      back  (gap)
+
+    Unused files
+      LP1 02.jpg: not in the synonym list: 02
+
+    Words to add to the synonym list
+      02 (1 photo)
+
+    Held back, with no main picture
+      LP1-R (Rose)
+
+    2 variants ready (2 with gaps), 1 held back, 1 file unused.
+    Approval code: 32e41908a234eaea
+
+    """
+  check_preview(
+    rows,
+    photos,
+    CommandResult { stdout: expected },
+    "color,nude,shade 01\ncolor,rose,shade 02\n",
+  )
+}

@@ -186,6 +186,11 @@ test "the synonym list can give a product numbered colors and sizes" {
   expect reading("RB 40.jpg") == "not in the synonym list: 40"
 }
 
+test "a shade's number isn't skipped if the catalog has it in full-width digits" {
+  expect reading("LP1 02.jpg", shop_of(["LP1-N,LP1,０１ Nude,", "LP1-R,LP1,０２ Rose,"]))
+    == "not in the synonym list: 02"
+}
+
 test "a number that could make a SKU isn't skipped" {
   unlisted = "looks like a code that isn't in the catalog:"
   expect reading(each("KM01-3.jpg", "KM01 3 back.jpg", "KM01/KM01_3 (2).jpg"))
