@@ -191,6 +191,33 @@ test "a shade's number isn't skipped if the catalog has it in full-width digits"
     == "not in the synonym list: 02"
 }
 
+test "wherever and however a shade is numbered, no number passes for a shot of its product" {
+  (before, after) = each(("", ""), ("shade ", ""), ("", " matte"), ("No.", ""), ("R", "x"))
+  shade = "{before}{each("02", "2", "120", "０２", "②")}{after}"
+
+  // The catalog's color, and the synonym list's row for it.
+  (color, row) = each(
+    (shade, ""),
+    (shade, "color,rose,{shade}"),
+    ("Rose", "color,rose,{shade}"),
+    ("Rose", "color,{shade},rose"),
+    ("Mawar", "color,rose,mawar\ncolor,rose,{shade}"),
+  )
+  shop = shop_of(["A,LP1,Nude,", "B,LP1,{color},", "C,K1,Nude,"])
+  rose = reading("B", shop, row)
+  for number in ["02", "2", "120", "03"] {
+    for name in ["LP1 {number}", "{number}/LP1", "LP1 ({number})"] {
+      answer = reading(name, shop, row)
+      expect answer == rose or answer == "not in the synonym list: {number}"
+    }
+  }
+
+  // Another product still counts shots, and the list can say that a number means something else.
+  expect reading("K1 03", shop, row) == "K1|||0"
+  expect reading("LP1 03", shop, "{row}\nignore,03") == "LP1|||0"
+  expect reading("LP1 03", shop, "{row}\nview,back,03") == "LP1|||1"
+}
+
 test "a number that could make a SKU isn't skipped" {
   unlisted = "looks like a code that isn't in the catalog:"
   expect reading(each("KM01-3.jpg", "KM01 3 back.jpg", "KM01/KM01_3 (2).jpg"))
