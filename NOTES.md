@@ -19,6 +19,7 @@ None.
 13. Extras keep the rules above: never under another product, color or size, and never the same contents twice in a gallery.
 14. A skipped file is in no gallery, as a slot's picture or as an extra.
 15. Skipping a file never lets a copy appear under a color that the file's name kept it from.
+16. A number that may be one of a product's shades never passes for a shot's number, unless the synonym list says that it means something else.
 
 ## Other rules
 - Case and punctuation don't count in names, apart from a final `+`, and a word ends where digits begin or end: `KM-01` is `km01`, but not `KM1`.
@@ -33,7 +34,7 @@ None.
 - A word that's both a color and a size is the color, unless the product has only that size.
 - A camera's counter, even in brackets, is never a code, a color, a size, a view or an unknown word, or part of one, so the rules about numbers here don't apply to it. Only the first number after a `counter` word can be one, and a shorter number is read as it is after an ignored word.
 - If a product has several colors, and a name with no color spells one of them, or its SKU, as far as a counter, the name is set aside whatever the counter is. So with `counter,dsc` and the red SKU `K1-DSC-1001`, `K1-DSC-1001.jpg` isn't used.
-- A number that isn't in the synonym list is a color or a size only if the product has it. Otherwise it counts shots and is skipped, unless the product has numbered colors or it could be a size, when it's an unknown word. Numbers in the synonyms of the product's colors and sizes count too.
+- A number that isn't in the synonym list is a color or a size only if the product has it. Otherwise it counts shots and is skipped, unless the product has numbered colors or it could be a size, when it's an unknown word. Numbers in the synonyms of the product's colors and sizes count too, even beside a word, as in `shade 02`, and so do full-width digits.
 - If a product has numbered sizes, another number could be a size unless it's one digit and under half of each size, or over ten times each. With the sizes 40 and 41, `SP1 42` is set aside, and `SP1 2` and `SP1 2041` are shared. So a US size 9 among European sizes passes for a shot.
 - With the shade or size 2, `LP1 (2)` is that variant, and not a second copy. But `LP1 detail 2` is the view `detail 2`, if that's listed, for every shade.
 - A leftover number just before a size (`5XL`), or just after a numbered one (`41.5`, and so also `41-2`), is an unknown word, even if that number is ignored. `41 (2)` is a second shot. A 5 just after a numbered size, or a repeated digit as in the shade `7.7`, is unknown even if it's also a color, a size or a view.

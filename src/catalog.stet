@@ -163,18 +163,13 @@ fn Catalog.add(edit self, variant: Variant, entry: Entry, synonyms: Synonyms) {
     product.add_sku_starts(code, variant.size, synonyms)
   }
 
-  if entry.color.bytes.any(b => b.is_digit()) { product.has_numbered_colors = true }
   if variant.color is some(color) {
     product.colors.add(color)
     @colors.add(color)
     @most_words = max(@most_words, words.count(color))
-    if synonyms.numbered_phrases(:color(color)).any(phrase => words.is_number(phrase)) {
-      product.has_numbered_colors = true
-    }
-
-    for phrase in sku_codes + [color] + synonyms.numbered_phrases(:color(color)) {
-      product.add_counter_stems(phrase, synonyms)
-    }
+    phrases = [color] + synonyms.numbered_phrases(:color(color))
+    if phrases.any(phrase => words.has_number(phrase)) { product.has_numbered_colors = true }
+    for phrase in sku_codes + phrases { product.add_counter_stems(phrase, synonyms) }
   }
 
   if variant.size is some(size) {

@@ -62,7 +62,7 @@ fn Synonyms.add(edit self, row: Row, main_names: [Phrase]) {
     if kind == :counter { @camera_words.add(phrase) }
     @meanings[phrase] = meaning
     @most_words = max(@most_words, words.count(phrase))
-    if phrase.words().any(words.is_number) { @numbered.get_or_insert(meaning, []).push(phrase) }
+    if words.has_number(phrase) { @numbered.get_or_insert(meaning, []).push(phrase) }
   }
 }
 

@@ -69,6 +69,8 @@ pub fn count(phrase: Str) -> Size { phrase.words().count() }
 
 pub fn is_number(text: Str) -> Bool { not text.is_empty() and text.bytes.all(b => b.is_digit()) }
 
+pub fn has_number(phrase: Str) -> Bool { phrase.words().any(is_number) }
+
 // Whether it's anything but a number, how many digits a number has, and its bytes.
 pub type SortKey = (Bool, Size, Text)
 
