@@ -1064,3 +1064,72 @@ test "a shade's number isn't taken for a shot's if its synonym has a word too" w
     "color,nude,shade 01\ncolor,rose,shade 02\n",
   )
 }
+
+test "size S isn't held back because its product's code starts with S" with scenarios {
+  rows: List<Text> = ["S01-R-S,S01,Merah,S", "S01-R-M,S01,Merah,M", "L5-A,L5,,L", "L5-B,L5,,XL"]
+  photos: List<Text> = ["S01 S.jpg", "S01 M.jpg", "S01/S belakang.jpg", "L5/L.jpg"]
+  expected = """
+    S01-R-S (Merah, S): ready
+      main  S01 S.jpg
+      back  S01/S belakang.jpg
+
+    S01-R-M (Merah, M): ready
+      main  S01 M.jpg
+      back  (gap)
+
+    L5-A (L): ready
+      main  L5/L.jpg
+      back  (gap)
+
+    L5-B (XL): HELD BACK
+      main  (gap)
+      back  (gap)
+
+    Held back, with no main picture
+      L5-B (XL)
+
+    3 variants ready (2 with gaps), 1 held back, 0 files unused.
+    Approval code: 8a64e76746032f65
+
+    """
+  check_preview(rows, photos, CommandResult { stdout: expected })
+}
+
+test "a size after such a code is still set aside if the two start another SKU" with scenarios {
+  rows: List<Text> = [
+    "M01-R-M,M01,Merah,M",
+    "M01-M-L,M01,Marun,L",
+    "M02-R-M,M02,Merah,M",
+    "M02-B-M,M02,Biru,M",
+  ]
+  photos: List<Text> = ["M01 M.jpg", "M02 M.jpg"]
+  expected = """
+    M01-R-M (Merah, M): HELD BACK
+      main  (gap)
+      back  (gap)
+
+    M01-M-L (Marun, L): HELD BACK
+      main  (gap)
+      back  (gap)
+
+    M02-R-M (Merah, M): ready
+      main  M02 M.jpg
+      back  (gap)
+
+    M02-B-M (Biru, M): ready
+      main  M02 M.jpg
+      back  (gap)
+
+    Unused files
+      M01 M.jpg: looks like a code that isn't in the catalog: m 01 m
+
+    Held back, with no main picture
+      M01-R-M (Merah, M)
+      M01-M-L (Marun, L)
+
+    2 variants ready (2 with gaps), 2 held back, 1 file unused.
+    Approval code: 6ae71bc30ff0397e
+
+    """
+  check_preview(rows, photos, CommandResult { stdout: expected })
+}
