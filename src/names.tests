@@ -256,6 +256,27 @@ test "however SKUs write a color, the start of one is read as that color or is s
   }
 }
 
+test "a product's sizes and views are read the same, whatever its code starts with" {
+  (word, rest) = (each("S", "M", "XL", "back", "40"), each("-01", "-Kaos", "-L-5"))
+  skus: List<Text> = each(
+    ["@-R-S", "@-R-M", "@-B-XL", "@-B-40"],
+    ["@-R-S", "@-R-M", "@-M-XL", "@-M-40"],
+    ["R-@-S", "R-@-M", "M-@-XL", "M-@-40"],
+    ["@001", "@002", "@003", "@004"],
+  )
+  variants: List<Text> = ["Red,S", "Red,M", "Blue,XL", "Blue,40"]
+  var rows = List<Text>()
+  for at, sku in skus { rows.push("{sku},@,{variants[at]}") }
+  name = each("@ {word}", "@/{word}", "{word}/@", "@ depan/{word}")
+  answers = ["{word}{rest}", "T{rest}"].map(code => {
+    reading(name.replace("@", code), shop_of(rows).replace("@", code))
+      .replace(code.upper_ascii(), "@")
+      .replace(words.split(code).join(" "), "@")
+  })
+
+  expect answers[0] == answers[1]
+}
+
 test "an unlisted product isn't taken for a shot of a listed one" {
   expect reading("KM2-4 merah.jpg") == "looks like a code that isn't in the catalog: km 2 4"
   expect reading("K M 2.jpg", shop_of(["A,K,Red,M", "B,M100,Red,M"])) == "K||m|0"
