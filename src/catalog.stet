@@ -15,7 +15,7 @@ pub data Product {
   sku_stems: Set<Phrase> = Set(),
   // How many digits such a number has where it begins a SKU, as a barcode does.
   sku_digits: Set<Int> = Set(),
-  // Its SKUs up to each word that's neither a number nor their size, as "k m" is of K-M-XL.
+  // Its SKUs up to each word that isn't a number, its code or their size, as "k m" is of K-M-XL.
   sku_starts: Set<Phrase> = Set(),
   // What comes before each number in its colors and their SKUs that passes for a camera's counter.
   counter_stems: Set<Phrase> = Set(),
@@ -202,8 +202,12 @@ fn Product.add_sku_numbers(edit self, sku: Str, product_codes: [Phrase], size: S
 fn Product.add_sku_starts(edit self, sku: Str, size: Phrase?, synonyms: Synonyms) {
   parts = sku.words().list()
   for at, word in parts {
+    start = parts[..at + 1].join(" ")
+
+    // The first S of S01-R-S only spells the product's code, so it can't stand for a color.
+    if @codes.any(code => sku.starts_with(code) and code.starts_with(start)) { continue }
     is_size = size is some(own) and (word == own or synonyms.size_of(word) == own)
-    if not words.is_number(word) and not is_size { @sku_starts.add(parts[..at + 1].join(" ")) }
+    if not words.is_number(word) and not is_size { @sku_starts.add(start) }
   }
 }
 
