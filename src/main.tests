@@ -1133,3 +1133,72 @@ test "a size after such a code is still set aside if the two start another SKU" 
     """
   check_preview(rows, photos, CommandResult { stdout: expected })
 }
+
+test "the start of blue's SKU isn't taken for a numbered size" with scenarios {
+  rows: List<Text> = [
+    "SP1-10-38,SP1,Merah,38",
+    "SP1-10-40,SP1,Merah,40",
+    "SP1-40-38,SP1,Biru,38",
+    "SP2-40-R,SP2,Merah,40",
+    "SP2-40-B,SP2,Biru,40",
+  ]
+  photos: List<Text> = ["SP1-40.jpg", "SP1 38.jpg", "SP1 merah 40 belakang.jpg", "SP2-40.jpg"]
+  expected = """
+    SP1-10-38 (Merah, 38): ready
+      main  SP1 38.jpg
+      back  (gap)
+
+    SP1-10-40 (Merah, 40): HELD BACK
+      main  (gap)
+      back  SP1 merah 40 belakang.jpg
+
+    SP1-40-38 (Biru, 38): ready
+      main  SP1 38.jpg
+      back  (gap)
+
+    SP2-40-R (Merah, 40): ready
+      main  SP2-40.jpg
+      back  (gap)
+
+    SP2-40-B (Biru, 40): ready
+      main  SP2-40.jpg
+      back  (gap)
+
+    Unused files
+      SP1-40.jpg: looks like a code that isn't in the catalog: sp 1 40
+
+    Held back, with no main picture
+      SP1-10-40 (Merah, 40)
+
+    4 variants ready (4 with gaps), 1 held back, 1 file unused.
+    Approval code: ae565a687752fe31
+
+    """
+  check_preview(rows, photos, CommandResult { stdout: expected })
+}
+
+test "the start of a SKU isn't taken for a numbered view" with scenarios {
+  rows: List<Text> = ["K1-1-M,K1,Merah,M", "K1-2-M,K1,Biru,M"]
+  photos: List<Text> = ["K1-1.jpg", "K1-2.jpg", "K1 merah 1.jpg", "K1 merah 2.jpg"]
+  expected = """
+    K1-1-M (Merah, M): ready
+      main  K1 merah 1.jpg
+      back  K1 merah 2.jpg
+
+    K1-2-M (Biru, M): HELD BACK
+      main  (gap)
+      back  (gap)
+
+    Unused files
+      K1-1.jpg: looks like a code that isn't in the catalog: k 1 1
+      K1-2.jpg: looks like a code that isn't in the catalog: k 1 2
+
+    Held back, with no main picture
+      K1-2-M (Biru, M)
+
+    1 variant ready (0 with gaps), 1 held back, 2 files unused.
+    Approval code: 3e34adad5b7c78f0
+
+    """
+  check_preview(rows, photos, CommandResult { stdout: expected }, "view,main,1\nview,back,2\n")
+}
