@@ -52,8 +52,8 @@ fn reading(path: Str, shop: Str = catalog_rows, more_synonyms: Str = "") -> Text
   "{subject.product}|{subject.color else ""}|{subject.size else ""}|{subject.slot()}"
 }
 
-fn is_read_or_set_aside(path: Str, shop: Str, meant: Str) -> Bool {
-  answer = reading(path, shop)
+fn is_read_or_set_aside(path: Str, shop: Str, meant: Str, more_synonyms: Str = "") -> Bool {
+  answer = reading(path, shop, more_synonyms)
   answer.starts_with(meant) or not answer.contains("|")
 }
 
@@ -246,14 +246,41 @@ test "a + in a SKU is read as the word is, so a size that only starts that SKU i
 }
 
 test "however SKUs write a color, the start of one is read as that color or is set aside" {
-  tag = each("merah", "R", "M", "L", "back", "1")
-  parts: List<Text> = each(["K", tag, "XL"], ["K", "XL", tag, "A"], ["S", tag, "K", "XL"])
-  shop = shop_of(["{parts.join("-")},K,Merah,XL", "OTHER,K,Biru,M"])
+  // Of the numbers, 40 is a size, 38 is a size's synonym, and 2 is a view and part of 2XL.
+  tag = each("merah", "R", "M", "L", "back", "1", "40", "38", "2")
+  size = each("XL", "2XL", "41")
+  parts: List<Text> = each(
+    ["K", tag, size],
+    ["K", size, tag, "A"],
+    ["S", tag, "K", size],
+    [tag, "K", size],
+    ["K", tag],
+  )
+  shop = shop_of(["{parts.join("-")},K,Merah,{size}", "OTHER,K,Biru,M", "THIRD,K,Biru,40"])
   shortest = 1 + (parts.find(tag) else panic("the SKU has its tag"))
   separator = each("-", "/")
   for count in shortest..=parts.size {
-    expect is_read_or_set_aside(parts[..count].join(separator), shop, "K|red|")
+    start = parts[..count].join(separator)
+    for name in [start, "K/{start}"] {
+      expect is_read_or_set_aside(name, shop, "K|red|", "view,side,2")
+    }
   }
+}
+
+test "a number that spells a SKU's own size, or part of it, is shared across colors" {
+  (in_sku, size) = each(("40", "40"), ("40", "EU 40"), ("40.5", "40.5"), ("40-Wide", "40W"))
+  sku = each("K-{in_sku}-B", "K-{in_sku}-7", "{in_sku}-K-B")
+  shop = shop_of(["A,K,Merah,40", "{sku},K,Biru,{size}"])
+  expect reading(each("K-40", "K/40", "40-K"), shop, "size,40,EU 40\nsize,40W,40 wide") == "K||40|0"
+}
+
+test "a number in brackets starts a SKU only if the catalog writes it so" {
+  view = "view,back,2"
+  expect reading("K (2)", shop_of(["{each("K-2-M", "2-K-M")},K,Biru,M"]), view) == "K|||1"
+  expect reading("K (2)", shop_of(["K(2)M,K,Biru,M"]), view)
+    == "looks like a code that isn't in the catalog: k 2"
+  expect reading("(2) K", shop_of(["(2)K-M,K,Biru,M"]), view)
+    == "looks like a code that isn't in the catalog: 2"
 }
 
 test "a product's sizes and views are read the same, whatever its code starts with" {
