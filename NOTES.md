@@ -40,7 +40,7 @@ None.
 - A leftover number just before a size (`5XL`), or just after a numbered one (`41.5`, and so also `41-2`), is an unknown word, even if that number is ignored. `41 (2)` is a second shot. A 5 just after a numbered size, or a repeated digit as in the shade `7.7`, is unknown even if it's also a color, a size or a view.
 - A number isn't skipped, even if it's ignored, where one of the product's SKUs has a number that isn't its size. With the SKUs `KM01-1` and `KM01-2`, `KM01-3` and `KM01/1` are set aside, and so is a leftover number with as many digits as one that begins a SKU, such as a barcode. With a word between them, as in `KM01 warna 2`, the 2 counts shots, so the photo is shared across colors.
 - Nor is a number skipped where a product's code has one. With the products `KM2` and `KM2-3`, `KM2-4` and `KM2 1` are set aside, but `KM2/1`, `KM2 (1)` and `KM2 merah 1` count shots.
-- A name with no color is set aside if it spells the start of a SKU, and the last word of that would be read as a view, or as a size that isn't the SKU's. With the red SKU `K-M-XL`, `K-M` is set aside, and `K ukuran M` is shared. A start that's only part of the product's code doesn't count, so `S01 S` is size S, even with the SKU `S01-R-M`.
+- A name with no color is set aside if it spells the start of a SKU, and the last word or number of that would by itself be read as a view, or as a size that isn't the SKU's. With the red SKU `K-M-XL`, `K-M` is set aside, and `K ukuran M` is shared. `SP1-40` is set aside with the SKU `SP1-40-38` in size 38, but not with `SP1-40-R` in size 40 or `SP1-40.5-R` in size 40.5, where the number spells the SKU's size or part of it. A start that's only part of the product's code doesn't count, so `S01 S` is size S, even with the SKU `S01-R-M`.
 - A number in round brackets, anywhere in a name, isn't part of a longer phrase, or of a code unless the catalog has the brackets too: `KM01 (2) belakang` is the back of `KM01`. If that number is a whole code, and not a repeat, the name is set aside, since it may number a copy. With three digits or more it's taken for a code, listed or not.
 - Square brackets are just punctuation, so `KM01 [2]` is the SKU `KM01-2`.
 - A color is more specific than a size.

@@ -15,7 +15,7 @@ pub data Product {
   sku_stems: Set<Phrase> = Set(),
   // How many digits such a number has where it begins a SKU, as a barcode does.
   sku_digits: Set<Int> = Set(),
-  // Its SKUs up to each word that isn't a number, its code or their size, as "k m" is of K-M-XL.
+  // Its SKUs up to each word that's neither its code nor their size, as "k m" is of K-M-XL.
   sku_starts: Set<Phrase> = Set(),
   // What comes before each number in its colors and their SKUs that passes for a camera's counter.
   counter_stems: Set<Phrase> = Set(),
@@ -201,14 +201,31 @@ fn Product.add_sku_numbers(edit self, sku: Str, product_codes: [Phrase], size: S
 
 fn Product.add_sku_starts(edit self, sku: Str, size: Phrase?, synonyms: Synonyms) {
   parts = sku.words().list()
-  for at, word in parts {
+  for at in 0..parts.size {
     start = parts[..at + 1].join(" ")
 
     // The first S of S01-R-S only spells the product's code, so it can't stand for a color.
     if @codes.any(code => sku.starts_with(code) and code.starts_with(start)) { continue }
-    is_size = size is some(own) and (word == own or synonyms.size_of(word) == own)
-    if not words.is_number(word) and not is_size { @sku_starts.add(start) }
+    if size is some(own) and spells_size(parts, at, own, synonyms) { continue }
+    @sku_starts.add(start)
   }
+}
+
+// Whether the word at `at` is the size, or a number in it, as 40 is in SP1-40.5-R. The first 2 of
+// K1-2-2XL is neither.
+fn spells_size(parts: [Str], at: Size, size: Phrase, synonyms: Synonyms) -> Bool {
+  if not words.is_number(parts[at]) {
+    return parts[at] == size or synonyms.size_of(parts[at]) == size
+  }
+
+  for phrase in [size] + synonyms.numbered_phrases(:size(size)) {
+    count = words.count(phrase)
+    for start in max(at + 1 - count, 0)..=min(at, parts.size - count) {
+      if parts[start..start + count].join(" ") == phrase { return true }
+    }
+  }
+
+  false
 }
 
 fn Product.add_counter_stems(edit self, phrase: Str, synonyms: Synonyms) {

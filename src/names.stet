@@ -280,10 +280,9 @@ fn Vocabulary.unknown_code(
   for at, word in name {
     if not words.is_number(word) or spans.any(span => span.gives_meaning_to_number(at)) { continue }
     if product.sku_digits.has(word.size) and not may_number_a_copy(name, at) { return word }
-    stem = @find_suffix(written[..at], product.sku_stems) else @product_stem(written, name, at)
-    if stem is some(start) {
-      return written[start..at + 1].filter(each => each != "(").join(" ")
-    }
+    stem =
+      @find_suffixes(written[..at], product.sku_stems).first() else @product_stem(written, name, at)
+    if stem is some(start) { return quote(written[start..at + 1]) }
   }
 
   none
@@ -292,7 +291,7 @@ fn Vocabulary.unknown_code(
 // With the products KM2 and KM2-3, "KM2-4" may be a third, but "KM2/4" is a shot in KM2's folder.
 // Returns the start of the code that the number at `at` may continue.
 fn Vocabulary.product_stem(self, written: [Text], name: [Text], at: Size) -> Size? {
-  start = try @find_suffix(written[..at], @catalog.product_stems)
+  start = try @find_suffixes(written[..at], @catalog.product_stems).first()
   was_taken_as_code = name[start] != written[start]
   if was_taken_as_code and written[at - 1] != boundary { start } else { none }
 }
@@ -308,8 +307,9 @@ fn Vocabulary.partial_sku(
   if meanings.any(meaning => meaning is :color(_)) { return none }
   for span in spans {
     if span.end - span.start > 1 or span.meaning is :ignored { continue }
-    if @find_suffix(written[..span.end], product.sku_starts) is some(start) {
-      return written[start..span.end].join(" ")
+    starts = @find_suffixes(written[..span.end], product.sku_starts)
+    if starts.first_where(start => not may_number_a_copy(written, start)) is some(start) {
+      return quote(written[start..span.end])
     }
   }
 
@@ -325,23 +325,29 @@ fn Vocabulary.color_or_counter(
 ) -> Text? {
   if product.colors.size < 2 or meanings.any(meaning => meaning is :color(_)) { return none }
   for at, word in written {
-    if word == counter and @find_suffix(written[..at], product.counter_stems) is some(start) {
-      return written[start..at].filter(each => each != "(").join(" ")
+    if word != counter { continue }
+    if @find_suffixes(written[..at], product.counter_stems).first() is some(start) {
+      return quote(written[start..at])
     }
   }
 
   none
 }
 
-// If the words end with one of these parts of codes, returns where it begins.
-fn Vocabulary.find_suffix(self, written: [Text], parts: Set<Text>) -> Size? {
+// Of these parts of codes, finds those that the words end with. Returns their starts, last first.
+fn Vocabulary.find_suffixes(self, written: [Text], parts: Set<Text>) -> List<Size> {
+  var starts = List<Size>()
+
   // A folder may end after each word.
   for start in reverse max(written.size - 2 * @most_words(), 0)..written.size {
-    if parts.has(written[start..].filter(each => each != boundary).join(" ")) { return start }
+    if parts.has(written[start..].filter(each => each != boundary).join(" ")) { starts.push(start) }
   }
 
-  none
+  starts
 }
+
+// Writes part of a name for a reason, without a bracket that it doesn't close.
+fn quote(written: [Text]) -> Text { written.filter(word => word != "(").join(" ") }
 
 // Ignoring the number 5 by itself mustn't turn 5XL into XL.
 fn Span.gives_meaning_to_number(self, at: Size) -> Bool {
