@@ -1202,3 +1202,62 @@ test "the start of a SKU isn't taken for a numbered view" with scenarios {
     """
   check_preview(rows, photos, CommandResult { stdout: expected }, "view,main,1\nview,back,2\n")
 }
+
+test "a SKU and a shot's number aren't set aside because of an unrelated product" with scenarios {
+  rows: List<Text> = [
+    "KM01-R-M,KM01,Merah,M",
+    "KM01-B,KM01,Biru,",
+    "M200-H,M200,Hitam,",
+    "B12-H,B12,Hitam,",
+    "KM2-H,KM2,Hitam,",
+    "KM2-3-H,KM2-3,Hitam,",
+  ]
+  photos: List<Text> = [
+    "KM01-R-M_1.jpg",
+    "KM01-R-M_2.jpg",
+    "KM01-B_1.jpg",
+    "M200.jpg",
+    "B12.jpg",
+    "KM2-4.jpg",
+  ]
+  expected = """
+    KM01-R-M (Merah, M): ready
+      main  KM01-R-M_1.jpg
+      +     KM01-R-M_2.jpg
+      back  (gap)
+
+    KM01-B (Biru): ready
+      main  KM01-B_1.jpg
+      back  (gap)
+
+    M200-H (Hitam): ready
+      main  M200.jpg
+      back  (gap)
+
+    B12-H (Hitam): ready
+      main  B12.jpg
+      back  (gap)
+
+    KM2-H (Hitam): HELD BACK
+      main  (gap)
+      back  (gap)
+
+    KM2-3-H (Hitam): HELD BACK
+      main  (gap)
+      back  (gap)
+
+    Unused files
+      KM2-4.jpg: looks like a code that isn't in the catalog: km 2 4
+
+    Held back, with no main picture
+      KM2-H (Hitam)
+      KM2-3-H (Hitam)
+
+    4 variants ready (4 with gaps), 2 held back, 1 file unused.
+    Approval code: 83d440e3dec4d553
+
+    """
+  with_inputs(rows, photos, "", () => {
+    expect run_command("preview {inputs} --max-pictures 3") == CommandResult { stdout: expected }
+  })
+}

@@ -320,6 +320,10 @@ test "in a numbered family of products, a photo goes to its own product or to no
   expect reading("{base} merah 2", shop) == "{base}|red||0"
 }
 
+test "the end of a SKU isn't taken for the start of its product's others" {
+  expect reading("M01-R-M_1.jpg", shop_of(["M01-R-M,Kemeja,Red,M"])) == "KEMEJA|red|m|0"
+}
+
 test "a number that can't make a SKU still counts shots" {
   expect reading(each("KM01-1 2.jpg", "KM01 merah 2.jpg", "3 KM01-1 (2).jpg")) == "KM01|red||0"
   expect reading("SP1 2.jpg") == "SP1|||0"
