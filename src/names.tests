@@ -324,6 +324,46 @@ test "the end of a SKU isn't taken for the start of its product's others" {
   expect reading("M01-R-M_1.jpg", shop_of(["M01-R-M,Kemeja,Red,M"])) == "KEMEJA|red|m|0"
 }
 
+test "a product that starts like the end of a code doesn't change how that code's photos are read" {
+  (sku, product) = each(
+    ("KM01-R-M", "KM01"),
+    ("KM01-B", "KM01"),
+    ("KM01-R-7", "KM01"),
+    ("R-KM01", "KM01"),
+    ("M01-R-M", "Kemeja"),
+    ("HIJAB-A", "HIJAB-A"),
+    ("V", "HIJAB-A"),
+  )
+  code = if sku == "V" { product } else { Text(sku) }
+  parts = words.split(code)
+  rows: List<Text> = ["{sku},{product},Red,M"]
+  meant = reading(code, shop_of(rows))
+  expect meant.contains("|")
+  number = each("200", "12", "(12)")
+  for from in 1..parts.size {
+    shop = shop_of(rows + ["OTHER,{parts[from..].join("-")}-{number},Blue,"])
+    for folder in ["", "{product}/"] {
+      for shot in ["_1", " 2", "-12", " (1)", "/1", "_1 (2)"] {
+        expect reading("{folder}{code}{shot}.jpg", shop) == meant
+      }
+    }
+  }
+}
+
+test "whatever other products there are, an unlisted one of a family is set aside" {
+  (base, other) = (each("KM2", "KM2-M"), each("M200", "2-5", "2-M-5", "KM20"))
+  shop = shop_of(["{each("A", base)},{base},Red,", "B,{base}-3,Red,", "C,{other},Red,"])
+  expect reading("{each("", "{base}/", "{base} ")}{base}-4", shop)
+    == "looks like a code that isn't in the catalog: {words.split(base).join(" ")} 4"
+}
+
+test "a number is still set aside if it may make a SKU that overlaps the code before it" {
+  unlisted = "looks like a code that isn't in the catalog:"
+  expect reading("K1 R-2", shop_of(["K1-R,K1,Red,", "R-2,K1,Blue,"])) == "{unlisted} r 2"
+  expect reading("Gamis Rose 2", shop_of(["ROSE-1,Gamis Rose,Red,", "ROSE-2,Gamis Rose,Blue,"]))
+    == "{unlisted} rose 2"
+}
+
 test "a number that can't make a SKU still counts shots" {
   expect reading(each("KM01-1 2.jpg", "KM01 merah 2.jpg", "3 KM01-1 (2).jpg")) == "KM01|red||0"
   expect reading("SP1 2.jpg") == "SP1|||0"
