@@ -20,6 +20,7 @@ None.
 14. A skipped file is in no gallery, as a slot's picture or as an extra.
 15. Skipping a file never lets a copy appear under a color that the file's name kept it from.
 16. A number that may be one of a product's shades never passes for a shot's number, unless the synonym list says that it means something else.
+17. A photo that's named with a SKU and a shot's number isn't set aside because another product's code starts like the end of that SKU.
 
 ## Other rules
 - Case and punctuation don't count in names, apart from a final `+`, and a word ends where digits begin or end: `KM-01` is `km01`, but not `KM1`.
@@ -38,8 +39,8 @@ None.
 - If a product has numbered sizes, another number could be a size unless it's one digit and under half of each size, or over ten times each. With the sizes 40 and 41, `SP1 42` is set aside, and `SP1 2` and `SP1 2041` are shared. So a US size 9 among European sizes passes for a shot.
 - With the shade or size 2, `LP1 (2)` is that variant, and not a second copy. But `LP1 detail 2` is the view `detail 2`, if that's listed, for every shade.
 - A leftover number just before a size (`5XL`), or just after a numbered one (`41.5`, and so also `41-2`), is an unknown word, even if that number is ignored. `41 (2)` is a second shot. A 5 just after a numbered size, or a repeated digit as in the shade `7.7`, is unknown even if it's also a color, a size or a view.
-- A number isn't skipped, even if it's ignored, where one of the product's SKUs has a number that isn't its size. With the SKUs `KM01-1` and `KM01-2`, `KM01-3` and `KM01/1` are set aside, and so is a leftover number with as many digits as one that begins a SKU, such as a barcode. With a word between them, as in `KM01 warna 2`, the 2 counts shots, so the photo is shared across colors.
-- Nor is a number skipped where a product's code has one. With the products `KM2` and `KM2-3`, `KM2-4` and `KM2 1` are set aside, but `KM2/1`, `KM2 (1)` and `KM2 merah 1` count shots.
+- A number isn't skipped, even if it's ignored, where one of the product's SKUs has a number that isn't its size. With the SKUs `KM01-1` and `KM01-2`, `KM01-3` and `KM01/1` are set aside, and so is a leftover number with as many digits as one that begins a SKU, such as a barcode. With a word between them, as in `KM01 warna 2`, the 2 counts shots, so the photo is shared across colors. The end of a SKU isn't taken for the start of another, so `M01-R-M_1` is a shot, unless what comes before that end is a code too, as in `K1-R-2` with the product `K1` and the SKUs `K1-R` and `R-2`.
+- Nor is a number skipped where a product's code has one. With the products `KM2` and `KM2-3`, `KM2-4` and `KM2 1` are set aside, but `KM2/1`, `KM2 (1)` and `KM2 merah 1` count shots. That takes a whole code in the name, and not just its end. So the product `M200` doesn't affect `KM01-R-M_1`, but the product `KM01-R-M-2` does set it aside.
 - A name with no color is set aside if it spells the start of a SKU, and the last word or number of that would by itself be read as a view, or as a size that isn't the SKU's. With the red SKU `K-M-XL`, `K-M` is set aside, and `K ukuran M` is shared. `SP1-40` is set aside with the SKU `SP1-40-38` in size 38, but not with `SP1-40-R` in size 40 or `SP1-40.5-R` in size 40.5, where the number spells the SKU's size or part of it. A start that's only part of the product's code doesn't count, so `S01 S` is size S, even with the SKU `S01-R-M`.
 - A number in round brackets, anywhere in a name, isn't part of a longer phrase, or of a code unless the catalog has the brackets too: `KM01 (2) belakang` is the back of `KM01`. If that number is a whole code, and not a repeat, the name is set aside, since it may number a copy. With three digits or more it's taken for a code, listed or not.
 - Square brackets are just punctuation, so `KM01 [2]` is the SKU `KM01-2`.

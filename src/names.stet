@@ -11,6 +11,9 @@ pub data Vocabulary { catalog: read Catalog, synonyms: read Synonyms }
 // A run of a name's words that means something.
 data Span { start: Size, end: Size, meaning: Meaning }
 
+// A run of a name's words that was taken for a product's code or a SKU.
+data Code { start: Size, end: Size, is_sku: Bool }
+
 // Stands among a name's words wherever a phrase can't continue, as between two folders.
 const boundary = "/"
 
@@ -37,7 +40,8 @@ pub fn Vocabulary.read_name(self, path: Str) -> Reading {
 
   written = @mask_counters(split_path(path))
   var name = copy written
-  var reading = @take_codes(edit name)
+  var codes = List<Code>()
+  var reading = @take_codes(edit name, edit codes)
   product = if reading.products.first() is some(code) {
     @catalog.products[code]
   } else {
@@ -53,7 +57,7 @@ pub fn Vocabulary.read_name(self, path: Str) -> Reading {
   }
 
   for span in visible { reading.meanings.push(span.meaning) }
-  reading.unknown_code = @unknown_code(written, name, spans, product)
+  reading.unknown_code = @unknown_code(written, name, codes, spans, product)
     else @partial_sku(written, visible, reading.meanings, product)
   reading.color_or_counter = @color_or_counter(written, reading.meanings, product)
   for color in @implied_colors(reading) { reading.meanings.push(:color(color)) }
@@ -100,8 +104,8 @@ fn Vocabulary.mask_counters(self, take name: List<Text>) -> List<Text> {
   name
 }
 
-// Returns what the name's product codes and SKUs stand for, and blanks them out.
-fn Vocabulary.take_codes(self, edit name: List<Text>) -> Reading {
+// Returns what the name's product codes and SKUs stand for, and moves them from it to `codes`.
+fn Vocabulary.take_codes(self, edit name: List<Text>, edit codes: List<Code>) -> Reading {
   claim every meaning in result.meanings { meaning is not :view(_) }
 
   var reading = Reading {}, taken = List<Subject>()
@@ -116,8 +120,9 @@ fn Vocabulary.take_codes(self, edit name: List<Text>) -> Reading {
     if may_number_a_copy(name, start) and not taken.has(code) { reading.code_or_copy = name[start] }
     taken.push_unique(code)
     reading.products.push_unique(code.product)
-    product_codes = @catalog.products[code.product].codes
-    if not product_codes.has(name[start..end].join(" ")) { reading.has_sku = true }
+    is_sku = not @catalog.products[code.product].codes.has(name[start..end].join(" "))
+    codes.push(Code { start, end, is_sku })
+    if is_sku { reading.has_sku = true }
     if code.color is some(color) { reading.meanings.push(:color(color)) }
     if code.size is some(size) { reading.meanings.push(:size(size)) }
     for span in @spans_cut_by(name, start, end, code) {
@@ -274,26 +279,37 @@ fn Vocabulary.unknown_code(
   self,
   written: [Text],
   name: [Text],
+  codes: [Code],
   spans: [Span],
   product: Product,
 ) -> Text? {
   for at, word in name {
     if not words.is_number(word) or spans.any(span => span.gives_meaning_to_number(at)) { continue }
     if product.sku_digits.has(word.size) and not may_number_a_copy(name, at) { return word }
-    stem =
-      @find_suffixes(written[..at], product.sku_stems).first() else @product_stem(written, name, at)
+    stem = @sku_stem(written, codes, at, product) else @product_stem(written, codes, at)
     if stem is some(start) { return quote(written[start..at + 1]) }
   }
 
   none
 }
 
+// Returns the start of the SKU that the number at `at` may continue. The last M of "M01-R-M_1"
+// can't start one, but the R of "K1-R-2" can even if K1-R is a SKU, since K1 is a code by itself.
+fn Vocabulary.sku_stem(self, written: [Text], codes: [Code], at: Size, product: Product) -> Size? {
+  @find_suffixes(written[..at], product.sku_stems).first_where(start => {
+    codes.all(code => {
+      not code.is_sku or code.end <= start or @is_code_or_nothing(written, code.start, start)
+    })
+  })
+}
+
 // With the products KM2 and KM2-3, "KM2-4" may be a third, but "KM2/4" is a shot in KM2's folder.
-// Returns the start of the code that the number at `at` may continue.
-fn Vocabulary.product_stem(self, written: [Text], name: [Text], at: Size) -> Size? {
-  start = try @find_suffixes(written[..at], @catalog.product_stems).first()
-  was_taken_as_code = name[start] != written[start]
-  if was_taken_as_code and written[at - 1] != boundary { start } else { none }
+// Returns the start of the code that the number at `at` may continue. That's never partway through
+// a code, so the product M200 doesn't make "KM01-R-M_1" end in a product M1.
+fn Vocabulary.product_stem(self, written: [Text], codes: [Code], at: Size) -> Size? {
+  if written.get(at - 1) == boundary { return none }
+  @find_suffixes(written[..at], @catalog.product_stems)
+    .first_where(start => codes.any(code => code.start == start))
 }
 
 // With the SKU K-M-XL, the M of "K-M" may stand for merah, unless the name has a color already.
