@@ -10,6 +10,8 @@ one product with 3,000 variants and 18,000 photos in 4 s. The page was read, but
 Catalog rows below are `sku,product,color,size`. A list that isn't given is the example's.
 
 ### Bugs, worst first
+Bugs 1 and 2 have since been fixed, and so has "Skipping a file with an unknown color" below.
+
 1. **A shade's number is skipped if its synonym has a word too, so the photo goes under every shade.**
    - Input: the rows `LP1-N,LP1,Nude,` and `LP1-R,LP1,Rose,`, the synonyms `color,nude,shade 01` and
      `color,rose,shade 02`, and `LP1 02.jpg`.
@@ -79,6 +81,8 @@ SKUs as folders, photos 1,900 folders deep, outputs that are hard links or pipes
 The page still hasn't been seen in a browser. Rows and lists are given as above.
 
 ### Bugs, worst first
+Bugs 1 to 4 have since been fixed.
+
 1. **A skipped name's numbered color is lost if another product comes first, so its copy goes under every shade.**
    - Input: the rows `K1-R,K1,Merah,`, `LP1-A,LP1,01,` and `LP1-B,LP1,02,`, the misfiled `K1/LP1 02.jpg`,
      its copy `LP1.jpg`, and `--skip 'K1/LP1 02.jpg'`.
