@@ -472,9 +472,7 @@ const copy_names: List<Text> = [
   "LP1 02 K1", "LP1 03", "merah/DSC_2041", "DSC_2041",
 ]
 
-test "whatever its copies are called, skipping some puts a picture under no more variants" (
-  third: u8?,
-) {
+test "whatever its copies are called, skipping some puts a picture under no more variants" {
   shop = """
     sku,product,color,size
     K1-1,K1,red,M
@@ -483,9 +481,7 @@ test "whatever its copies are called, skipping some puts a picture under no more
     A,LP1,01,
     B,LP1,02,
     """
-  var names: List<Text> = [each(copy_names)]
-  names.push_unique(each(copy_names))
-  if third is some(at) { names.push_unique(copy_names[Int(at) % copy_names.size]) }
+  names = Set.of([each(copy_names), each(copy_names), each(copy_names)]).keys()
   copies = names.map(name => (name, u8(1)))
   unskipped = names_shown(plan_of(copies, shop, "counter,dsc"))
   for count in 1..names.size {
