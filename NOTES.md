@@ -1,9 +1,5 @@
 # Notes
 
-## Open questions
-- **Is a whole SKU and a shot's number used if another product's code starts with all of that SKU?** It isn't. With the SKU `KM01-B` and the product `KM01-B2`, `KM01-B_1.jpg` may be an unlisted product, as `KM2-4.jpg` may, so rule 2 comes before rule 17.
-- **Should the start of a SKU be set aside if it ends in a size or a view of several words?** It isn't, since a SKU often begins a longer size that way, as `CS1-IP15-PM` does with the size `IP15`. The cost is that with `view,back,v2` and the blue SKU `K1-V2-M`, `K1-V2.jpg` is the back of every color.
-
 ## Rules that must always hold
 1. A picture naming one color never appears under another, even through a copy that names the same product or none, and even if it's skipped or the rest of its own name is unclear.
 2. A picture appears only under the product, size and view that it names.
