@@ -105,6 +105,7 @@ test "staging numbers each gallery's pictures, and holds back a variant with no 
     expect read_file("upload/K1-R/01-main.gif") == picture("red")
     expect read_file("upload/K1-R/02-back.gif") == picture("back")
     expect read_file("upload/K1-B/01-back.gif") is none
+    expect has_folder("upload") and not has_folder("upload/K1-B")
   })
 }
 
@@ -201,6 +202,8 @@ fn inputs_with(limit: SmallLimit?) -> Text {
 }
 
 fn all_files() -> Map<Text, List<u8>> { main_host().edit_disk(disk => copy disk.files) }
+
+fn has_folder(path: Str) -> Bool { main_host().edit_disk(disk => disk.folders.has(path)) }
 
 // Returns the approval code, and the files that someone who read the preview would expect in `out`.
 fn previewed(out: Str, options: Str) -> (Text, Map<Text, List<u8>>) {
@@ -1260,4 +1263,282 @@ test "a SKU and a shot's number aren't set aside because of an unrelated product
   with_inputs(rows, photos, "", () => {
     expect run_command("preview {inputs} --max-pictures 3") == CommandResult { stdout: expected }
   })
+}
+
+test "the most specific photo wins, with lists as a spreadsheet saves them" with scenarios {
+  photos: List<Text> = [
+    "K1 merah besar.jpg",
+    "K1 merah.jpg",
+    "K1 L.jpg",
+    "K1.jpg",
+    "K1 2.jpg",
+    "K1 merah muda belakang.jpg",
+    "K1 latar putih belakang.jpg",
+    "K1 putih.jpg",
+  ]
+  expected = """
+    K1-R-M (Merah, M): ready
+      main  K1 merah.jpg
+      back  K1 latar putih belakang.jpg
+
+    K1-R-L (Merah, L): ready
+      main  K1 merah besar.jpg
+      back  K1 latar putih belakang.jpg
+
+    K1-P-M (Pink, M): ready
+      main  K1.jpg
+      back  K1 merah muda belakang.jpg
+
+    K1-P-L (Pink, L): ready
+      main  K1 L.jpg
+      back  K1 merah muda belakang.jpg
+
+    Unused files
+      K1 2.jpg: less specific than K1 merah.jpg
+      K1 putih.jpg: the product has no variant of that color and size
+
+    4 variants ready (0 with gaps), 0 held back, 2 files unused.
+    Approval code: cde76bcb6422f029
+
+    """
+  with_inputs([], photos, "", () => {
+    write_file(
+      "catalog.csv",
+      """
+        Size;Harga;SKU;Color;Product
+        M;49,5;K1-R-M;Merah;K1
+        L;49,5;K1-R-L;Merah;K1
+        M;49,5;K1-P-M;Pink;K1
+        L;49,5;K1-P-L;Pink;K1
+        """,
+    )
+    write_file(
+      "synonyms.csv",
+      """
+        view;main;depan
+        view;back;belakang
+        color;red;merah
+        color;blue;biru
+        color;pink;merah muda
+        color;white;putih
+        size;L;besar
+        ignore;latar putih
+        """,
+    )
+    expect run_command("preview {inputs}") == CommandResult { stdout: expected }
+  })
+}
+
+test "a copy stops a photo only if it names another color of the same product" with scenarios {
+  rows: List<Text> = ["K1-R,K1,Merah,", "K1-B,K1,Biru,", "K2-H,K2,Hitam,"]
+  photos: List<Text> = ["K1/merah/belakang.jpg", "K1 merah.jpg", "K1.jpg", ".K1 biru.jpg"]
+  expected = """
+    K1-R (Merah): ready
+      main  K1 merah.jpg
+      back  (gap)
+
+    K1-B (Biru): ready
+      main  K1.jpg
+      back  (gap)
+
+    K2-H (Hitam): ready
+      main  K2 hitam.jpg
+      back  (gap)
+
+    Unused files
+      K1 biru depan.jpg: not a JPEG, PNG, GIF or WebP picture
+      K1/biru/belakang.jpg: the same picture as K1/merah/belakang.jpg, which names another color
+      K1/merah/belakang.jpg: the same picture as K1/biru/belakang.jpg, which names another color
+      merah/IMG_2041.jpg: names no product in the catalog
+
+    3 variants ready (3 with gaps), 0 held back, 4 files unused.
+    Approval code: 0b89b9b0d807b50a
+
+    """
+  with_inputs(rows, photos, "", () => {
+    write_file("photos/K1/biru/belakang.jpg", "GIF89a picture number 1")
+    write_file("photos/merah/IMG_2041.jpg", "GIF89a picture number 2")
+    write_file("photos/K2 hitam.jpg", "GIF89a picture number 3")
+    write_file("photos/K1 biru depan.jpg", "<html>Not found</html>\n")
+    expect run_command("preview {inputs}") == CommandResult { stdout: expected }
+  })
+}
+
+test "a skipped name still keeps its copy from the other colors" with scenarios {
+  rows: List<Text> = ["K1-R,K1,Merah,", "K1-B,K1,Biru,"]
+  photos: List<Text> = ["K1 merah.jpg", "K1 2.jpg", "K1 hijau belakang.jpg"]
+  expected = """
+    K1-R (Merah): ready
+      main  K1.jpg
+      back  (gap)
+
+    K1-B (Biru): ready
+      main  K1 2.jpg
+      back  (gap)
+
+    Unused files
+      K1 biru belakang.jpg: the same picture as K1 hijau belakang.jpg, which names another color
+      K1 hijau belakang.jpg: skipped
+      K1 merah.jpg: skipped
+
+    2 variants ready (2 with gaps), 0 held back, 3 files unused.
+    Approval code: 34c5a2acca1d1c66
+
+    """
+  skips = skipping(["K1 merah.jpg", "K1 hijau belakang.jpg"])
+  with_inputs(rows, photos, "color,green,hijau\n", () => {
+    write_file("photos/K1.jpg", "GIF89a picture number 1")
+    write_file("photos/K1 biru belakang.jpg", "GIF89a picture number 3")
+    expect run_command("preview {inputs} {skips}") == CommandResult { stdout: expected }
+  })
+}
+
+test "a number counts shots unless it could be a size or a SKU" with scenarios {
+  rows: List<Text> = [
+    "SP1-40,SP1,Hitam,40", "SP1-41,SP1,Hitam,41", "KM01-1,KM01,Merah,", "KM01-2,KM01,Biru,",
+  ]
+  photos: List<Text> = [
+    "SP1 2.jpg",
+    "SP1 42.jpg",
+    "SP1 41.5.jpg",
+    "SP1 41 (2) belakang.jpg",
+    "KM01 (2).jpg",
+    "KM01-3.jpg",
+    "KM01-2 belakang.jpg",
+  ]
+  expected = """
+    SP1-40 (Hitam, 40): ready
+      main  SP1 2.jpg
+      back  (gap)
+
+    SP1-41 (Hitam, 41): ready
+      main  SP1 2.jpg
+      back  SP1 41 (2) belakang.jpg
+
+    KM01-1 (Merah): ready
+      main  KM01 (2).jpg
+      back  (gap)
+
+    KM01-2 (Biru): ready
+      main  KM01 (2).jpg
+      back  KM01-2 belakang.jpg
+
+    Unused files
+      KM01-3.jpg: looks like a code that isn't in the catalog: km 01 3
+      SP1 41.5.jpg: not in the synonym list: 41 5
+      SP1 42.jpg: not in the synonym list: 42
+
+    Words to add to the synonym list
+      41 5 (1 photo)
+      42 (1 photo)
+
+    4 variants ready (2 with gaps), 0 held back, 3 files unused.
+    Approval code: a792921678d9b113
+
+    """
+  check_preview(rows, photos, CommandResult { stdout: expected })
+}
+
+test "a name that may be an unlisted product or barcode is set aside" with scenarios {
+  rows: List<Text> = [
+    "KM01-B,KM01,Biru,", "KM01-B2-H,KM01-B2,Hitam,", "SP1-40-B,SP1,Biru,40",
+    "SP1-40.5-R,SP1,Merah,40.5", "8990001,TAS,Merah,", "8990002,TAS,Biru,",
+  ]
+  photos: List<Text> = [
+    "KM01-B_1.jpg", "KM01-B (1).jpg", "KM01-B2.jpg", "SP1 40.jpg", "SP1 40.5.jpg",
+    "TAS 8990003.jpg", "TAS (8990001).jpg", "TAS 2.jpg",
+  ]
+  expected = """
+    KM01-B (Biru): ready
+      main  KM01-B (1).jpg
+      back  (gap)
+
+    KM01-B2-H (Hitam): ready
+      main  KM01-B2.jpg
+      back  (gap)
+
+    SP1-40-B (Biru, 40): ready
+      main  SP1 40.jpg
+      back  (gap)
+
+    SP1-40.5-R (Merah, 40.5): ready
+      main  SP1 40.5.jpg
+      back  (gap)
+
+    8990001 (Merah): ready
+      main  TAS (8990001).jpg
+      back  (gap)
+
+    8990002 (Biru): ready
+      main  TAS 2.jpg
+      back  (gap)
+
+    Unused files
+      KM01-B_1.jpg: looks like a code that isn't in the catalog: km 01 b 1
+      TAS 8990003.jpg: looks like a code that isn't in the catalog: 8990003
+
+    6 variants ready (6 with gaps), 0 held back, 2 files unused.
+    Approval code: cb083c86c19077ba
+
+    """
+  check_preview(rows, photos, CommandResult { stdout: expected })
+}
+
+test "each unclear name has its reason, and with nothing ready no folder is created"
+    with scenarios {
+  rows: List<Text> = [
+    "GAMIS-DSC-1001,GAMIS,Merah,", "GAMIS-B,GAMIS,Biru,", "1,KAOS,Merah,", "2,KAOS,Biru,",
+  ]
+  photos: List<Text> = [
+    "GAMIS KAOS.jpg",
+    "GAMIS merah biru.jpg",
+    "GAMIS depan belakang.jpg",
+    "GAMIS-DSC-1001.jpg",
+    "KAOS (2).jpg",
+  ]
+  expected = """
+    GAMIS-DSC-1001 (Merah): HELD BACK
+      main  (gap)
+      back  (gap)
+
+    GAMIS-B (Biru): HELD BACK
+      main  (gap)
+      back  (gap)
+
+    1 (Merah): HELD BACK
+      main  (gap)
+      back  (gap)
+
+    2 (Biru): HELD BACK
+      main  (gap)
+      back  (gap)
+
+    Unused files
+      GAMIS KAOS.jpg: names both GAMIS and KAOS
+      GAMIS depan belakang.jpg: names both the view main and the view back
+      GAMIS merah biru.jpg: names both the color red and the color blue
+      GAMIS-DSC-1001.jpg: the number after gamis dsc may give a color, or be a camera's counter
+      KAOS (2).jpg: (2) may be a code, or the number of a copy
+
+    Held back, with no main picture
+      GAMIS-DSC-1001 (Merah)
+      GAMIS-B (Biru)
+      1 (Merah)
+      2 (Biru)
+
+    0 variants ready (0 with gaps), 4 held back, 5 files unused.
+    Approval code: e3b0c44298fc1c14
+
+    """
+  with_inputs(rows, photos, "counter,dsc\n", () => {
+    expect run_command("preview {inputs}") == CommandResult { stdout: expected }
+    expect run_command("stage {inputs} --approve e3b0c44298fc1c14 --out upload")
+      == refusal(1, "no variant has a main picture")
+    expect not has_folder("upload")
+  })
+}
+
+test "two rows whose colors are synonyms are refused" with scenarios {
+  expected = refusal(2, "catalog.csv, line 3: K1-B has the same product, color and size as K1-A")
+  check_preview(["K1-A,K1,Red,M", "K1-B,K1,Merah,M"], ["K1.jpg"], expected)
 }
