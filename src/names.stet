@@ -29,8 +29,6 @@ fn may_number_a_copy(name: [Text], at: Size) -> Bool {
   name.get(at - 1) == "(" and name[at].size <= 2
 }
 
-const extensions: List<Text> = ["jpg", "jpeg", "jfif", "png", "gif", "webp"]
-
 // A name with no product can still give its copies a color.
 const no_product = Product {}
 
@@ -76,24 +74,9 @@ fn Vocabulary.implied_colors(self, reading: Reading) -> List<Text> {
   reading.products.filter_map(code => @catalog.products[code].implied_color())
 }
 
-fn without_extension(path: Str) -> Str {
-  var stem = path
-  while stem.cut_last('.') is (before, some(extension))
-      and extensions.has(extension.lower_ascii()) {
-    stem = before
-  }
-
-  stem
-}
-
 fn split_path(path: Str) -> List<Text> {
-  parts = without_extension(path).split('/').list()
+  parts = words.without_extension(path).split('/').list()
   parts.flat_map(part => words.split_keeping_brackets(part) + [boundary])
-}
-
-// Sorts paths into name order, which settles ties: word by word, and then by their bytes.
-pub fn sort_key(path: Str) -> (List<words.SortKey>, Str) {
-  (words.split(without_extension(path)).map(word => words.sort_key(word)), path)
 }
 
 fn Vocabulary.mask_counters(self, take name: List<Text>) -> List<Text> {

@@ -1,5 +1,6 @@
 // The files that sellers sent, and which of them can be chosen for a gallery.
 import ./gallery { Digest, Format, NamedColor, Photo, Subject }
+import ./name_order
 import ./names { Vocabulary }
 import ./reading { Reading }
 
@@ -41,7 +42,7 @@ pub fn pictures_in(files: [File], vocabulary: Vocabulary, skipped: Set<Text>) ->
   }
 
   files
-    .sorted_by(file => names.sort_key(file.name))
+    .sorted_by(file => name_order.sort_key(file.name))
     .filter_map(file => picture_of(file, vocabulary, skipped.has(file.name)))
 }
 

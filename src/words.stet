@@ -71,14 +71,16 @@ pub fn is_number(text: Str) -> Bool { not text.is_empty() and text.bytes.all(b =
 
 pub fn has_number(phrase: Str) -> Bool { phrase.words().any(is_number) }
 
-// Whether it's anything but a number, how many digits a number has, and its bytes.
-pub type SortKey = (Bool, Size, Text)
+const extensions: List<Text> = ["jpg", "jpeg", "jfif", "png", "gif", "webp"]
 
-// Numbers come first, by value. They stay as digits, since one may be too long for an Int.
-pub fn sort_key(word: Str) -> SortKey {
-  if not is_number(word) { return (true, 0, word) }
-  digits = word[word.skip(0, "0")..]
-  (false, digits.size, digits)
+pub fn without_extension(path: Str) -> Str {
+  var stem = path
+  while stem.cut_last('.') is (before, some(extension))
+      and extensions.has(extension.lower_ascii()) {
+    stem = before
+  }
+
+  stem
 }
 
 expect phrase("KM01merah_Muda (2)") == "km 01 merah muda 2"
