@@ -6,7 +6,6 @@ import system
 import ./catalog
 import ./gallery { Gallery, Limit }
 import ./inbox
-import ./names { Vocabulary }
 import ./page
 import ./picture { File }
 import ./plan { Plan }
@@ -14,6 +13,7 @@ import ./report
 import ./sheet
 import ./synonyms
 import ./upload { Upload }
+import ./vocabulary { Vocabulary }
 
 // Turns sellers' loosely named photos into a gallery for each product variant.
 data Options {

@@ -1,4 +1,5 @@
 import random
+import ./gallery { Subject }
 
 const synonym_list = """
   color,red,merah
@@ -45,7 +46,7 @@ fn shop_of(rows: [Text]) -> Text { "sku,product,color,size\n{rows.join("\n")}" }
 fn reading(path: Str, shop: Str = catalog_rows, more_synonyms: Str = "") -> Text {
   list = synonyms.parse("{synonym_list}\n{more_synonyms}")
   rows = catalog.parse(shop, list)
-  subject = Vocabulary { catalog: rows, synonyms: list }.read_name(path).subject() catch e {
+  subject = read_name(Vocabulary { catalog: rows, synonyms: list }, path).subject() catch e {
     return e.explain(list)
   }
 
@@ -457,14 +458,14 @@ test "where codes, colors, sizes and views share words, a name is read as meant 
   parts: List<Text> = [product, color, size, "detail 2"]
   for order in orders_of(parts) {
     for separator in [" ", "/"] {
-      subject = vocabulary.read_name(order.join(separator)).subject() catch _ { continue }
+      subject = read_name(vocabulary, order.join(separator)).subject() catch _ { continue }
       expect subject == meant
     }
   }
 
   // Folders keep the parts apart, so there's always a way to name a variant.
   if shop.sizes.has(size) {
-    expect vocabulary.read_name(parts.join("/")).subject() == meant
+    expect read_name(vocabulary, parts.join("/")).subject() == meant
   }
 }
 
@@ -501,7 +502,7 @@ test "whatever surrounds biru, blue is found, with or without a product" (around
   list = synonyms.parse(synonym_list)
   rows = catalog.parse(catalog_rows, list)
   name = "{around[0]?.text else ""} biru {around[1..].filter_map(word => word?.text).join(" ")}"
-  expect Vocabulary { catalog: rows, synonyms: list }.read_name(name).meanings.has(:color("blue"))
+  expect read_name(Vocabulary { catalog: rows, synonyms: list }, name).meanings.has(:color("blue"))
 }
 
 test "a very long name is read in good time" {
@@ -529,7 +530,7 @@ const numbered_rows = """
 fn readings(paths: [Text], rows: Str) -> List<Reading> {
   list = synonyms.parse("{synonym_list}\nview,2024\nview,2025 promo\ncolor,gold,7001\n{rows}")
   shop = catalog.parse(numbered_rows, list)
-  paths.map(path => Vocabulary { catalog: shop, synonyms: list }.read_name(path))
+  paths.map(path => read_name(Vocabulary { catalog: shop, synonyms: list }, path))
 }
 
 const camera_words = "dsc,wa image"
@@ -671,7 +672,7 @@ fn Naming.path(self, order: Int) -> Text {
 fn check_round_trip(naming: Naming, path: Str) {
   list = synonyms.parse(synonym_list)
   rows = catalog.parse(naming.catalog_rows(), list)
-  found = Vocabulary { catalog: rows, synonyms: list }.read_name(path)
+  found = read_name(Vocabulary { catalog: rows, synonyms: list }, path)
   subject = found.subject() catch _ {
     // A name may be set aside only if it has something unlisted, or a number that reads two ways.
     expect naming.shade?.is_stocked == false and naming.uses_sku

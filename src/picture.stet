@@ -1,8 +1,9 @@
 // The files that sellers sent, and which of them can be chosen for a gallery.
 import ./gallery { Digest, Format, NamedColor, Photo, Subject }
 import ./name_order
-import ./names { Vocabulary }
+import ./names { read_name }
 import ./reading { Reading }
+import ./vocabulary { Vocabulary }
 
 pub type Contents = picture(Format, Digest) | not_picture | not_file
 pub data File { name: Text, contents: Contents }
@@ -29,7 +30,7 @@ pub spec fn Picture.slot_is_below(self, slot_count: Int) -> Bool {
 // Returns the files that are pictures, in name order.
 pub fn pictures_in(files: [File], vocabulary: Vocabulary, skipped: Set<Text>) -> List<Picture> {
   claim every picture in result {
-    picture.reading == vocabulary.read_name(picture.name)
+    picture.reading == read_name(vocabulary, picture.name)
       and picture.is_skipped == skipped.has(picture.name)
       and any file in files { picture.is_file(file) }
   }
@@ -50,7 +51,7 @@ fn picture_of(file: File, vocabulary: Vocabulary, is_skipped: Bool) -> Picture? 
   claim if result is some(picture) { picture.slot_is_below(vocabulary.synonyms.views.size) }
 
   :picture(format, digest) = file.contents else return none
-  reading = vocabulary.read_name(file.name)
+  reading = read_name(vocabulary, file.name)
   subject: Subject? = reading.subject() catch _ { none }
   Picture { name: file.name, format, digest, reading, subject, is_skipped }
 }

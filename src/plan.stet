@@ -4,10 +4,10 @@ part proofs/plan
 import ./gallery {
   Digest, Gallery, Limit, Photo, Variant, is_accounted_for, is_best_choice, is_compatible,
 }
-import ./names { Vocabulary }
 import ./picture { File, Picture, are_photos_in, is_in_doubt, photos_in, pictures_in }
 import ./reading { Unclear }
 import ./synonyms { Synonyms }
+import ./vocabulary { Vocabulary }
 
 // Why a file is in no gallery. Each Text is the name of another photo.
 pub type Reason =
