@@ -1,4 +1,5 @@
 // The catalog, which has a row for each variant.
+import ./code_doubts { CounterLookalikes, NumberedProducts, NumberedSkus, PartialSkus }
 import ./gallery { Subject, Variant }
 import ./sheet { Problem, Row }
 import ./synonyms { Synonyms }
@@ -11,14 +12,10 @@ pub data Product {
   sizes: Set<Phrase> = Set(),
   has_numbered_colors: Bool = false,  // As a lipstick has shades 01 and 02.
   size_numbers: List<Int> = [],       // As a shoe has 40 and 41.
-  // What comes before each number that tells its SKUs apart, as "km 01" does in KM01-1.
-  sku_stems: Set<Phrase> = Set(),
-  // How many digits such a number has where it begins a SKU, as a barcode does.
-  sku_digits: Set<Int> = Set(),
-  // Its SKUs up to each word that's neither its code nor their size, as "k m" is of K-M-XL.
-  sku_starts: Set<Phrase> = Set(),
-  // What comes before each number in its colors and their SKUs that passes for a camera's counter.
-  counter_stems: Set<Phrase> = Set(),
+  // What code_doubts.stet needs to know of its SKUs and colors.
+  numbered_skus: NumberedSkus = NumberedSkus(),
+  partial_skus: PartialSkus = PartialSkus(),
+  counter_lookalikes: CounterLookalikes = CounterLookalikes(),
 }
 
 // Returns the color that the product's code names by itself, if there's another to tell it from.
@@ -38,8 +35,7 @@ pub type Catalog {
   pub readonly products: Map<Text, Product> = Map(),
   // What each product code and SKU stands for in a photo's name.
   pub readonly codes: Map<Phrase, Subject> = Map(),
-  // What comes before each number in a product's code, as "km 2" does in KM2-3.
-  pub readonly product_stems: Set<Phrase> = Set(),
+  pub readonly numbered_products: NumberedProducts = NumberedProducts(),
   // The colors and sizes of all the products.
   pub readonly colors: Set<Phrase> = Set(),
   pub readonly sizes: Set<Phrase> = Set(),
@@ -133,54 +129,24 @@ fn is_folder_name(sku: Str) -> Bool {
 fn Catalog.add(edit self, variant: Variant, entry: Entry, synonyms: Synonyms) {
   claim if succeeds { @variants == old @variants + [variant] }
 
-  product_code =
-    words.phrase(variant.product) else fail entry.row.problem("there's no product code")
-  sku_code = words.phrase(variant.sku) else fail entry.row.problem("there's no SKU")
-  product_codes = spellings(variant.product, product_code)
-  sku_codes = if sku_code == product_code {
-    List<Phrase>()
-  } else {
-    spellings(variant.sku, sku_code)
-  }
-
-  for code in product_codes {
-    @add_code(code, Subject { product: variant.product }, entry.row)
-    parts = code.words().list()
-    for at in 1..parts.size {
-      if words.is_number(parts[at]) { @product_stems.add(parts[..at].join(" ")) }
-    }
-  }
-
-  for code in sku_codes {
-    subject = Subject { product: variant.product, color: variant.color, size: variant.size }
-    @add_code(code, subject, entry.row)
-  }
-
-  edit product = @products.get_or_insert(variant.product, Product { codes: product_codes })
-  if sku_code == product_code { product.code_color = variant.color }
-  for code in sku_codes {
-    product.add_sku_numbers(code, product_codes, entry.size)
-    product.add_sku_starts(code, variant.size, synonyms)
-  }
-
-  if variant.color is some(color) {
-    product.colors.add(color)
-    @colors.add(color)
-    @most_words = max(@most_words, words.count(color))
-    phrases = [color] + synonyms.numbered_phrases(:color(color))
-    if phrases.any(phrase => words.has_number(phrase)) { product.has_numbered_colors = true }
-    for phrase in sku_codes + phrases { product.add_counter_stems(phrase, synonyms) }
-  }
-
-  if variant.size is some(size) {
-    product.sizes.add(size)
-    @sizes.add(size)
-    @most_words = max(@most_words, words.count(size))
-    product.add_size_numbers(size)
-    for phrase in synonyms.numbered_phrases(:size(size)) { product.add_size_numbers(phrase) }
-  }
-
+  codes = codes_of(variant, entry.row)
+  @add_codes(codes, variant, entry.row)
+  @add_attributes(variant)
+  edit product = @products.get_or_insert(variant.product, Product { codes: codes.product })
+  product.add(variant, codes.sku, entry.size, synonyms)
   @variants.push(variant)
+}
+
+// The ways to write a row's two codes. A SKU that's just the product's code has none of its own.
+type Codes { product: List<Phrase>, sku: List<Phrase> }
+
+fn codes_of(variant: Variant, row: Row) -> Codes {
+  product = words.phrase(variant.product) else fail row.problem("there's no product code")
+  sku = words.phrase(variant.sku) else fail row.problem("there's no SKU")
+  Codes {
+    product: spellings(variant.product, product),
+    sku: if sku == product { [] } else { spellings(variant.sku, sku) },
+  }
 }
 
 // A name can put a code's number in brackets only if the catalog does.
@@ -188,58 +154,15 @@ fn spellings(cell: Str, code: Phrase) -> List<Phrase> {
   if cell.has('(') { [code, words.split_keeping_brackets(cell).join(" ")] } else { [code] }
 }
 
-fn Product.add_sku_numbers(edit self, sku: Str, product_codes: [Phrase], size: Str) {
-  parts = sku.words().list()
-  prefix = product_codes.first_where(code => sku.starts_with("{code} "))
-  first = prefix?.words().count() else 0
-  for at in first..parts.size {
-    // The 40 of SP1-40 is the size, which has its own rule, so "SP1 2" still counts shots.
-    if not words.is_number(parts[at]) or words.split(size).has(parts[at]) { continue }
-    if at == 0 { @sku_digits.add(parts[0].size) } else { @sku_stems.add(parts[..at].join(" ")) }
-  }
-}
-
-fn Product.add_sku_starts(edit self, sku: Str, size: Phrase?, synonyms: Synonyms) {
-  parts = sku.words().list()
-  for at in 0..parts.size {
-    start = parts[..at + 1].join(" ")
-
-    // The first S of S01-R-S only spells the product's code, so it can't stand for a color.
-    if @codes.any(code => sku.starts_with(code) and code.starts_with(start)) { continue }
-    if size is some(own) and spells_size(parts, at, own, synonyms) { continue }
-    @sku_starts.add(start)
-  }
-}
-
-// Whether the word at `at` is the size, or a number in it, as 40 is in SP1-40.5-R. The first 2 of
-// K1-2-2XL is neither.
-fn spells_size(parts: [Str], at: Size, size: Phrase, synonyms: Synonyms) -> Bool {
-  if not words.is_number(parts[at]) {
-    return parts[at] == size or synonyms.size_of(parts[at]) == size
+fn Catalog.add_codes(edit self, codes: Codes, variant: Variant, row: Row) {
+  for code in codes.product {
+    @add_code(code, Subject { product: variant.product }, row)
+    @numbered_products.add(code)
   }
 
-  for phrase in [size] + synonyms.numbered_phrases(:size(size)) {
-    count = words.count(phrase)
-    for start in max(at + 1 - count, 0)..=min(at, parts.size - count) {
-      if parts[start..start + count].join(" ") == phrase { return true }
-    }
-  }
-
-  false
-}
-
-fn Product.add_counter_stems(edit self, phrase: Str, synonyms: Synonyms) {
-  parts = phrase.words().map(word => Text(word))
-  for at in 0..parts.size {
-    if synonyms.is_counter(parts, at) { @counter_stems.add(parts[..at].join(" ")) }
-  }
-}
-
-fn Product.add_size_numbers(edit self, size: Str) {
-  // The 2 of 2XL only counts Xs, and nobody calls that size 2.
-  if size.ends_with(" xl") or size.ends_with(" xs") { return }
-  for word in size.words() {
-    if word.to_int() is some(number) { @size_numbers.push_unique(number) }
+  for code in codes.sku {
+    subject = Subject { product: variant.product, color: variant.color, size: variant.size }
+    @add_code(code, subject, row)
   }
 }
 
@@ -252,6 +175,56 @@ fn Catalog.add_code(edit self, code: Str, subject: Subject, row: Row) {
 
   @codes[code] = subject
   @most_words = max(@most_words, words.count(code))
+}
+
+fn Catalog.add_attributes(edit self, variant: Variant) {
+  if variant.color is some(color) {
+    @colors.add(color)
+    @most_words = max(@most_words, words.count(color))
+  }
+
+  if variant.size is some(size) {
+    @sizes.add(size)
+    @most_words = max(@most_words, words.count(size))
+  }
+}
+
+fn Product.add(
+  edit self,
+  variant: Variant,
+  sku_codes: [Phrase],
+  size_cell: Str,
+  synonyms: Synonyms,
+) {
+  if sku_codes.is_empty() { @code_color = variant.color }
+  for code in sku_codes {
+    @numbered_skus.add(code, @codes, size_cell)
+    @partial_skus.add(code, @codes, variant.size, synonyms)
+  }
+
+  if variant.color is some(color) { @add_color(color, sku_codes, synonyms) }
+  if variant.size is some(size) { @add_size(size, synonyms) }
+}
+
+fn Product.add_color(edit self, color: Phrase, sku_codes: [Phrase], synonyms: Synonyms) {
+  @colors.add(color)
+  phrases = [color] + synonyms.numbered_phrases(:color(color))
+  if phrases.any(phrase => words.has_number(phrase)) { @has_numbered_colors = true }
+  for phrase in sku_codes + phrases { @counter_lookalikes.add(phrase, synonyms) }
+}
+
+fn Product.add_size(edit self, size: Phrase, synonyms: Synonyms) {
+  @sizes.add(size)
+  @add_size_numbers(size)
+  for phrase in synonyms.numbered_phrases(:size(size)) { @add_size_numbers(phrase) }
+}
+
+fn Product.add_size_numbers(edit self, size: Str) {
+  // The 2 of 2XL only counts Xs, and nobody calls that size 2.
+  if size.ends_with(" xl") or size.ends_with(" xs") { return }
+  for word in size.words() {
+    if word.to_int() is some(number) { @size_numbers.push_unique(number) }
+  }
 }
 
 // Finds the variants that no photo's name could tell apart.

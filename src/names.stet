@@ -1,6 +1,7 @@
 // Works out which product, color, size and view a photo's name describes. It doesn't guess, since a
 // color that it missed would put the photo under every color.
 import ./catalog { Catalog }
+import ./code_doubts
 import ./reading { Reading }
 import ./synonyms { has_slot }
 import ./vocabulary { Name, Vocabulary, boundary, counter }
@@ -14,9 +15,9 @@ pub fn read_name(vocabulary: Vocabulary, path: Str) -> Reading {
   var reading = Reading {
     has_sku: name.codes.any(code => code.is_sku),
     unknown_words: unknown_words(name),
-    unknown_code: unknown_code(name) else partial_sku(name),
-    code_or_copy: code_or_copy(name),
-    color_or_counter: color_or_counter(name),
+    unknown_code: code_doubts.unknown_code(name),
+    code_or_copy: code_doubts.code_or_copy(name),
+    color_or_counter: code_doubts.color_or_counter(name),
   }
 
   for code in name.codes {
@@ -108,102 +109,4 @@ fn fractions(name: Name) -> List<Text> {
   }
 
   found
-}
-
-// With the SKUs KM01-1 and KM01-2, the 3 of "KM01-3" or "KM01/3" may stand for a third color.
-fn unknown_code(name: Name) -> Text? {
-  for at, word in name.outside_codes {
-    if not words.is_number(word) { continue }
-    if name.spans.any(span => span.gives_meaning_to_number(at)) { continue }
-    if name.product.sku_digits.has(word.size) and not may_number_a_copy(name, at) { return word }
-    stem = sku_stem(name, at) else product_stem(name, at)
-    if stem is some(start) { return quote(name, start, at + 1) }
-  }
-
-  none
-}
-
-// Returns the start of the SKU that the number at `at` may continue. The last M of "M01-R-M_1"
-// can't start one, but the R of "K1-R-2" can even if K1-R is a SKU, since K1 is a code by itself.
-fn sku_stem(name: Name, at: Size) -> Size? {
-  find_suffixes(name, at, name.product.sku_stems).first_where(start => {
-    name.codes.all(code => {
-      not code.is_sku
-        or code.end <= start
-        or name.vocabulary.is_code_or_nothing(name.written, code.start, start)
-    })
-  })
-}
-
-// With the products KM2 and KM2-3, "KM2-4" may be a third, but "KM2/4" is a shot in KM2's folder.
-// Returns the start of the code that the number at `at` may continue. That's never partway through
-// a code, so the product M200 doesn't make "KM01-R-M_1" end in a product M1.
-fn product_stem(name: Name, at: Size) -> Size? {
-  if name.written.get(at - 1) == boundary { return none }
-  find_suffixes(name, at, name.vocabulary.catalog.product_stems)
-    .first_where(start => name.codes.any(code => code.start == start))
-}
-
-// With the SKU K-M-XL, the M of "K-M" may stand for merah, unless the name has a color already.
-fn partial_sku(name: Name) -> Text? {
-  if name.has_color() { return none }
-  for span in name.visible {
-    if span.end - span.start > 1 or span.meaning is :ignored { continue }
-    starts = find_suffixes(name, span.end, name.product.sku_starts)
-    if starts.first_where(start => not may_number_a_copy(name, start)) is some(start) {
-      return quote(name, start, span.end)
-    }
-  }
-
-  none
-}
-
-// With the red SKU K1-DSC-1001, the counter of "K1-DSC-1001" may be all that gives it a color.
-fn color_or_counter(name: Name) -> Text? {
-  if name.product.colors.size < 2 or name.has_color() { return none }
-  for at, word in name.written {
-    if word != counter { continue }
-    if find_suffixes(name, at, name.product.counter_stems).first() is some(start) {
-      return quote(name, start, at)
-    }
-  }
-
-  none
-}
-
-// With the SKU 2, the 2 of "KM01 (2)" may be that SKU or a second copy. In "2 (2)" it only repeats
-// the SKU. Returns the last such number.
-fn code_or_copy(name: Name) -> Text? {
-  for at, code in reverse name.codes {
-    if may_number_a_copy(name, code.start)
-        and name.codes[..at].all(earlier => earlier.subject != code.subject) {
-      return name.written[code.start]
-    }
-  }
-
-  none
-}
-
-// A longer number in brackets is likelier to be a SKU, such as a barcode.
-fn may_number_a_copy(name: Name, at: Size) -> Bool {
-  name.written.get(at - 1) == "(" and name.written[at].size <= 2
-}
-
-// Of these parts of codes, finds those that the name has just before `end`. Returns their starts,
-// last first.
-fn find_suffixes(name: Name, end: Size, parts: Set<Text>) -> List<Size> {
-  var starts = List<Size>()
-
-  // A folder may end after each word.
-  for start in reverse max(end - 2 * name.vocabulary.most_words(), 0)..end {
-    phrase = name.written[start..end].filter(word => word != boundary).join(" ")
-    if parts.has(phrase) { starts.push(start) }
-  }
-
-  starts
-}
-
-// Writes part of a name for a reason, without a bracket that it doesn't close.
-fn quote(name: Name, start: Size, end: Size) -> Text {
-  name.written[start..end].filter(word => word != "(").join(" ")
 }

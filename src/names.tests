@@ -275,6 +275,24 @@ test "a number that spells a SKU's own size, or part of it, is shared across col
   expect reading(each("K-40", "K/40", "40-K"), shop, "size,40,EU 40\nsize,40W,40 wide") == "K||40|0"
 }
 
+test "where a SKU runs on from its product's code, the letter is the code's, but not the number" {
+  shop = shop_of(["S01001,S01,Merah,S", "S01002,S01,Biru,S"])
+  expect reading("S01 S", shop) == "S01||s|0"
+  expect reading("S01/S01003", shop) == "looks like a code that isn't in the catalog: s 01003"
+}
+
+test "a number can be a SKU's size for one doubt, and not for the other" {
+  twice = shop_of(["K1-2-2XL,K1,Biru,2XL", "K1-R,K1,Merah,2XL"])
+  expect reading("K1-3", twice) == "K1|||0"
+  expect reading("K1-2", twice, "view,back,2")
+    == "looks like a code that isn't in the catalog: k 1 2"
+
+  // The synonym list has 38 for L.
+  by_synonym = shop_of(["K-38-R,K,Merah,L", "K-38-B,K,Biru,L"])
+  expect reading("K-2", by_synonym) == "looks like a code that isn't in the catalog: k 2"
+  expect reading("K-38", by_synonym) == "K||l|0"
+}
+
 test "a number in brackets starts a SKU only if the catalog writes it so" {
   view = "view,back,2"
   expect reading("K (2)", shop_of(["{each("K-2-M", "2-K-M")},K,Biru,M"]), view) == "K|||1"
