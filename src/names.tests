@@ -1,5 +1,6 @@
 import random
 import ./gallery { Subject }
+import ./words
 
 const synonym_list = """
   color,red,merah
