@@ -31,25 +31,27 @@ pub data Photo {
   subject: Subject,
   digest: Digest,
   format: Format,
-  // A copy whose unclear name may give the picture another color. Such a photo is never shown, but
-  // its own color still keeps its other copies from being shown under a different one.
-  unclear_copy: Text? = none,
-  // Skipping a file doesn't change what its copies show, so the colors that it names still count.
-  skipped_colors: List<NamedColor> = [],
+  vetoes: List<Veto> = [],  // copies.stet works these out.
 }
 
-pub data NamedColor { file: Text, color: Text }
+// Another file with a photo's contents, whose name keeps the photo from some variants.
+pub type Veto =
+  | unclear(file: Text)             // It may hide any color, so it bars every variant.
+  | color(file: Text, color: Text)  // It names this color, so it bars the others.
 
-// Names a skipped copy that gives the photo another color than the variant's.
-pub fn Photo.skipped_of_other_color(self, variant: Variant) -> Text? {
-  @skipped_colors.first_where(named => named.color != variant.color)?.file
+pub fn Veto.bars(self, color: Text?) -> Bool {
+  match self {
+    :unclear(_) => true
+    :color(_, named) => color != named
+  }
+}
+
+// Returns the first copy that keeps the photo from this variant.
+pub fn Photo.veto_for(self, variant: Variant) -> read Veto? {
+  @vetoes.first_where(veto => veto.bars(variant.color))
 }
 
 pub fn Subject.slot(self) -> Slot { @view else main_slot }
-
-pub fn Subject.names_other_color(self, variant: Variant) -> Bool {
-  @color is not none and @color != variant.color
-}
 
 pub fn Subject.fits(self, variant: Variant) -> Bool {
   claim result
@@ -58,7 +60,7 @@ pub fn Subject.fits(self, variant: Variant) -> Bool {
       and (@size is none or @size == variant.size))
 
   @product == variant.product
-    and not @names_other_color(variant)
+    and (@color is none or @color == variant.color)
     and (@size is none or @size == variant.size)
 }
 
@@ -153,42 +155,18 @@ pub fn Gallery.is_ready(self) -> Bool {
   @photos.any(photo => photo.subject.slot() == main_slot)
 }
 
-// The photo fits the variant, and no copy of it names another color or may do so.
-pub spec fn is_compatible(photo: Photo, variant: Variant, photos: [Photo]) -> Bool {
-  photo.subject.fits(variant)
-    and photo.unclear_copy is none
-    and (every named in photo.skipped_colors { named.color == variant.color })
-    and every other in photos {
-      if other.digest == photo.digest {
-        other.subject.color is none or other.subject.color == variant.color
-      }
-    }
+// The photo fits the variant, and no copy keeps it from there.
+pub spec fn is_compatible(photo: Photo, variant: Variant) -> Bool {
+  photo.subject.fits(variant) and every veto in photo.vetoes { not veto.bars(variant.color) }
 }
 
 fn compatible_photos(variant: Variant, photos: [Photo]) -> List<Photo> {
-  claim every photo in result { photos.has(photo) and is_compatible(photo, variant, photos) }
+  claim every photo in result { photos.has(photo) and is_compatible(photo, variant) }
   claim every photo in photos {
-    if is_compatible(photo, variant, photos) { result.has(photo) }
+    if is_compatible(photo, variant) { result.has(photo) }
   }
 
-  var of_other_colors = Set<Digest>()
-  for at, photo in photos {
-    // The proof can be found without this, but only by a long search.
-    invariant every digest: Digest {
-      of_other_colors.has(digest) == any other in photos[..at] {
-        other.digest == digest and other.subject.names_other_color(variant)
-      }
-    }
-
-    if photo.subject.names_other_color(variant) { of_other_colors.add(photo.digest) }
-  }
-
-  photos.filter(photo => {
-    photo.subject.fits(variant)
-      and photo.unclear_copy is none
-      and photo.skipped_of_other_color(variant) is none
-      and not of_other_colors.has(photo.digest)
-  })
+  photos.filter(photo => photo.subject.fits(variant) and photo.veto_for(variant) is none)
 }
 
 // Either the photo's slot holds one that's at least as specific, or an earlier slot already shows
@@ -289,10 +267,10 @@ pub fn Gallery.choice_among(self, copies: [Photo]) -> Text? {
 // The gallery shows only compatible photos, and passes over none that would do better.
 pub spec fn is_best_choice(gallery: Gallery, photos: [Photo], slot_count: Int) -> Bool {
   (every photo in gallery.filled + gallery.photos {
-    photos.has(photo) and is_compatible(photo, gallery.variant, photos)
+    photos.has(photo) and is_compatible(photo, gallery.variant)
   })
     and every photo in photos {
-      if is_compatible(photo, gallery.variant, photos) and photo.subject.slot() < slot_count {
+      if is_compatible(photo, gallery.variant) and photo.subject.slot() < slot_count {
         is_accounted_for(photo.subject, photo.digest, gallery.filled)
       }
     }
@@ -321,7 +299,7 @@ pub fn Gallery.fill(
   // No room is left while a picture could take it.
   claim if limit is some(room) and result.photos.size < room {
     every photo in photos {
-      if is_compatible(photo, variant, photos)
+      if is_compatible(photo, variant)
           and photo.subject.slot() < slot_count
           and not is_replaced(photo.subject, result.filled) {
         has_contents(result.photos, photo.digest)

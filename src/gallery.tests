@@ -26,9 +26,11 @@ test "another color or size isn't used, even to fill a gap" {
   expect shown([sample(1, "blue"), sample(2, "red", "m")]).is_empty()
 }
 
-test "a copy with no color doesn't carry a blue picture into a red gallery" {
-  expect shown([sample(1), sample(1, "blue"), sample(2)]) == [2]
-  expect shown([sample(1, "red"), sample(1, "blue")]).is_empty()
+test "a photo isn't shown where a copy bars it, and the next best is" {
+  (red, blue) = (Veto.color("red.jpg", "red"), Veto.color("blue.jpg", "blue"))
+  expect shown([Photo { ..sample(1), vetoes: [red] }, sample(2)]) == [1]
+  vetoes: List<Veto> = each([blue], [red, blue], [Veto.unclear("marun.jpg")])
+  expect shown([Photo { ..sample(1), vetoes }, sample(2)]) == [2]
 }
 
 test "a slot whose best picture is already shown takes the next best" {

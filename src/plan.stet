@@ -1,10 +1,9 @@
 // Turns the files that sellers sent into a gallery for each variant, and accounts for the rest.
 part proofs/plan
 
-import ./gallery {
-  Digest, Gallery, Limit, Photo, Variant, is_accounted_for, is_best_choice, is_compatible,
-}
-import ./picture { File, Picture, are_photos_in, is_in_doubt, photos_in, pictures_in }
+import ./copies { are_photos_in, is_in_doubt, is_of_other_color, photos_in }
+import ./gallery { Digest, Gallery, Limit, Photo, Variant, is_accounted_for, is_best_choice }
+import ./picture { File, Picture, pictures_in }
 import ./reading { Unclear }
 import ./synonyms { Synonyms }
 import ./vocabulary { Vocabulary }
@@ -38,17 +37,9 @@ spec fn shows_only(gallery: Gallery, pictures: [Picture]) -> Bool {
   }
 }
 
-// Some file with these contents names another color, with the variant's product or with none. The
-// rest of that name may be clear or not, and the file may be skipped.
-spec fn is_of_other_color(digest: Digest, variant: Variant, pictures: [Picture]) -> Bool {
-  any other in pictures {
-    other.digest == digest and other.reading.names_other_color(variant.product, variant.color)
-  }
-}
-
 spec fn shows_no_other_color(gallery: Gallery, pictures: [Picture]) -> Bool {
   every photo in gallery.photos {
-    not is_of_other_color(photo.digest, gallery.variant, pictures)
+    not is_of_other_color(photo.digest, gallery.variant.product, gallery.variant.color, pictures)
   }
 }
 
@@ -63,7 +54,7 @@ spec fn overlooks_none(gallery: Gallery, pictures: [Picture]) -> Bool {
     if picture.subject is some(subject)
         and not picture.is_skipped
         and subject.fits(gallery.variant)
-        and not is_of_other_color(picture.digest, gallery.variant, pictures)
+        and not is_of_other_color(picture.digest, subject.product, gallery.variant.color, pictures)
         and not is_in_doubt(subject, picture.digest, pictures) {
       is_accounted_for(subject, picture.digest, gallery.filled)
     }
@@ -163,7 +154,7 @@ fn passed_over(photos: [Photo], galleries: [Gallery]) -> List<Unused> {
     choices = by_product[product].map(gallery => gallery.choice_among(copies))
     for photo in copies {
       if shown.has(photo.name) { continue }
-      reason = why_passed_over(photo, copies, by_product[product], choices)
+      reason = why_passed_over(photo, by_product[product], choices)
       unused.push(Unused { name: photo.name, reason })
     }
   }
@@ -172,20 +163,14 @@ fn passed_over(photos: [Photo], galleries: [Gallery]) -> List<Unused> {
 }
 
 // Unless some gallery just lacks the room, says what took the photo's place in the first one that
-// could have shown it. `choices` has each gallery's choice among the copies.
-fn why_passed_over(
-  photo: Photo,
-  copies: [Photo],
-  galleries: [read Gallery],
-  choices: [Text?],
-) -> Reason {
-  if photo.unclear_copy is some(other) { return :copy_of_unclear(other) }
+// could have shown it. `choices` has each gallery's choice among its copies.
+fn why_passed_over(photo: Photo, galleries: [read Gallery], choices: [Text?]) -> Reason {
+  if photo.vetoes.first() is some(:unclear(other)) { return :copy_of_unclear(other) }
   if choices.has(photo.name) { return :no_room }
   var reason = Reason.no_variant
   for at, gallery in galleries {
     if not photo.subject.fits(gallery.variant) { continue }
-    of_other_color = copies.first_where(other => other.subject.names_other_color(gallery.variant))
-    if (of_other_color?.name else photo.skipped_of_other_color(gallery.variant)) is some(other) {
+    if photo.veto_for(gallery.variant) is some(:color(other, _)) {
       reason = :copy_of_other_color(other)
       continue
     }

@@ -72,6 +72,11 @@ test "a tie goes by name order, but the unused files are in byte order" {
   expect plan.unused.map(file => file.name) == ["K1 red 10", "K1 red 9"]
 }
 
+test "a copy with no color doesn't carry a blue picture into a red gallery" {
+  expect names_shown(plan_of([("K1 1", 1), ("K1 blue", 1), ("K1 2", 2)]))[1] == ["K1 2"]
+  expect names_shown(plan_of([("K1 red", 1), ("K1 blue", 1)])) == [[], [], [], []]
+}
+
 test "a copy with no color isn't shared while its other name is unclear" {
   other = each("K1 marun", "K1 red baru", "K1 red blue", "K1 K2 red")
   plan = plan_of([("K1", 1), (other, 1)])

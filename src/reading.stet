@@ -97,16 +97,6 @@ pub spec fn Reading.names_other_color(self, product: Str, color: Text?) -> Bool 
     and any meaning in @meanings { meaning is :color(named) and color != named }
 }
 
-// Returns the colors in the name, unless it's just about other products.
-pub fn Reading.colors_for(self, product: Str) -> List<Text> {
-  claim every color: Text? {
-    (any named in result { named != color }) == @names_other_color(product, color)
-  }
-
-  if not @products.is_empty() and not @products.has(product) { return [] }
-  @meanings.filter_map(meaning => if meaning is :color(color) { color } else { none })
-}
-
 // Whether a picture with this unclear name may be of another color than a copy's subject says. An
 // unknown word could be a color, so only naming the same color, and no other, settles it.
 pub spec fn Reading.may_overrule(self, subject: Subject) -> Bool {
