@@ -20,7 +20,7 @@ pub spec fn is_of_other_color(
 // A copy has an unclear name, which may give the photo another color.
 pub spec fn is_in_doubt(subject: Subject, digest: Digest, pictures: [Picture]) -> Bool {
   any other in pictures {
-    other.digest == digest and other.subject is none and other.reading.may_overrule(subject)
+    other.digest == digest and other.verdict is :unclear(_) and other.reading.may_overrule(subject)
   }
 }
 
@@ -41,12 +41,12 @@ spec fn follow_the_rule(
 }
 
 // The photos are just the pictures whose names are clear, and that aren't skipped.
-pub spec fn are_photos_in(photos: [Photo], pictures: [Picture]) -> Bool {
+pub spec fn are_photos_in(photos: [Photo], pictures: [Picture], skipped: Set<Text>) -> Bool {
   (every photo in photos {
-    any picture in pictures { picture.is_photo(photo) }
+    not skipped.has(photo.name) and any picture in pictures { picture.is_photo(photo) }
   })
     and (every picture in pictures {
-      if picture.subject is not none and not picture.is_skipped {
+      if picture.verdict is :clear(_) and not skipped.has(picture.name) {
         any photo in photos { picture.is_photo(photo) }
       }
     })
@@ -55,16 +55,17 @@ pub spec fn are_photos_in(photos: [Photo], pictures: [Picture]) -> Bool {
     }
 }
 
-pub fn photos_in(pictures: [Picture]) -> List<Photo> {
-  claim are_photos_in(result, pictures)
+pub fn photos_in(pictures: [Picture], skipped: Set<Text>) -> List<Photo> {
+  claim are_photos_in(result, pictures, skipped)
 
-  copies = Copies(pictures)
-  pictures.filter_map(picture => photo_of(picture, copies))
+  copies = Copies(pictures, skipped)
+  pictures.filter_map(picture => {
+    if skipped.has(picture.name) { none } else { photo_of(picture, copies) }
+  })
 }
 
 fn photo_of(picture: Picture, copies: Copies) -> Photo? {
-  if picture.is_skipped { return none }
-  subject = try picture.subject
+  :clear(subject) = picture.verdict else return none
   vetoes = copies.vetoes(subject, picture.digest)
   Photo { name: picture.name, subject, digest: picture.digest, format: picture.format, vetoes }
 }
@@ -75,24 +76,25 @@ type Copies {
   colors: Map<(Text, Digest), List<Veto>> = Map(),  // From each product's clear names.
 }
 
-fn Copies.new(pictures: [Picture]) -> Copies {
-  unclear = pictures.filter(picture => picture.subject is none).group_by(picture => picture.digest)
+fn Copies.new(pictures: [Picture], skipped: Set<Text>) -> Copies {
+  unclear =
+    pictures.filter(picture => picture.verdict is :unclear(_)).group_by(picture => picture.digest)
   var copies = Copies { unclear }
 
   // Skipping only decides which file a reason names: one that isn't skipped, if there is one.
   for picture in pictures {
-    if not picture.is_skipped { copies.add_color(picture) }
+    if not skipped.has(picture.name) { copies.add_color(picture) }
   }
 
   for picture in pictures {
-    if picture.is_skipped { copies.add_color(picture) }
+    if skipped.has(picture.name) { copies.add_color(picture) }
   }
 
   copies
 }
 
 fn Copies.add_color(edit self, picture: Picture) {
-  subject = picture.subject else return
+  :clear(subject) = picture.verdict else return
   color = subject.color else return
   edit vetoes = @colors.get_or_insert((subject.product, picture.digest), [])
 

@@ -53,6 +53,10 @@ pub fn Photo.veto_for(self, variant: Variant) -> read Veto? {
 
 pub fn Subject.slot(self) -> Slot { @view else main_slot }
 
+fn Subject.names_other_color(self, variant: Variant) -> Bool {
+  @color is not none and @color != variant.color
+}
+
 pub fn Subject.fits(self, variant: Variant) -> Bool {
   claim result
     == (@product == variant.product
@@ -60,7 +64,7 @@ pub fn Subject.fits(self, variant: Variant) -> Bool {
       and (@size is none or @size == variant.size))
 
   @product == variant.product
-    and (@color is none or @color == variant.color)
+    and not @names_other_color(variant)
     and (@size is none or @size == variant.size)
 }
 

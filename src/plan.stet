@@ -30,7 +30,7 @@ pub type Plan {
   pub readonly unused: List<Unused>,
 }
 
-// Each picture shown is one that a seller sent, its name is clear, and it isn't skipped.
+// Each picture shown is one that a seller sent, and its name is clear.
 spec fn shows_only(gallery: Gallery, pictures: [Picture]) -> Bool {
   every photo in gallery.photos {
     any picture in pictures { picture.is_photo(photo) }
@@ -49,10 +49,10 @@ spec fn shows_none_in_doubt(gallery: Gallery, pictures: [Picture]) -> Bool {
 
 // Each picture that could be shown is, unless its slot has one that's as specific, or an earlier
 // slot has its contents.
-spec fn overlooks_none(gallery: Gallery, pictures: [Picture]) -> Bool {
+spec fn overlooks_none(gallery: Gallery, pictures: [Picture], skipped: Set<Text>) -> Bool {
   every picture in pictures {
-    if picture.subject is some(subject)
-        and not picture.is_skipped
+    if picture.verdict is :clear(subject)
+        and not skipped.has(picture.name)
         and subject.fits(gallery.variant)
         and not is_of_other_color(picture.digest, subject.product, gallery.variant.color, pictures)
         and not is_in_doubt(subject, picture.digest, pictures) {
@@ -63,31 +63,31 @@ spec fn overlooks_none(gallery: Gallery, pictures: [Picture]) -> Bool {
 
 // `skipped` has the names of the files that staff want left out.
 pub fn Plan.new(vocabulary: Vocabulary, files: [File], limit: Limit?, skipped: Set<Text>) -> Plan {
-  spec sent = pictures_in(files, vocabulary, skipped)
+  spec sent = pictures_in(files, vocabulary)
   claim result.galleries.map(gallery => gallery.variant) == vocabulary.catalog.variants
   claim every gallery in result.galleries { gallery.limit == limit }
   claim result.synonyms.views == vocabulary.synonyms.views
   claim every gallery in result.galleries { shows_only(gallery, sent) }
   claim every gallery in result.galleries { shows_no_other_color(gallery, sent) }
   claim every gallery in result.galleries { shows_none_in_doubt(gallery, sent) }
-  claim every gallery in result.galleries { overlooks_none(gallery, sent) }
+  claim every gallery in result.galleries { overlooks_none(gallery, sent, skipped) }
   claim every gallery in result.galleries {
     every photo in gallery.photos { not skipped.has(photo.name) }
   }
 
-  pictures = pictures_in(files, vocabulary, skipped)
-  photos = photos_in(pictures)
+  pictures = pictures_in(files, vocabulary)
+  photos = photos_in(pictures, skipped)
   slot_count = vocabulary.synonyms.views.size
   galleries = fill_galleries(vocabulary.catalog.variants, photos, slot_count, limit)
   prove every gallery in galleries {
     shows_only(gallery, pictures)
       and shows_no_other_color(gallery, pictures)
       and shows_none_in_doubt(gallery, pictures)
-      and overlooks_none(gallery, pictures)
+      and overlooks_none(gallery, pictures, skipped)
   } by {
-    keeps_to_what_was_sent(gallery, photos, pictures, slot_count)
-    keeps_colors_apart(gallery, photos, pictures, slot_count)
-    keeps_the_best(gallery, photos, pictures, slot_count)
+    keeps_to_what_was_sent(gallery, photos, pictures, skipped, slot_count)
+    keeps_colors_apart(gallery, photos, pictures, skipped, slot_count)
+    keeps_the_best(gallery, photos, pictures, skipped, slot_count)
   }
 
   var unused = unusable(files, pictures, skipped) + passed_over(photos, galleries)
@@ -113,8 +113,7 @@ fn unusable(files: [File], pictures: [Picture], skipped: Set<Text>) -> List<Unus
   }
 
   for picture in pictures {
-    if picture.is_skipped { continue }
-    _ = picture.reading.subject() catch why {
+    if picture.verdict is :unclear(why) and not skipped.has(picture.name) {
       unused.push(Unused { name: picture.name, reason: :unclear(why) })
     }
   }
