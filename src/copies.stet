@@ -1,6 +1,8 @@
 // The rule about copies: a picture isn't shown under a color if any file with the same contents
 // names another, or may do so. Skipping a file doesn't change what its copies show, so every
 // picture counts here, skipped or not.
+part proofs/copies
+
 import ./gallery { Digest, Photo, Subject, Veto }
 import ./picture { Picture }
 
@@ -75,25 +77,40 @@ type Copies {
   unclear: Map<Digest, List<Picture>>,
   colors: Map<(Text, Digest), List<Veto>> = Map(),  // From each product's clear names.
 }
+  claim every _, vetoes in @colors { are_distinct_colors(vetoes) }
 
 fn Copies.new(pictures: [Picture], skipped: Set<Text>) -> Copies {
+  claim result.are_of(pictures)
+
   unclear =
     pictures.filter(picture => picture.verdict is :unclear(_)).group_by(picture => picture.digest)
   var copies = Copies { unclear }
 
   // Skipping only decides which file a reason names: one that isn't skipped, if there is one.
-  for picture in pictures {
-    if not skipped.has(picture.name) { copies.add_color(picture) }
-  }
-
-  for picture in pictures {
-    if skipped.has(picture.name) { copies.add_color(picture) }
-  }
-
+  copies.add_colors(pictures, skipped, are_skipped: false)
+  copies.add_colors(pictures, skipped, are_skipped: true)
   copies
 }
 
+fn Copies.add_colors(edit self, pictures: [Picture], skipped: Set<Text>, are_skipped: Bool) {
+  claim every digest: Digest, product: Text, color: Text? {
+    @bar(digest, product, color)
+      == ((old self).bar(digest, product, color) or any each in pictures {
+        skipped.has(each.name) == are_skipped and clearly_bars(each, digest, product, color)
+      })
+  }
+
+  for picture in pictures {
+    if skipped.has(picture.name) == are_skipped { @add_color(picture) }
+  }
+}
+
 fn Copies.add_color(edit self, picture: Picture) {
+  claim every digest: Digest, product: Text, color: Text? {
+    @bar(digest, product, color)
+      == ((old self).bar(digest, product, color) or clearly_bars(picture, digest, product, color))
+  }
+
   :clear(subject) = picture.verdict else return
   color = subject.color else return
   edit vetoes = @colors.get_or_insert((subject.product, picture.digest), [])
@@ -106,6 +123,10 @@ fn Copies.add_color(edit self, picture: Picture) {
 
 // Returns what the copies have against a photo of this subject, with these contents.
 fn Copies.vetoes(self, subject: Subject, digest: Digest) -> List<Veto> {
+  claim every pictures: List<Picture> {
+    if @are_of(pictures) { follow_the_rule(result, subject, digest, pictures) }
+  }
+
   // If "K1.jpg" is a copy of "K1 marun.jpg", sharing it would put maroon under every color.
   unclear = @unclear.get(digest) else []
   if unclear.first_where(other => other.reading.casts_doubt_on(subject)) is some(other) {

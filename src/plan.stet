@@ -37,6 +37,10 @@ spec fn shows_only(gallery: Gallery, pictures: [Picture]) -> Bool {
   }
 }
 
+spec fn shows_none_skipped(gallery: Gallery, skipped: Set<Text>) -> Bool {
+  every photo in gallery.photos { not skipped.has(photo.name) }
+}
+
 spec fn shows_no_other_color(gallery: Gallery, pictures: [Picture]) -> Bool {
   every photo in gallery.photos {
     not is_of_other_color(photo.digest, gallery.variant.product, gallery.variant.color, pictures)
@@ -71,9 +75,7 @@ pub fn Plan.new(vocabulary: Vocabulary, files: [File], limit: Limit?, skipped: S
   claim every gallery in result.galleries { shows_no_other_color(gallery, sent) }
   claim every gallery in result.galleries { shows_none_in_doubt(gallery, sent) }
   claim every gallery in result.galleries { overlooks_none(gallery, sent, skipped) }
-  claim every gallery in result.galleries {
-    every photo in gallery.photos { not skipped.has(photo.name) }
-  }
+  claim every gallery in result.galleries { shows_none_skipped(gallery, skipped) }
 
   pictures = pictures_in(files, vocabulary)
   photos = photos_in(pictures, skipped)
@@ -84,6 +86,7 @@ pub fn Plan.new(vocabulary: Vocabulary, files: [File], limit: Limit?, skipped: S
       and shows_no_other_color(gallery, pictures)
       and shows_none_in_doubt(gallery, pictures)
       and overlooks_none(gallery, pictures, skipped)
+      and shows_none_skipped(gallery, skipped)
   } by {
     keeps_to_what_was_sent(gallery, photos, pictures, skipped, slot_count)
     keeps_colors_apart(gallery, photos, pictures, skipped, slot_count)

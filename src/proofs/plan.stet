@@ -10,6 +10,7 @@ proof fn keeps_to_what_was_sent(
 ) {
   require are_photos_in(photos, pictures, skipped), is_filled_from(gallery, photos, slot_count)
   claim shows_only(gallery, pictures)
+  claim shows_none_skipped(gallery, skipped)
 }
 
 proof fn keeps_colors_apart(
