@@ -77,7 +77,7 @@ fn read_plan(options: Options) -> Plan {
     fail Failure.bad_input("{options.synonyms.text()}, line {e.line}: {e.message}")
   }
 
-  variants = catalog.parse(read_sheet(options.catalog), synonym_list) catch sheet.Problem(e) {
+  shop_catalog = catalog.parse(read_sheet(options.catalog), synonym_list) catch sheet.Problem(e) {
     fail Failure.bad_input("{options.catalog.text()}, line {e.line}: {e.message}")
   }
 
@@ -85,7 +85,7 @@ fn read_plan(options: Options) -> Plan {
   skipped = Set.of(options.skip.map(name => name.text()))
   check_skipped(skipped, files)
   Plan(
-    Vocabulary { catalog: variants, synonyms: synonym_list },
+    Vocabulary { catalog: shop_catalog, synonyms: synonym_list },
     files,
     options.max_pictures,
     skipped,
