@@ -146,9 +146,9 @@ pub fn Gallery.photo_in(self, slot: Slot) -> read Photo? {
 // A slot that shows nothing is either a gap, or filled with no room for its picture.
 pub fn Gallery.is_gap(self, slot: Slot) -> Bool { @photo_in(slot) is none }
 
-// Returns the slot's own picture, and then its extras.
-pub fn Gallery.shown_in(self, slot: Slot) -> List<Photo> {
-  @photos.filter(photo => photo.subject.slot() == slot)
+// Names the slot's own picture, and then its extras.
+pub fn Gallery.names_shown_in(self, slot: Slot) -> List<Str> {
+  @photos.filter_map(photo => if photo.subject.slot() == slot { photo.name[..] } else { none })
 }
 
 // A gallery that isn't ready is held back.

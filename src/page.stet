@@ -1,7 +1,7 @@
 // The preview as a web page, where staff can see that a photo shows what its name says.
 import markup
 import ./gallery { Gallery }
-import ./plan { Plan }
+import ./plan { Plan, Row }
 import ./report
 
 const style: Html = embed "style.html"
@@ -34,22 +34,7 @@ pub fn preview(plan: Plan, approval_code: Str, photo_folder: Str) -> Html {
 }
 
 fn gallery_section(plan: Plan, gallery: Gallery, photo_folder: Str) -> Html {
-  var figures = List<Html>()
-  for slot, view in plan.synonyms.views {
-    shown = gallery.shown_in(slot)
-    if gallery.is_gap(slot) {
-      figures.push(figure("<div class='gap'>No picture</div>", view))
-    } else if shown.is_empty() {
-      figures.push(figure("<div class='no-room'>No room</div>", view))
-    }
-
-    for at, photo in shown {
-      source = Href.append_path("/", "{photo_folder}/{photo.name}".trim_prefix("/"))
-      label = if at == 0 { view } else { "+ extra {view}" }
-      figures.push(figure("<img src='{source}' alt='{view}' loading='lazy'>", label, photo.name))
-    }
-  }
-
+  figures = plan.rows(gallery).map(row => row_figure(row, photo_folder))
   """
     <section class="{if gallery.is_ready() { "ready" } else { "held" }}">
     <h3>{report.heading(gallery)}</h3>
@@ -57,6 +42,21 @@ fn gallery_section(plan: Plan, gallery: Gallery, photo_folder: Str) -> Html {
     </section>
 
     """
+}
+
+fn row_figure(row: Row, photo_folder: Str) -> Html {
+  view = row.view
+  match row.entry {
+    :picture(name) => figure(image(photo_folder, name, view), view, name)
+    :extra(name) => figure(image(photo_folder, name, view), "+ extra {view}", name)
+    :gap => figure("<div class='gap'>No picture</div>", view)
+    :no_room => figure("<div class='no-room'>No room</div>", view)
+  }
+}
+
+fn image(photo_folder: Str, name: Str, view: Str) -> Html {
+  source = Href.append_path("/", "{photo_folder}/{name}".trim_prefix("/"))
+  "<img src='{source}' alt='{view}' loading='lazy'>"
 }
 
 fn figure(picture: Html, label: Str, name: Str = "") -> Html {

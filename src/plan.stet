@@ -187,6 +187,29 @@ fn why_passed_over(photo: Photo, galleries: [read Gallery], choices: [Text?]) ->
   reason
 }
 
+// One row of a gallery, in the printed preview and on the page.
+pub data Row { view: Str, entry: Entry }
+
+// Each Str is the name of a photo.
+pub type Entry = picture(Str) | extra(Str) | gap | no_room
+
+// Each slot has a row, even if it shows nothing, and its extras follow it.
+pub fn Plan.rows(self, gallery: Gallery) -> List<Row> {
+  var rows = List<Row>()
+  for slot, view in @synonyms.views {
+    shown = gallery.names_shown_in(slot)
+    entry: Entry = match shown.first() {
+      some(name) => :picture(name)
+      none => if gallery.is_gap(slot) { :gap } else { :no_room }
+    }
+
+    rows.push(Row { view, entry })
+    for at in 1..shown.size { rows.push(Row { view, entry: :extra(shown[at]) }) }
+  }
+
+  rows
+}
+
 // Returns the views that the gallery has no picture of.
 pub fn Plan.gaps(self, gallery: Gallery) -> List<Text> {
   var gaps = List<Text>()

@@ -2,7 +2,7 @@
 import printf
 import unicode
 import ./gallery { Gallery }
-import ./plan { Plan }
+import ./plan { Plan, Row }
 
 pub fn preview(plan: Plan, approval_code: Str) -> Text {
   var sections = plan.galleries.map(gallery => gallery_lines(plan, gallery))
@@ -42,19 +42,21 @@ fn title(gallery: Gallery) -> Text {
 fn gallery_lines(plan: Plan, gallery: Gallery) -> List<Text> {
   views = plan.synonyms.views
   width = views.map(view => unicode.display_width(view)).max() else panic("main is always a view")
-  var rows = List<(Str, Text)>()
-  for slot, view in views {
-    shown = gallery.shown_in(slot)
-    if shown.is_empty() {
-      rows.push((view, if gallery.is_gap(slot) { "(gap)" } else { "(no room)" }))
-    }
+  lines = plan.rows(gallery).map(row => {
+    (label, text) = columns(row)
+    "{unicode.pad_end(label, width)}  {text}"
+  })
 
-    for at, photo in shown {
-      rows.push((if at == 0 { view } else { "+" }, photo.name))
-    }
+  section(heading(gallery), lines)
+}
+
+fn columns(row: Row) -> (Str, Str) {
+  match row.entry {
+    :picture(name) => (row.view, name)
+    :extra(name) => ("+", name)
+    :gap => (row.view, "(gap)")
+    :no_room => (row.view, "(no room)")
   }
-
-  section(heading(gallery), rows.map(((label, name)) => "{unicode.pad_end(label, width)}  {name}"))
 }
 
 fn held_back(plan: Plan) -> List<Text> {
