@@ -1,28 +1,11 @@
 // These tests run the real main on a simulated machine.
 import server/scenarios {
-  CommandResult, check_all_or_nothing, check_concurrent, main_host, read_file, read_file_bytes,
-  remove_file, run_command, start_command, write_file,
+  check_all_or_nothing, check_concurrent, read_file, read_file_bytes, remove_file, run_command,
+  start_command, write_file,
 }
-
-const inputs = "--catalog catalog.csv --synonyms synonyms.csv --photos photos"
-const shop_code = "af8342e2c1e13742"
-const stage_to = "stage {inputs} --approve {shop_code} --out"
-
-fn picture(of: Str) -> Text { "GIF89a picture of {of}" }
-
-fn with_shop(scene: fn()) {
-  scenarios.run(main, autostart: false, () => {
-    write_file("catalog.csv", "sku,product,color,size\nK1-R,K1,Red,M\nK1-B,K1,Blue,M\n")
-    write_file("synonyms.csv", "color,red,merah\nview,main,depan\nview,side\nview,back,belakang\n")
-    write_file("photos/K1 merah depan.jpg", picture("red"))
-    write_file("photos/K1/belakang.gif", picture("back"))
-    write_file("photos/K1 marun.gif", picture("maroon"))
-    scene()
-  })
-}
-
-fn refusal(exit_code: Int, message: Str) -> CommandResult {
-  CommandResult { exit_code, stderr: "galleries: {message}\n" }
+import ./scenes/shop {
+  Shop, all_files, approval_code, has_folder, inputs, not_approved, picture, preview_with, printed,
+  red_and_blue, refusal, shirt_code, shirts, skipping, stage_shirts_to, stage_with, usual_synonyms,
 }
 
 test "the preview shows the galleries, the gaps and the unused files" with scenarios {
@@ -47,44 +30,41 @@ test "the preview shows the galleries, the gaps and the unused files" with scena
       K1-B (Blue, M)
 
     1 variant ready (1 with gaps), 1 held back, 1 file unused.
-    Approval code: {shop_code}
+    Approval code: {shirt_code}
 
     """
-  with_shop(() => {
-    expect run_command("preview {inputs}") == CommandResult { stdout: expected }
-  })
+  shirts.run(() => { expect preview_with() == printed(expected) })
 }
 
 test "a file that's hidden or isn't a picture doesn't release a variant" with scenarios {
-  with_shop(() => {
+  shirts.run(() => {
     write_file("photos/K1 blue.jpg", each("", "<html>Not found</html>"))
     write_file("photos/K1/.blue.gif", picture("blue"))
-    output = run_command("preview {inputs}").stdout
+    output = preview_with().stdout
     expect output.contains("K1 blue.jpg: not a JPEG, PNG, GIF or WebP picture\n")
     expect output.contains("1 held back, 2 files unused.")
   })
 }
 
 test "a photo's name can't control the terminal" with scenarios {
-  with_shop(() => {
+  shirts.run(() => {
     write_file("photos/K1\u{1b}\nblue.gif", picture("blue"))
-    expect run_command("preview {inputs}").stdout.contains("main  K1\u{fffd}\u{fffd}blue.gif\n")
+    expect preview_with().stdout.contains("main  K1\u{fffd}\u{fffd}blue.gif\n")
   })
 }
 
 test "a bad input is named" with scenarios {
-  with_shop(() => {
+  shirts.run(() => {
     expect run_command("preview {inputs}2") == refusal(2, "photos2: no such file or folder")
     write_file("catalog.csv", "sku,product,color\n")
-    expect run_command("preview {inputs}")
-      == refusal(2, "catalog.csv, line 1: there's no size column")
+    expect preview_with() == refusal(2, "catalog.csv, line 1: there's no size column")
     remove_file("synonyms.csv")
-    expect run_command("preview {inputs}") == refusal(2, "synonyms.csv: no such file or folder")
+    expect preview_with() == refusal(2, "synonyms.csv: no such file or folder")
   })
 }
 
 test "a reader that goes away ends the tool with 141" with scenarios {
-  with_shop(() => {
+  shirts.run(() => {
     process = start_command("preview {inputs}")
     process.close_output()
     expect process.wait_for_exit(1m) == 141
@@ -100,56 +80,55 @@ test "staging numbers each gallery's pictures, and holds back a variant with no 
     Created 1 upload folder in upload.
 
     """
-  with_shop(() => {
-    expect run_command("{stage_to} upload") == CommandResult { stdout: expected }
-    expect read_file("upload/K1-R/01-main.gif") == picture("red")
-    expect read_file("upload/K1-R/02-back.gif") == picture("back")
+  shirts.run(() => {
+    expect stage_with(shirt_code) == printed(expected)
+    expect read_file("upload/K1-R/01-main.gif") == shirts.contents_of("K1 merah depan.jpg")
+    expect read_file("upload/K1-R/02-back.gif") == shirts.contents_of("K1/belakang.gif")
     expect read_file("upload/K1-B/01-back.gif") is none
     expect has_folder("upload") and not has_folder("upload/K1-B")
   })
 }
 
 test "nothing is staged if a gallery has changed since the preview" with scenarios {
-  with_shop(() => {
+  shirts.run(() => {
     write_file(each("photos/K1 merah depan.jpg", "photos/K1 blue.gif"), picture("something new"))
-    expect run_command("{stage_to} upload")
-      == refusal(1, "these aren't the galleries that were approved, so preview them again")
+    expect stage_with(shirt_code) == not_approved()
     expect read_file("upload/K1-R/01-main.gif") is none
   })
 }
 
 test "nothing is staged if every variant is held back" with scenarios {
-  with_shop(() => {
+  shirts.run(() => {
     remove_file("photos/K1 merah depan.jpg")
-    expect run_command("{stage_to} upload") == refusal(1, "no variant has a main picture")
+    expect stage_with(shirt_code) == refusal(1, "no variant has a main picture")
   })
 }
 
 test "staging doesn't write among the photos or into a folder that exists" with scenarios {
-  with_shop(() => {
-    expect run_command("{stage_to} photos/up")
+  shirts.run(() => {
+    expect run_command("{stage_shirts_to} photos/up")
       == refusal(1, "writing photos/up would change photos")
     write_file("upload/earlier", "kept")
-    expect run_command("{stage_to} upload") == refusal(3, "upload: it already exists")
+    expect stage_with(shirt_code) == refusal(3, "upload: it already exists")
     expect read_file("upload/earlier") == "kept"
   })
 }
 
 test "whatever fails, the upload folders are complete or absent" with scenarios {
-  with_shop(() => check_all_or_nothing("{stage_to} upload"))
+  shirts.run(() => check_all_or_nothing("{stage_shirts_to} upload"))
 }
 
 test "two commands at once act as if one ran after the other" with scenarios {
-  second = each("{stage_to} upload", "preview {inputs}")
-  with_shop(() => check_concurrent("{stage_to} upload", second, busy: ["busy"]))
+  second = each("{stage_shirts_to} upload", "preview {inputs}")
+  shirts.run(() => check_concurrent("{stage_shirts_to} upload", second, busy: ["busy"]))
 }
 
 test "the web page shows the pictures and the gaps, and escapes sellers' names" with scenarios {
-  with_shop(() => {
+  shirts.run(() => {
     write_file("photos/K1 <side> #1.gif", picture("side"))
-    plain = run_command("preview {inputs}")
-    code = plain.stdout.words().last() else panic("the preview ends with its code")
-    expect run_command("preview {inputs} --html page.html") == plain
+    plain = preview_with()
+    code = approval_code(plain)
+    expect preview_with("--html page.html") == plain
     html = read_file("page.html") else panic("the page wasn't saved")
     expect html.contains("/photos/K1%20%3Cside%3E%20%231.gif")
     expect html.contains("K1 &lt;side&gt; #1.gif") and not html.contains("<side>")
@@ -161,9 +140,9 @@ test "the web page shows the pictures and the gaps, and escapes sellers' names" 
 
 test "the web page can't replace an input" with scenarios {
   input = each("catalog.csv", "synonyms.csv", "photos/K1/belakang.gif")
-  with_shop(() => {
+  shirts.run(() => {
     contents = read_file(input)
-    expect run_command("preview {inputs} --html ./{input}").exit_code == 1
+    expect preview_with("--html ./{input}").exit_code == 1
     expect read_file(input) == contents
   })
 }
@@ -197,19 +176,16 @@ fn send(heap: Heap) {
 // A heap has four images, so a larger limit would make no difference.
 type SmallLimit = Int where 1 <= it <= 4
 
-fn inputs_with(limit: SmallLimit?) -> Text {
-  if limit is some(most) { "{inputs} --max-pictures {most}" } else { inputs }
+fn limit_option(limit: SmallLimit?) -> Text {
+  if limit is some(most) { "--max-pictures {most}" } else { "" }
 }
 
-fn all_files() -> Map<Text, List<u8>> { main_host().edit_disk(disk => copy disk.files) }
-
-fn has_folder(path: Str) -> Bool { main_host().edit_disk(disk => disk.folders.has(path)) }
-
-// Returns the approval code, and the files that someone who read the preview would expect in `out`.
-fn previewed(out: Str, options: Str) -> (Text, Map<Text, List<u8>>) {
-  output = run_command("preview {options}").stdout
+// Returns the approval code, and the files that someone who read the preview would expect to be
+// staged.
+fn previewed(options: Str) -> (Text, Map<Text, List<u8>>) {
+  output = preview_with(options)
   var files = Map<Text, List<u8>>()
-  for section in output.split_text("\n\n") {
+  for section in output.stdout.split_text("\n\n") {
     lines = section.lines()
     if not lines[0].ends_with(": ready") { continue }
     var view = ""
@@ -219,11 +195,11 @@ fn previewed(out: Str, options: Str) -> (Text, Map<Text, List<u8>>) {
       (label, some(name)) = line.trim().cut(' ') else panic("a slot has a view and a name")
       if label != "+" { view = label }
       contents = read_file_bytes("photos/{name.trim()}") else panic("the photo exists")
-      files["{out}/{lines[0].cut(' ').0}/0{index + 1}-{view}.gif"] = contents
+      files["upload/{lines[0].cut(' ').0}/0{index + 1}-{view}.gif"] = contents
     }
   }
 
-  (output.words().last() else panic("the preview ends with its code"), files)
+  (approval_code(output), files)
 }
 
 test "staging adds just the files that the preview showed, and changes no other" (
@@ -231,15 +207,15 @@ test "staging adds just the files that the preview showed, and changes no other"
   limit: SmallLimit?,
   unwanted: Shot?,
 ) with scenarios {
-  with_shop(() => {
+  shirts.run(() => {
     send(heap)
-    var expected = all_files(), options = inputs_with(limit)
+    var expected = all_files(), options = limit_option(limit)
     if unwanted is some(shot) and heap[Int(shot)] is not none {
       options.add(" --skip '{shot.name}'")
     }
 
-    (code, files) = previewed("upload", options)
-    staged = run_command("stage {options} --approve {code} --out upload")
+    (code, files) = previewed(options)
+    staged = stage_with(code, options)
     expect staged.exit_code == if files.is_empty() { 1 } else { 0 }
     for path, contents in files { expected[path] = contents }
     expect all_files() == expected
@@ -253,16 +229,16 @@ test "the approval code changes exactly when the files to upload do" (
   limit: SmallLimit?,
   new_limit: SmallLimit?,
 ) with scenarios {
-  with_shop(() => {
+  shirts.run(() => {
     send(heap)
-    (code, files) = previewed("upload", inputs_with(limit))
+    (code, files) = previewed(limit_option(limit))
 
     // A swap can move a picture to another SKU or view, and leave the same contents in use.
     var swapped = heap
     swapped.swap(Int(first), Int(second))
     send(swapped)
     for each_limit in [limit, new_limit] {
-      (new_code, new_files) = previewed("upload", inputs_with(each_limit))
+      (new_code, new_files) = previewed(limit_option(each_limit))
       expect (new_code == code) == (new_files == files)
     }
   })
@@ -270,12 +246,11 @@ test "the approval code changes exactly when the files to upload do" (
 
 test "a picture's first bytes choose its extension, and its view's words are joined"
     with scenarios {
-  with_shop(() => {
-    write_file("synonyms.csv", "view,size chart\n")
+  shop = Shop { rows: shirts.rows, synonyms: ["view,size chart"], photos: [] }
+  shop.run(() => {
     write_file("photos/K1 size chart.jpg", concat([[0x89], "PNG\r\n\u{1a}\n a chart"]))
     write_file("photos/K1 red.png", "RIFF1234WEBP red")
-    code = run_command("preview {inputs}").stdout.words().last() else panic("there's a code")
-    expect run_command("stage {inputs} --approve {code} --out upload").exit_code == 0
+    expect stage_with(approval_code(preview_with())).exit_code == 0
     expect all_files().keys().filter(path => path.starts_with("upload/")).sorted()
       == ["upload/K1-R/01-main.webp", "upload/K1-R/02-size-chart.png"]
   })
@@ -283,9 +258,9 @@ test "a picture's first bytes choose its extension, and its view's words are joi
 
 test "the web page has each picture where the printed preview does" (heap: Heap, limit: SmallLimit?)
     with scenarios {
-  with_shop(() => {
+  shirts.run(() => {
     send(heap)
-    output = run_command("preview {inputs_with(limit)} --html page.html").stdout
+    output = preview_with("{limit_option(limit)} --html page.html").stdout
     html = read_file("page.html") else panic("the page wasn't saved")
     for section in output.split_text("\n\n").list()[..2] {
       lines = section.lines()
@@ -307,29 +282,12 @@ test "the web page has each picture where the printed preview does" (heap: Heap,
   })
 }
 
-// Sends a catalog with these rows. No two of the photos have the same contents.
-fn with_inputs(rows: [Text], photos: [Text], more_synonyms: Str, scene: fn()) {
-  synonym_list = "view,main,depan\nview,back,belakang\ncolor,red,merah\ncolor,blue,biru\n"
-  scenarios.run(main, autostart: false, () => {
-    write_file("catalog.csv", "sku,product,color,size\n{rows.join("\n")}\n")
-    write_file("synonyms.csv", "{synonym_list}{more_synonyms}")
-    for index, name in photos {
-      write_file("photos/{name}", "GIF89a picture number {index + 1}")
-    }
-
-    scene()
-  })
-}
-
-fn check_preview(rows: [Text], photos: [Text], expected: CommandResult, more_synonyms: Str = "") {
-  with_inputs(rows, photos, more_synonyms, () => {
-    expect run_command("preview {inputs}") == expected
-  })
-}
-
 test "a red SKU that's also the product's code doesn't release blue" with scenarios {
-  rows: List<Text> = ["KM01,KM01,merah,M", "KM01-RL,KM01,merah,L", "KM01-B,KM01,biru,M"]
-  photos: List<Text> = ["KM01.jpg"]
+  shop = Shop {
+    rows: ["KM01,KM01,merah,M", "KM01-RL,KM01,merah,L", "KM01-B,KM01,biru,M"],
+    photos: ["KM01.jpg"],
+  }
+
   expected = """
     KM01 (merah, M): ready
       main  KM01.jpg
@@ -350,21 +308,24 @@ test "a red SKU that's also the product's code doesn't release blue" with scenar
     Approval code: 16ec6a9fd3d88cb8
 
     """
-  check_preview(rows, photos, CommandResult { stdout: expected })
+  shop.check_preview(expected)
 }
 
 test "such a code gives way to a color or another SKU, and other products still share"
     with scenarios {
-  rows: List<Text> = [
-    "KM01,KM01,merah,", "KM01-B,KM01,biru,", "TS7,TS7,,", "TS7-R,TS7,merah,", "TS7-B,TS7,biru,",
-  ]
-  photos: List<Text> = [
-    "KM01.jpg",
-    "KM01 belakang.jpg",
-    "KM01/KM01-B.jpg",
-    "KM01 biru belakang.jpg",
-    "TS7.jpg",
-  ]
+  shop = Shop {
+    rows: [
+      "KM01,KM01,merah,", "KM01-B,KM01,biru,", "TS7,TS7,,", "TS7-R,TS7,merah,", "TS7-B,TS7,biru,",
+    ],
+    photos: [
+      "KM01.jpg",
+      "KM01 belakang.jpg",
+      "KM01/KM01-B.jpg",
+      "KM01 biru belakang.jpg",
+      "TS7.jpg",
+    ],
+  }
+
   expected = """
     KM01 (merah): ready
       main  KM01.jpg
@@ -390,12 +351,15 @@ test "such a code gives way to a color or another SKU, and other products still 
     Approval code: 9fbf6983def4d98b
 
     """
-  check_preview(rows, photos, CommandResult { stdout: expected })
+  shop.check_preview(expected)
 }
 
 test "a photo of the S24+ goes to the size S24 Plus, and not to S24" with scenarios {
-  rows: List<Text> = ["CS1-A,CS1,,S24", "CS1-B,CS1,,S24 Plus"]
-  photos: List<Text> = ["CS1 S24.jpg", "CS1 S24+.jpg", "CS1_S24+_belakang.jpg"]
+  shop = Shop {
+    rows: ["CS1-A,CS1,,S24", "CS1-B,CS1,,S24 Plus"],
+    photos: ["CS1 S24.jpg", "CS1 S24+.jpg", "CS1_S24+_belakang.jpg"],
+  }
+
   expected = """
     CS1-A (S24): ready
       main  CS1 S24.jpg
@@ -409,12 +373,15 @@ test "a photo of the S24+ goes to the size S24 Plus, and not to S24" with scenar
     Approval code: 4d4c9f9ba6ecbc51
 
     """
-  check_preview(rows, photos, CommandResult { stdout: expected })
+  shop.check_preview(expected)
 }
 
 test "a catalog can have both S24 and S24+, and keeps its spelling" with scenarios {
-  rows: List<Text> = ["CS1-S24,CS1,,S24", "CS1-S24+,CS1,,S24+"]
-  photos: List<Text> = ["CS1 S24.jpg", "CS1 S24+.jpg", "CS1/belakang S24 Plus.jpg"]
+  shop = Shop {
+    rows: ["CS1-S24,CS1,,S24", "CS1-S24+,CS1,,S24+"],
+    photos: ["CS1 S24.jpg", "CS1 S24+.jpg", "CS1/belakang S24 Plus.jpg"],
+  }
+
   expected = """
     CS1-S24 (S24): ready
       main  CS1 S24.jpg
@@ -428,12 +395,15 @@ test "a catalog can have both S24 and S24+, and keeps its spelling" with scenari
     Approval code: 14c76b626337de3d
 
     """
-  check_preview(rows, photos, CommandResult { stdout: expected })
+  shop.check_preview(expected)
 }
 
 test "a final + is unknown until it's defined, and any other separates words" with scenarios {
-  rows: List<Text> = ["CS1-A,CS1,,S24", "KM01-R,KM01,merah,", "KM01-B,KM01,biru,"]
-  photos: List<Text> = ["CS1 S24+.jpg", "KM01+merah.jpg", "KM01 + biru.jpg"]
+  shop = Shop {
+    rows: ["CS1-A,CS1,,S24", "KM01-R,KM01,merah,", "KM01-B,KM01,biru,"],
+    photos: ["CS1 S24+.jpg", "KM01+merah.jpg", "KM01 + biru.jpg"],
+  }
+
   expected = """
     CS1-A (S24): HELD BACK
       main  (gap)
@@ -460,29 +430,30 @@ test "a final + is unknown until it's defined, and any other separates words" wi
     Approval code: f3d85f91f11cd74c
 
     """
-  check_preview(rows, photos, CommandResult { stdout: expected })
+  shop.check_preview(expected)
 }
 
 test "upload folders keep a SKU's +" with scenarios {
-  with_shop(() => {
-    write_file("catalog.csv", "sku,product,color,size\nC-S24,C,,S24\nC-S24+,C,,S24+\n")
-    write_file("photos/C S24.gif", picture("small"))
-    write_file("photos/C S24+.gif", picture("large"))
-    code = run_command("preview {inputs}").stdout.words().last() else panic("there's a code")
-    expect run_command("stage {inputs} --approve {code} --out upload").exit_code == 0
-    expect read_file("upload/C-S24/01-main.gif") == picture("small")
-    expect read_file("upload/C-S24+/01-main.gif") == picture("large")
+  shop = Shop { rows: ["C-S24,C,,S24", "C-S24+,C,,S24+"], photos: ["C S24.gif", "C S24+.gif"] }
+  shop.run(() => {
+    expect stage_with(approval_code(preview_with())).exit_code == 0
+    expect read_file("upload/C-S24/01-main.gif") == shop.contents_of("C S24.gif")
+    expect read_file("upload/C-S24+/01-main.gif") == shop.contents_of("C S24+.gif")
   })
 }
 
 test "a camera's counter isn't taken for a product" with scenarios {
-  rows: List<Text> = ["2041-R,2041,merah,", "2041-B,2041,biru,", "KM01-R,KM01,merah,"]
-  photos: List<Text> = [
-    "IMG_2041.jpg",
-    "KM01 merah/IMG_2041.jpg",
-    "2041 merah/DSC00012.jpg",
-    "foto 2041 belakang.jpg",
-  ]
+  shop = Shop {
+    rows: ["2041-R,2041,merah,", "2041-B,2041,biru,", "KM01-R,KM01,merah,"],
+    synonyms: usual_synonyms + ["counter,img,dsc", "ignore,foto"],
+    photos: [
+      "IMG_2041.jpg",
+      "KM01 merah/IMG_2041.jpg",
+      "2041 merah/DSC00012.jpg",
+      "foto 2041 belakang.jpg",
+    ],
+  }
+
   expected = """
     2041-R (merah): ready
       main  2041 merah/DSC00012.jpg
@@ -506,12 +477,16 @@ test "a camera's counter isn't taken for a product" with scenarios {
     Approval code: d331a7931f023d81
 
     """
-  check_preview(rows, photos, CommandResult { stdout: expected }, "counter,img,dsc\nignore,foto\n")
+  shop.check_preview(expected)
 }
 
 test "a short number, or one in the next folder or file, isn't a counter" with scenarios {
-  rows: List<Text> = ["LPA,LP1,01,", "LPB,LP1,02,", "2041-R,2041,merah,"]
-  photos: List<Text> = ["LP1 01/IMG_3000.jpg", "LP1/img 02.jpg", "img/2041.jpg"]
+  shop = Shop {
+    rows: ["LPA,LP1,01,", "LPB,LP1,02,", "2041-R,2041,merah,"],
+    synonyms: usual_synonyms + ["counter,img"],
+    photos: ["LP1 01/IMG_3000.jpg", "LP1/img 02.jpg", "img/2041.jpg"],
+  }
+
   expected = """
     LPA (01): ready
       main  LP1 01/IMG_3000.jpg
@@ -529,19 +504,29 @@ test "a short number, or one in the next folder or file, isn't a counter" with s
     Approval code: 38ec54abaf0245c6
 
     """
-  check_preview(rows, photos, CommandResult { stdout: expected }, "counter,img\n")
+  shop.check_preview(expected)
 }
 
 test "a color can't also come before a camera's counter" with scenarios {
-  expected = refusal(2, "synonyms.csv, line 5: \"merah\" is already the color red")
-  check_preview(["KM01-R,KM01,merah,"], ["KM01.jpg"], expected, "counter,img,merah\n")
+  shop = Shop {
+    rows: ["KM01-R,KM01,merah,"],
+    synonyms: usual_synonyms + ["counter,img,merah"],
+    photos: ["KM01.jpg"],
+  }
+
+  shop.run(() => {
+    expect preview_with() == refusal(2, "synonyms.csv, line 5: \"merah\" is already the color red")
+  })
 }
 
 test "a tie goes by name order, and A++ isn't A+" with scenarios {
-  rows: List<Text> = ["KM01-R,KM01,merah,", "KM01-B,KM01,biru,", "LP1-X,LP1,,A+", "LP1-Y,LP1,,A++"]
-  photos: List<Text> = [
-    "KM01 merah 10.jpg", "km-01_MERAH_2.jpg", "KM01 biru.jpg", "KM01 biru (2).jpg", "LP1 A++.jpg",
-  ]
+  shop = Shop {
+    rows: ["KM01-R,KM01,merah,", "KM01-B,KM01,biru,", "LP1-X,LP1,,A+", "LP1-Y,LP1,,A++"],
+    photos: [
+      "KM01 merah 10.jpg", "km-01_MERAH_2.jpg", "KM01 biru.jpg", "KM01 biru (2).jpg", "LP1 A++.jpg",
+    ],
+  }
+
   expected = """
     KM01-R (merah): ready
       main  km-01_MERAH_2.jpg
@@ -570,20 +555,23 @@ test "a tie goes by name order, and A++ isn't A+" with scenarios {
     Approval code: 42b2fdd3c5ef1cc8
 
     """
-  check_preview(rows, photos, CommandResult { stdout: expected }, "counter,img\n")
+  shop.check_preview(expected)
 }
 
-const red_and_blue: List<Text> = ["KM01-R,KM01,merah,", "KM01-B,KM01,biru,"]
-
 test "a filled slot past the limit has no room, which isn't a gap" with scenarios {
-  photos: List<Text> = [
-    "KM01 merah 1.jpg",
-    "KM01 merah 2.jpg",
-    "KM01 merah belakang.jpg",
-    "KM01 biru.jpg",
-    "KM01 detail.jpg",
-    "KM01 tabel ukuran.jpg",
-  ]
+  shop = Shop {
+    rows: red_and_blue,
+    synonyms: usual_synonyms + ["view,detail", "view,size chart,tabel ukuran"],
+    photos: [
+      "KM01 merah 1.jpg",
+      "KM01 merah 2.jpg",
+      "KM01 merah belakang.jpg",
+      "KM01 biru.jpg",
+      "KM01 detail.jpg",
+      "KM01 tabel ukuran.jpg",
+    ],
+  }
+
   expected = """
     KM01-R (merah): ready
       main        KM01 merah 1.jpg
@@ -605,22 +593,16 @@ test "a filled slot past the limit has no room, which isn't a gap" with scenario
     Approval code: ae7703ea256a8af1
 
     """
-  with_inputs(
-    red_and_blue,
-    photos,
-    "counter,img\nview,detail\nview,size chart,tabel ukuran\n",
-    () => {
-      expect run_command("preview {inputs} --max-pictures 2 --html page.html")
-        == CommandResult { stdout: expected }
-      html = read_file("page.html") else panic("the page wasn't saved")
-      expect (html.count("<img "), html.count("No room"), html.count("No picture")) == (4, 3, 1)
-    },
-  )
+  shop.run(() => {
+    expect preview_with("--max-pictures 2 --html page.html") == printed(expected)
+    html = read_file("page.html") else panic("the page wasn't saved")
+    expect (html.count("<img "), html.count("No room"), html.count("No picture")) == (4, 3, 1)
+  })
 }
 
 test "the limit is a whole number from 1 to 99" with scenarios {
-  command = each("preview {inputs}", "{stage_to} upload")
-  with_shop(() => {
+  command = each("preview {inputs}", "{stage_shirts_to} upload")
+  shirts.run(() => {
     for limit in ["0", "100", "-1", "2.5", "two", "1e1", "0x10", "9".repeat(30)] {
       result = run_command("{command} --max-pictures {limit}")
       expect result.exit_code == 2
@@ -632,21 +614,24 @@ test "the limit is a whole number from 1 to 99" with scenarios {
   })
 }
 
-const counter_and_chart = "counter,img\nview,size chart,tabel ukuran\n"
-
 test "numbered shots and a camera's folder become extras, after their slot's picture"
     with scenarios {
-  photos: List<Text> = [
-    "KM01 merah 1.jpg",
-    "KM01 merah 2.jpg",
-    "KM01 merah 10.jpg",
-    "KM01/biru/IMG_9999.jpg",
-    "KM01/biru/IMG_10000.jpg",
-    "KM01 1.jpg",
-    "KM01 belakang.jpg",
-    "KM01 belakang (2).jpg",
-    "KM01 tabel ukuran.jpg",
-  ]
+  shop = Shop {
+    rows: red_and_blue,
+    synonyms: usual_synonyms + ["counter,img", "view,size chart,tabel ukuran"],
+    photos: [
+      "KM01 merah 1.jpg",
+      "KM01 merah 2.jpg",
+      "KM01 merah 10.jpg",
+      "KM01/biru/IMG_9999.jpg",
+      "KM01/biru/IMG_10000.jpg",
+      "KM01 1.jpg",
+      "KM01 belakang.jpg",
+      "KM01 belakang (2).jpg",
+      "KM01 tabel ukuran.jpg",
+    ],
+  }
+
   expected = """
     KM01-R (merah): ready
       main        KM01 merah 1.jpg
@@ -669,23 +654,25 @@ test "numbered shots and a camera's folder become extras, after their slot's pic
     Approval code: c37a894968cfb635
 
     """
-  with_inputs(red_and_blue, photos, counter_and_chart, () => {
-    expect run_command("preview {inputs} --max-pictures 9") == CommandResult { stdout: expected }
-  })
+  shop.check_preview(expected, "--max-pictures 9")
 }
 
 test "the most specific extras take the room, and are staged only with the approved limit"
     with scenarios {
-  rows: List<Text> = ["KM01-R-M,KM01,merah,M", "KM01-R-XL,KM01,merah,XL"]
-  photos: List<Text> = [
-    "KM01 merah 1.jpg",
-    "KM01 merah 2.jpg",
-    "KM01 merah XL.jpg",
-    "KM01 merah belakang 1.jpg",
-    "KM01 merah belakang 2.jpg",
-    "KM01 1.jpg",
-    "KM01 tabel ukuran.jpg",
-  ]
+  shop = Shop {
+    rows: ["KM01-R-M,KM01,merah,M", "KM01-R-XL,KM01,merah,XL"],
+    synonyms: usual_synonyms + ["view,size chart,tabel ukuran"],
+    photos: [
+      "KM01 merah 1.jpg",
+      "KM01 merah 2.jpg",
+      "KM01 merah XL.jpg",
+      "KM01 merah belakang 1.jpg",
+      "KM01 merah belakang 2.jpg",
+      "KM01 1.jpg",
+      "KM01 tabel ukuran.jpg",
+    ],
+  }
+
   expected = """
     KM01-R-M (merah, M): ready
       main        KM01 merah 1.jpg
@@ -708,32 +695,42 @@ test "the most specific extras take the room, and are staged only with the appro
     Approval code: 68e77dec61946c4c
 
     """
-  with_inputs(rows, photos, counter_and_chart, () => {
-    expect run_command("preview {inputs} --max-pictures 5") == CommandResult { stdout: expected }
-    stage_with = "stage {inputs} --approve 68e77dec61946c4c --out upload --max-pictures"
-    expect run_command("{stage_with} 4")
-      == refusal(1, "these aren't the galleries that were approved, so preview them again")
-    expect run_command("{stage_with} 5")
-      == CommandResult { stdout: "Created 2 upload folders in upload.\n" }
-    staged = [("01-main", 1), ("02-main", 2), ("03-back", 4), ("04-back", 5), ("05-size-chart", 7)]
-    for (name, number) in staged {
-      expect read_file("upload/KM01-R-M/{name}.gif") == "GIF89a picture number {number}"
+  shop.run(() => {
+    expect preview_with("--max-pictures 5") == printed(expected)
+    expect stage_with("68e77dec61946c4c", "--max-pictures 4") == not_approved()
+    expect stage_with("68e77dec61946c4c", "--max-pictures 5")
+      == printed("Created 2 upload folders in upload.\n")
+    staged: List<(Text, Text)> = [
+      ("01-main", "KM01 merah 1.jpg"),
+      ("02-main", "KM01 merah 2.jpg"),
+      ("03-back", "KM01 merah belakang 1.jpg"),
+      ("04-back", "KM01 merah belakang 2.jpg"),
+      ("05-size-chart", "KM01 tabel ukuran.jpg"),
+    ]
+    for (name, photo) in staged {
+      expect read_file("upload/KM01-R-M/{name}.gif") == shop.contents_of(photo)
     }
   })
 }
 
 test "an extra repeats no contents, and doesn't release a variant" with scenarios {
-  photos: List<(Text, Int)> = [
-    ("KM01 merah 1.jpg", 1),
-    ("KM01 merah 2.jpg", 2),
-    ("KM01 merah 3.jpg", 3),
-    ("KM01 merah 4.jpg", 3),
-    ("KM01 merah belakang.jpg", 2),
-    ("KM01 5.jpg", 1),
-    ("KM01 belakang.jpg", 4),
-    ("KM01 biru belakang 1.jpg", 5),
-    ("KM01 biru belakang 2.jpg", 6),
-  ]
+  shop = Shop {
+    rows: red_and_blue,
+    photos: [
+      "KM01 merah 1.jpg",
+      "KM01 merah 2.jpg",
+      "KM01 merah 3.jpg",
+      "KM01 belakang.jpg",
+      "KM01 biru belakang 1.jpg",
+      "KM01 biru belakang 2.jpg",
+    ],
+    copies: [
+      ("KM01 merah 4.jpg", "KM01 merah 3.jpg"),
+      ("KM01 merah belakang.jpg", "KM01 merah 2.jpg"),
+      ("KM01 5.jpg", "KM01 merah 1.jpg"),
+    ],
+  }
+
   expected = """
     KM01-R (merah): ready
       main  KM01 merah 1.jpg
@@ -758,25 +755,19 @@ test "an extra repeats no contents, and doesn't release a variant" with scenario
     Approval code: 4d77934e01611375
 
     """
-  with_inputs(red_and_blue, [], "counter,img\n", () => {
-    for (name, number) in photos {
-      write_file("photos/{name}", "GIF89a picture number {number}")
-    }
-
-    expect run_command("preview {inputs} --max-pictures 9") == CommandResult { stdout: expected }
-  })
+  shop.check_preview(expected, "--max-pictures 9")
 }
 
-fn skipping(names: [Text]) -> Text { names.map(name => "--skip '{name}'").join(" ") }
-
 test "a skipped shot gives way to the next, and is staged only with the same skip" with scenarios {
-  photos: List<Text> = [
-    "KM01/merah/IMG_2041.jpg",
-    "KM01/merah/IMG_2042.jpg",
-    "KM01/merah/IMG_2043.jpg",
-    "KM01/merah/IMG_2044.jpg",
-    "KM01 biru.jpg",
-  ]
+  shop = Shop {
+    rows: red_and_blue,
+    synonyms: usual_synonyms + ["counter,img"],
+    photos: [
+      "KM01/merah/IMG_2041.jpg", "KM01/merah/IMG_2042.jpg", "KM01/merah/IMG_2043.jpg",
+      "KM01/merah/IMG_2044.jpg", "KM01 biru.jpg",
+    ],
+  }
+
   expected = """
     KM01-R (merah): ready
       main  KM01/merah/IMG_2042.jpg
@@ -795,31 +786,32 @@ test "a skipped shot gives way to the next, and is staged only with the same ski
     Approval code: 823fbc8730540770
 
     """
-  with_inputs(red_and_blue, photos, "counter,img\n", () => {
+  shop.run(() => {
     skip = "--skip KM01/merah/IMG_2041.jpg"
-    expect run_command("preview {inputs} --max-pictures 2 {skip}")
-      == CommandResult { stdout: expected }
-    stage_two = "stage {inputs} --max-pictures 2 --approve 823fbc8730540770 --out upload"
-    expect run_command(stage_two)
-      == refusal(1, "these aren't the galleries that were approved, so preview them again")
-    expect run_command("{stage_two} {skip}")
-      == CommandResult { stdout: "Created 2 upload folders in upload.\n" }
+    expect preview_with("--max-pictures 2 {skip}") == printed(expected)
+    expect stage_with("823fbc8730540770", "--max-pictures 2") == not_approved()
+    expect stage_with("823fbc8730540770", "--max-pictures 2 {skip}")
+      == printed("Created 2 upload folders in upload.\n")
     expect all_files().keys().filter(path => path.starts_with("upload/KM01-R/")).sorted()
       == ["upload/KM01-R/01-main.gif", "upload/KM01-R/02-main.gif"]
-    expect read_file("upload/KM01-R/01-main.gif") == "GIF89a picture number 2"
-    expect read_file("upload/KM01-R/02-main.gif") == "GIF89a picture number 3"
+    expect read_file("upload/KM01-R/01-main.gif") == shop.contents_of("KM01/merah/IMG_2042.jpg")
+    expect read_file("upload/KM01-R/02-main.gif") == shop.contents_of("KM01/merah/IMG_2043.jpg")
   })
 }
 
 test "skipping can leave a general picture, a gap or a variant that's held back" with scenarios {
-  photos: List<Text> = [
-    "KM01 merah.jpg",
-    "KM01 merah belakang.jpg",
-    "KM01 belakang.jpg",
-    "KM01 biru.jpg",
-    "TS7.jpg",
-    "TS7 belakang.jpg",
-  ]
+  shop = Shop {
+    rows: red_and_blue + ["TS7-1,TS7,,"],
+    photos: [
+      "KM01 merah.jpg",
+      "KM01 merah belakang.jpg",
+      "KM01 belakang.jpg",
+      "KM01 biru.jpg",
+      "TS7.jpg",
+      "TS7 belakang.jpg",
+    ],
+  }
+
   skips =
     skipping(["TS7 belakang.jpg", "KM01 merah belakang.jpg", "KM01 biru.jpg", "TS7 belakang.jpg"])
   expected = """
@@ -847,13 +839,16 @@ test "skipping can leave a general picture, a gap or a variant that's held back"
     Approval code: 5e64dec8317c595d
 
     """
-  with_inputs(red_and_blue + ["TS7-1,TS7,,"], photos, "counter,img\n", () => {
-    expect run_command("preview {inputs} {skips}") == CommandResult { stdout: expected }
-  })
+  shop.check_preview(expected, skips)
 }
 
 test "skipping a file frees its copy for another slot" with scenarios {
-  photos: List<Text> = ["KM01 merah 1.jpg", "KM01 merah 2.jpg", "KM01 biru.jpg"]
+  shop = Shop {
+    rows: red_and_blue,
+    photos: ["KM01 merah 1.jpg", "KM01 merah 2.jpg", "KM01 biru.jpg"],
+    copies: [("KM01 merah belakang.jpg", "KM01 merah 1.jpg")],
+  }
+
   expected = """
     KM01-R (merah): ready
       main  KM01 merah 2.jpg
@@ -870,21 +865,22 @@ test "skipping a file frees its copy for another slot" with scenarios {
     Approval code: 79a9044bcc73f0c3
 
     """
-  with_inputs(red_and_blue, photos, "counter,img\n", () => {
-    write_file("photos/KM01 merah belakang.jpg", "GIF89a picture number 1")
-    expect run_command("preview {inputs} --skip 'KM01 merah 1.jpg'")
-      == CommandResult { stdout: expected }
-  })
+  shop.check_preview(expected, "--skip 'KM01 merah 1.jpg'")
 }
 
 test "any listed file can be skipped, and the page says so too" with scenarios {
-  photos: List<Text> = [
-    "KM01 merah.jpg",
-    "KM01 merah 2.jpg",
-    "KM01 biru.jpg",
-    "KM01 biru baru.jpg",
-    "KM01 merah buram, baru.jpg",
-  ]
+  shop = Shop {
+    rows: red_and_blue,
+    photos: [
+      "KM01 merah.jpg",
+      "KM01 merah 2.jpg",
+      "KM01 biru.jpg",
+      "KM01 biru baru.jpg",
+      "KM01 merah buram, baru.jpg",
+    ],
+    other_files: [("harga.txt", "KM01 Rp 50.000, semua warna\n")],
+  }
+
   skipped: List<Text> = ["harga.txt", "KM01 merah buram, baru.jpg", "KM01 merah 2.jpg"]
   expected = """
     KM01-R (merah): ready
@@ -908,10 +904,8 @@ test "any listed file can be skipped, and the page says so too" with scenarios {
     Approval code: 254d16c033baffdb
 
     """
-  with_inputs(red_and_blue, photos, "counter,img\n", () => {
-    write_file("photos/harga.txt", "KM01 Rp 50.000, semua warna\n")
-    expect run_command("preview {inputs} {skipping(skipped)} --html page.html")
-      == CommandResult { stdout: expected }
+  shop.run(() => {
+    expect preview_with("{skipping(skipped)} --html page.html") == printed(expected)
     html = read_file("page.html") else panic("the page wasn't saved")
     expect html.contains("<h2>Unused files (4)</h2>") and html.contains("4 files unused.")
     expect skipped.all(name => html.contains("<li><b>{name}</b>: skipped</li>"))
@@ -931,9 +925,14 @@ test "a name that the preview doesn't list is a bad option, and nothing is writt
     ".KM01.jpg",
     "",
   )
-  photos: List<Text> = ["KM01/merah/IMG_2041.jpg", "KM01 biru.jpg", ".KM01.jpg"]
-  with_inputs(red_and_blue, photos, "counter,img\n", () => {
-    (code, _) = previewed("upload", "{inputs} --skip KM01/merah/IMG_2041.jpg")
+  shop = Shop {
+    rows: red_and_blue,
+    synonyms: usual_synonyms + ["counter,img"],
+    photos: ["KM01/merah/IMG_2041.jpg", "KM01 biru.jpg", ".KM01.jpg"],
+  }
+
+  shop.run(() => {
+    code = approval_code(preview_with("--skip KM01/merah/IMG_2041.jpg"))
     before = all_files()
     for command in ["preview", "preview --html page.html", "stage --approve {code} --out upload"] {
       for skips in [skipping([name]), skipping(["KM01/merah/IMG_2041.jpg", name])] {
@@ -947,23 +946,31 @@ test "a name that the preview doesn't list is a bad option, and nothing is writt
 }
 
 test "each name that isn't listed is in the message, once" with scenarios {
-  with_shop(() => {
-    expect run_command("preview {inputs} {skipping(["b", "K1 marun.gif", "a", "b"])}")
+  shirts.run(() => {
+    expect preview_with(skipping(["b", "K1 marun.gif", "a", "b"]))
       == refusal(2, "--skip: the preview lists no file called \"a\" or \"b\"")
   })
 }
 
 test "a seller's name that looks like an option can be skipped" with scenarios {
   name = each("-K1 blue.gif", "--html")
-  with_shop(() => {
+  shirts.run(() => {
     write_file("photos/{name}", picture("blue"))
-    expect run_command("preview {inputs} --skip '{name}'").stdout.contains("  {name}: skipped\n")
+    expect preview_with("--skip '{name}'").stdout.contains("  {name}: skipped\n")
   })
 }
 
 test "skipping a file that may name a color doesn't free its copy" with scenarios {
-  rows: List<Text> = ["K1-R,K1,Merah,", "K1-B,K1,Biru,"]
-  photos: List<Text> = ["K1 marun.jpg", "K1-G.jpg", "K1 biru baru.jpg"]
+  shop = Shop {
+    rows: ["K1-R,K1,Merah,", "K1-B,K1,Biru,"],
+    photos: ["K1 marun.jpg", "K1-G.jpg", "K1 biru baru.jpg"],
+    copies: [
+      ("K1.jpg", "K1 marun.jpg"),
+      ("K1 merah.jpg", "K1-G.jpg"),
+      ("K1 biru.jpg", "K1 biru baru.jpg"),
+    ],
+  }
+
   expected = """
     K1-R (Merah): HELD BACK
       main  (gap)
@@ -988,17 +995,16 @@ test "skipping a file that may name a color doesn't free its copy" with scenario
 
     """
   skips = skipping(["K1 marun.jpg", "K1-G.jpg", "K1 biru baru.jpg"])
-  with_inputs(rows, photos, "", () => {
-    write_file("photos/K1.jpg", "GIF89a picture number 1")
-    write_file("photos/K1 merah.jpg", "GIF89a picture number 2")
-    write_file("photos/K1 biru.jpg", "GIF89a picture number 3")
-    expect run_command("preview {inputs} {skips}") == CommandResult { stdout: expected }
-  })
+  shop.check_preview(expected, skips)
 }
 
 test "skipping a misfiled shade doesn't put its copy under the other" with scenarios {
-  rows: List<Text> = ["K1-R,K1,Merah,", "LP1-A,LP1,01,", "LP1-B,LP1,02,"]
-  photos: List<Text> = ["K1/LP1 02.jpg", "K1 merah.jpg"]
+  shop = Shop {
+    rows: ["K1-R,K1,Merah,", "LP1-A,LP1,01,", "LP1-B,LP1,02,"],
+    photos: ["K1/LP1 02.jpg", "K1 merah.jpg"],
+    copies: [("LP1.jpg", "K1/LP1 02.jpg")],
+  }
+
   expected = """
     K1-R (Merah): ready
       main  K1 merah.jpg
@@ -1025,15 +1031,16 @@ test "skipping a misfiled shade doesn't put its copy under the other" with scena
 
     """
   skips = skipping(["K1/LP1 02.jpg"])
-  with_inputs(rows, photos, "", () => {
-    write_file("photos/LP1.jpg", "GIF89a picture number 1")
-    expect run_command("preview {inputs} {skips}") == CommandResult { stdout: expected }
-  })
+  shop.check_preview(expected, skips)
 }
 
 test "a shade's number isn't taken for a shot's if its synonym has a word too" with scenarios {
-  rows: List<Text> = ["LP1-N,LP1,Nude,", "LP1-R,LP1,Rose,", "K1-R,K1,Merah,"]
-  photos: List<Text> = ["LP1 02.jpg", "LP1 shade 01.jpg", "K1 02.jpg"]
+  shop = Shop {
+    rows: ["LP1-N,LP1,Nude,", "LP1-R,LP1,Rose,", "K1-R,K1,Merah,"],
+    synonyms: usual_synonyms + ["color,nude,shade 01", "color,rose,shade 02"],
+    photos: ["LP1 02.jpg", "LP1 shade 01.jpg", "K1 02.jpg"],
+  }
+
   expected = """
     LP1-N (Nude): ready
       main  LP1 shade 01.jpg
@@ -1060,17 +1067,15 @@ test "a shade's number isn't taken for a shot's if its synonym has a word too" w
     Approval code: 32e41908a234eaea
 
     """
-  check_preview(
-    rows,
-    photos,
-    CommandResult { stdout: expected },
-    "color,nude,shade 01\ncolor,rose,shade 02\n",
-  )
+  shop.check_preview(expected)
 }
 
 test "size S isn't held back because its product's code starts with S" with scenarios {
-  rows: List<Text> = ["S01-R-S,S01,Merah,S", "S01-R-M,S01,Merah,M", "L5-A,L5,,L", "L5-B,L5,,XL"]
-  photos: List<Text> = ["S01 S.jpg", "S01 M.jpg", "S01/S belakang.jpg", "L5/L.jpg"]
+  shop = Shop {
+    rows: ["S01-R-S,S01,Merah,S", "S01-R-M,S01,Merah,M", "L5-A,L5,,L", "L5-B,L5,,XL"],
+    photos: ["S01 S.jpg", "S01 M.jpg", "S01/S belakang.jpg", "L5/L.jpg"],
+  }
+
   expected = """
     S01-R-S (Merah, S): ready
       main  S01 S.jpg
@@ -1095,17 +1100,17 @@ test "size S isn't held back because its product's code starts with S" with scen
     Approval code: 8a64e76746032f65
 
     """
-  check_preview(rows, photos, CommandResult { stdout: expected })
+  shop.check_preview(expected)
 }
 
 test "a size after such a code is still set aside if the two start another SKU" with scenarios {
-  rows: List<Text> = [
-    "M01-R-M,M01,Merah,M",
-    "M01-M-L,M01,Marun,L",
-    "M02-R-M,M02,Merah,M",
-    "M02-B-M,M02,Biru,M",
-  ]
-  photos: List<Text> = ["M01 M.jpg", "M02 M.jpg"]
+  shop = Shop {
+    rows: [
+      "M01-R-M,M01,Merah,M", "M01-M-L,M01,Marun,L", "M02-R-M,M02,Merah,M", "M02-B-M,M02,Biru,M",
+    ],
+    photos: ["M01 M.jpg", "M02 M.jpg"],
+  }
+
   expected = """
     M01-R-M (Merah, M): HELD BACK
       main  (gap)
@@ -1134,18 +1139,18 @@ test "a size after such a code is still set aside if the two start another SKU" 
     Approval code: 6ae71bc30ff0397e
 
     """
-  check_preview(rows, photos, CommandResult { stdout: expected })
+  shop.check_preview(expected)
 }
 
 test "the start of blue's SKU isn't taken for a numbered size" with scenarios {
-  rows: List<Text> = [
-    "SP1-10-38,SP1,Merah,38",
-    "SP1-10-40,SP1,Merah,40",
-    "SP1-40-38,SP1,Biru,38",
-    "SP2-40-R,SP2,Merah,40",
-    "SP2-40-B,SP2,Biru,40",
-  ]
-  photos: List<Text> = ["SP1-40.jpg", "SP1 38.jpg", "SP1 merah 40 belakang.jpg", "SP2-40.jpg"]
+  shop = Shop {
+    rows: [
+      "SP1-10-38,SP1,Merah,38", "SP1-10-40,SP1,Merah,40", "SP1-40-38,SP1,Biru,38",
+      "SP2-40-R,SP2,Merah,40", "SP2-40-B,SP2,Biru,40",
+    ],
+    photos: ["SP1-40.jpg", "SP1 38.jpg", "SP1 merah 40 belakang.jpg", "SP2-40.jpg"],
+  }
+
   expected = """
     SP1-10-38 (Merah, 38): ready
       main  SP1 38.jpg
@@ -1177,12 +1182,16 @@ test "the start of blue's SKU isn't taken for a numbered size" with scenarios {
     Approval code: ae565a687752fe31
 
     """
-  check_preview(rows, photos, CommandResult { stdout: expected })
+  shop.check_preview(expected)
 }
 
 test "the start of a SKU isn't taken for a numbered view" with scenarios {
-  rows: List<Text> = ["K1-1-M,K1,Merah,M", "K1-2-M,K1,Biru,M"]
-  photos: List<Text> = ["K1-1.jpg", "K1-2.jpg", "K1 merah 1.jpg", "K1 merah 2.jpg"]
+  shop = Shop {
+    rows: ["K1-1-M,K1,Merah,M", "K1-2-M,K1,Biru,M"],
+    synonyms: usual_synonyms + ["view,main,1", "view,back,2"],
+    photos: ["K1-1.jpg", "K1-2.jpg", "K1 merah 1.jpg", "K1 merah 2.jpg"],
+  }
+
   expected = """
     K1-1-M (Merah, M): ready
       main  K1 merah 1.jpg
@@ -1203,26 +1212,20 @@ test "the start of a SKU isn't taken for a numbered view" with scenarios {
     Approval code: 3e34adad5b7c78f0
 
     """
-  check_preview(rows, photos, CommandResult { stdout: expected }, "view,main,1\nview,back,2\n")
+  shop.check_preview(expected)
 }
 
 test "a SKU and a shot's number aren't set aside because of an unrelated product" with scenarios {
-  rows: List<Text> = [
-    "KM01-R-M,KM01,Merah,M",
-    "KM01-B,KM01,Biru,",
-    "M200-H,M200,Hitam,",
-    "B12-H,B12,Hitam,",
-    "KM2-H,KM2,Hitam,",
-    "KM2-3-H,KM2-3,Hitam,",
-  ]
-  photos: List<Text> = [
-    "KM01-R-M_1.jpg",
-    "KM01-R-M_2.jpg",
-    "KM01-B_1.jpg",
-    "M200.jpg",
-    "B12.jpg",
-    "KM2-4.jpg",
-  ]
+  shop = Shop {
+    rows: [
+      "KM01-R-M,KM01,Merah,M", "KM01-B,KM01,Biru,", "M200-H,M200,Hitam,", "B12-H,B12,Hitam,",
+      "KM2-H,KM2,Hitam,", "KM2-3-H,KM2-3,Hitam,",
+    ],
+    photos: [
+      "KM01-R-M_1.jpg", "KM01-R-M_2.jpg", "KM01-B_1.jpg", "M200.jpg", "B12.jpg", "KM2-4.jpg",
+    ],
+  }
+
   expected = """
     KM01-R-M (Merah, M): ready
       main  KM01-R-M_1.jpg
@@ -1260,22 +1263,38 @@ test "a SKU and a shot's number aren't set aside because of an unrelated product
     Approval code: 83d440e3dec4d553
 
     """
-  with_inputs(rows, photos, "", () => {
-    expect run_command("preview {inputs} --max-pictures 3") == CommandResult { stdout: expected }
-  })
+  shop.check_preview(expected, "--max-pictures 3")
 }
 
 test "the most specific photo wins, with lists as a spreadsheet saves them" with scenarios {
-  photos: List<Text> = [
-    "K1 merah besar.jpg",
-    "K1 merah.jpg",
-    "K1 L.jpg",
-    "K1.jpg",
-    "K1 2.jpg",
-    "K1 merah muda belakang.jpg",
-    "K1 latar putih belakang.jpg",
-    "K1 putih.jpg",
-  ]
+  shop = Shop {
+    header: "Size;Harga;SKU;Color;Product",
+    rows: [
+      "M;49,5;K1-R-M;Merah;K1", "L;49,5;K1-R-L;Merah;K1", "M;49,5;K1-P-M;Pink;K1",
+      "L;49,5;K1-P-L;Pink;K1",
+    ],
+    synonyms: [
+      "view;main;depan",
+      "view;back;belakang",
+      "color;red;merah",
+      "color;blue;biru",
+      "color;pink;merah muda",
+      "color;white;putih",
+      "size;L;besar",
+      "ignore;latar putih",
+    ],
+    photos: [
+      "K1 merah besar.jpg",
+      "K1 merah.jpg",
+      "K1 L.jpg",
+      "K1.jpg",
+      "K1 2.jpg",
+      "K1 merah muda belakang.jpg",
+      "K1 latar putih belakang.jpg",
+      "K1 putih.jpg",
+    ],
+  }
+
   expected = """
     K1-R-M (Merah, M): ready
       main  K1 merah.jpg
@@ -1301,37 +1320,21 @@ test "the most specific photo wins, with lists as a spreadsheet saves them" with
     Approval code: cde76bcb6422f029
 
     """
-  with_inputs([], photos, "", () => {
-    write_file(
-      "catalog.csv",
-      """
-        Size;Harga;SKU;Color;Product
-        M;49,5;K1-R-M;Merah;K1
-        L;49,5;K1-R-L;Merah;K1
-        M;49,5;K1-P-M;Pink;K1
-        L;49,5;K1-P-L;Pink;K1
-        """,
-    )
-    write_file(
-      "synonyms.csv",
-      """
-        view;main;depan
-        view;back;belakang
-        color;red;merah
-        color;blue;biru
-        color;pink;merah muda
-        color;white;putih
-        size;L;besar
-        ignore;latar putih
-        """,
-    )
-    expect run_command("preview {inputs}") == CommandResult { stdout: expected }
-  })
+  shop.check_preview(expected)
 }
 
 test "a copy stops a photo only if it names another color of the same product" with scenarios {
-  rows: List<Text> = ["K1-R,K1,Merah,", "K1-B,K1,Biru,", "K2-H,K2,Hitam,"]
-  photos: List<Text> = ["K1/merah/belakang.jpg", "K1 merah.jpg", "K1.jpg", ".K1 biru.jpg"]
+  shop = Shop {
+    rows: ["K1-R,K1,Merah,", "K1-B,K1,Biru,", "K2-H,K2,Hitam,"],
+    photos: ["K1/merah/belakang.jpg", "K1 merah.jpg", "K1.jpg", ".K1 biru.jpg"],
+    copies: [
+      ("K1/biru/belakang.jpg", "K1/merah/belakang.jpg"),
+      ("merah/IMG_2041.jpg", "K1 merah.jpg"),
+      ("K2 hitam.jpg", "K1.jpg"),
+    ],
+    other_files: [("K1 biru depan.jpg", "<html>Not found</html>\n")],
+  }
+
   expected = """
     K1-R (Merah): ready
       main  K1 merah.jpg
@@ -1355,18 +1358,17 @@ test "a copy stops a photo only if it names another color of the same product" w
     Approval code: 0b89b9b0d807b50a
 
     """
-  with_inputs(rows, photos, "", () => {
-    write_file("photos/K1/biru/belakang.jpg", "GIF89a picture number 1")
-    write_file("photos/merah/IMG_2041.jpg", "GIF89a picture number 2")
-    write_file("photos/K2 hitam.jpg", "GIF89a picture number 3")
-    write_file("photos/K1 biru depan.jpg", "<html>Not found</html>\n")
-    expect run_command("preview {inputs}") == CommandResult { stdout: expected }
-  })
+  shop.check_preview(expected)
 }
 
 test "a skipped name still keeps its copy from the other colors" with scenarios {
-  rows: List<Text> = ["K1-R,K1,Merah,", "K1-B,K1,Biru,"]
-  photos: List<Text> = ["K1 merah.jpg", "K1 2.jpg", "K1 hijau belakang.jpg"]
+  shop = Shop {
+    rows: ["K1-R,K1,Merah,", "K1-B,K1,Biru,"],
+    synonyms: usual_synonyms + ["color,green,hijau"],
+    photos: ["K1 merah.jpg", "K1 2.jpg", "K1 hijau belakang.jpg"],
+    copies: [("K1.jpg", "K1 merah.jpg"), ("K1 biru belakang.jpg", "K1 hijau belakang.jpg")],
+  }
+
   expected = """
     K1-R (Merah): ready
       main  K1.jpg
@@ -1386,26 +1388,23 @@ test "a skipped name still keeps its copy from the other colors" with scenarios 
 
     """
   skips = skipping(["K1 merah.jpg", "K1 hijau belakang.jpg"])
-  with_inputs(rows, photos, "color,green,hijau\n", () => {
-    write_file("photos/K1.jpg", "GIF89a picture number 1")
-    write_file("photos/K1 biru belakang.jpg", "GIF89a picture number 3")
-    expect run_command("preview {inputs} {skips}") == CommandResult { stdout: expected }
-  })
+  shop.check_preview(expected, skips)
 }
 
 test "a number counts shots unless it could be a size or a SKU" with scenarios {
-  rows: List<Text> = [
-    "SP1-40,SP1,Hitam,40", "SP1-41,SP1,Hitam,41", "KM01-1,KM01,Merah,", "KM01-2,KM01,Biru,",
-  ]
-  photos: List<Text> = [
-    "SP1 2.jpg",
-    "SP1 42.jpg",
-    "SP1 41.5.jpg",
-    "SP1 41 (2) belakang.jpg",
-    "KM01 (2).jpg",
-    "KM01-3.jpg",
-    "KM01-2 belakang.jpg",
-  ]
+  shop = Shop {
+    rows: ["SP1-40,SP1,Hitam,40", "SP1-41,SP1,Hitam,41", "KM01-1,KM01,Merah,", "KM01-2,KM01,Biru,"],
+    photos: [
+      "SP1 2.jpg",
+      "SP1 42.jpg",
+      "SP1 41.5.jpg",
+      "SP1 41 (2) belakang.jpg",
+      "KM01 (2).jpg",
+      "KM01-3.jpg",
+      "KM01-2 belakang.jpg",
+    ],
+  }
+
   expected = """
     SP1-40 (Hitam, 40): ready
       main  SP1 2.jpg
@@ -1436,18 +1435,21 @@ test "a number counts shots unless it could be a size or a SKU" with scenarios {
     Approval code: a792921678d9b113
 
     """
-  check_preview(rows, photos, CommandResult { stdout: expected })
+  shop.check_preview(expected)
 }
 
 test "a name that may be an unlisted product or barcode is set aside" with scenarios {
-  rows: List<Text> = [
-    "KM01-B,KM01,Biru,", "KM01-B2-H,KM01-B2,Hitam,", "SP1-40-B,SP1,Biru,40",
-    "SP1-40.5-R,SP1,Merah,40.5", "8990001,TAS,Merah,", "8990002,TAS,Biru,",
-  ]
-  photos: List<Text> = [
-    "KM01-B_1.jpg", "KM01-B (1).jpg", "KM01-B2.jpg", "SP1 40.jpg", "SP1 40.5.jpg",
-    "TAS 8990003.jpg", "TAS (8990001).jpg", "TAS 2.jpg",
-  ]
+  shop = Shop {
+    rows: [
+      "KM01-B,KM01,Biru,", "KM01-B2-H,KM01-B2,Hitam,", "SP1-40-B,SP1,Biru,40",
+      "SP1-40.5-R,SP1,Merah,40.5", "8990001,TAS,Merah,", "8990002,TAS,Biru,",
+    ],
+    photos: [
+      "KM01-B_1.jpg", "KM01-B (1).jpg", "KM01-B2.jpg", "SP1 40.jpg", "SP1 40.5.jpg",
+      "TAS 8990003.jpg", "TAS (8990001).jpg", "TAS 2.jpg",
+    ],
+  }
+
   expected = """
     KM01-B (Biru): ready
       main  KM01-B (1).jpg
@@ -1481,21 +1483,23 @@ test "a name that may be an unlisted product or barcode is set aside" with scena
     Approval code: cb083c86c19077ba
 
     """
-  check_preview(rows, photos, CommandResult { stdout: expected })
+  shop.check_preview(expected)
 }
 
 test "each unclear name has its reason, and with nothing ready no folder is created"
     with scenarios {
-  rows: List<Text> = [
-    "GAMIS-DSC-1001,GAMIS,Merah,", "GAMIS-B,GAMIS,Biru,", "1,KAOS,Merah,", "2,KAOS,Biru,",
-  ]
-  photos: List<Text> = [
-    "GAMIS KAOS.jpg",
-    "GAMIS merah biru.jpg",
-    "GAMIS depan belakang.jpg",
-    "GAMIS-DSC-1001.jpg",
-    "KAOS (2).jpg",
-  ]
+  shop = Shop {
+    rows: ["GAMIS-DSC-1001,GAMIS,Merah,", "GAMIS-B,GAMIS,Biru,", "1,KAOS,Merah,", "2,KAOS,Biru,"],
+    synonyms: usual_synonyms + ["counter,dsc"],
+    photos: [
+      "GAMIS KAOS.jpg",
+      "GAMIS merah biru.jpg",
+      "GAMIS depan belakang.jpg",
+      "GAMIS-DSC-1001.jpg",
+      "KAOS (2).jpg",
+    ],
+  }
+
   expected = """
     GAMIS-DSC-1001 (Merah): HELD BACK
       main  (gap)
@@ -1530,15 +1534,17 @@ test "each unclear name has its reason, and with nothing ready no folder is crea
     Approval code: e3b0c44298fc1c14
 
     """
-  with_inputs(rows, photos, "counter,dsc\n", () => {
-    expect run_command("preview {inputs}") == CommandResult { stdout: expected }
-    expect run_command("stage {inputs} --approve e3b0c44298fc1c14 --out upload")
-      == refusal(1, "no variant has a main picture")
+  shop.run(() => {
+    expect preview_with() == printed(expected)
+    expect stage_with("e3b0c44298fc1c14") == refusal(1, "no variant has a main picture")
     expect not has_folder("upload")
   })
 }
 
 test "two rows whose colors are synonyms are refused" with scenarios {
-  expected = refusal(2, "catalog.csv, line 3: K1-B has the same product, color and size as K1-A")
-  check_preview(["K1-A,K1,Red,M", "K1-B,K1,Merah,M"], ["K1.jpg"], expected)
+  shop = Shop { rows: ["K1-A,K1,Red,M", "K1-B,K1,Merah,M"], photos: ["K1.jpg"] }
+  shop.run(() => {
+    expect preview_with()
+      == refusal(2, "catalog.csv, line 3: K1-B has the same product, color and size as K1-A")
+  })
 }
