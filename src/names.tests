@@ -1,5 +1,6 @@
 import random
 import ./gallery { Subject }
+import ./lists { Lists, catalog_of }
 import ./words
 
 const synonym_list = """
@@ -16,46 +17,43 @@ const synonym_list = """
   size,L,38
   """
 
-const catalog_rows = """
-  sku,product,color,size
-  KM2-MERAH,KM2,Red,XL
-  8990001,KM2,Pink,2XL
-  8990002,KM2,Dark Olive,M
-  KM2-3,KM2-3,,
-  SHOE-A,1001,Green,42
-  42,42,,
-  OLIVE-A,Olive,Olive,
-  LIP-A,LP1,2,XL
-  LIP-B,LP1,Medium,2XL
-  SP1-40,SP1,Black,40
-  SP1-41,SP1,Black,41
-  BABY-A,BB,Red,2
-  SANDAL-A,SD,Red,EU 40
-  ROBE-A,RB,Red,L
-  RING-A,RG,Gold,
-  KM01-1,KM01,Red,
-  KM01-2,KM01,Blue,
-  TS(1),TS,Red,
-  TS(2),TS,Blue,
-  JK-1-M,JK,Red,M
-  JK-2-M,JK,Blue,M
-  """
+const usual_catalog = catalog_of([
+  "KM2-MERAH,KM2,Red,XL",
+  "8990001,KM2,Pink,2XL",
+  "8990002,KM2,Dark Olive,M",
+  "KM2-3,KM2-3,,",
+  "SHOE-A,1001,Green,42",
+  "42,42,,",
+  "OLIVE-A,Olive,Olive,",
+  "LIP-A,LP1,2,XL",
+  "LIP-B,LP1,Medium,2XL",
+  "SP1-40,SP1,Black,40",
+  "SP1-41,SP1,Black,41",
+  "BABY-A,BB,Red,2",
+  "SANDAL-A,SD,Red,EU 40",
+  "ROBE-A,RB,Red,L",
+  "RING-A,RG,Gold,",
+  "KM01-1,KM01,Red,",
+  "KM01-2,KM01,Blue,",
+  "TS(1),TS,Red,",
+  "TS(2),TS,Blue,",
+  "JK-1-M,JK,Red,M",
+  "JK-2-M,JK,Blue,M",
+])
 
-fn shop_of(rows: [Text]) -> Text { "sku,product,color,size\n{rows.join("\n")}" }
+fn lists_with(shop: Str = usual_catalog, more_synonyms: Str = "") -> Lists {
+  Lists(shop, "{synonym_list}\n{more_synonyms}")
+}
 
 // Returns "product|color|size|slot", or why the name is unclear.
-fn reading(path: Str, shop: Str = catalog_rows, more_synonyms: Str = "") -> Text {
-  list = synonyms.parse("{synonym_list}\n{more_synonyms}")
-  rows = catalog.parse(shop, list)
-  subject = read_name(Vocabulary { catalog: rows, synonyms: list }, path).subject() catch e {
-    return e.explain(list)
-  }
-
+fn summary_of(path: Str, shop: Str = usual_catalog, more_synonyms: Str = "") -> Text {
+  lists = lists_with(shop, more_synonyms)
+  subject = lists.reading_of(path).subject() catch e { return e.explain(lists.synonyms) }
   "{subject.product}|{subject.color else ""}|{subject.size else ""}|{subject.slot()}"
 }
 
 fn is_read_or_set_aside(path: Str, shop: Str, meant: Str, more_synonyms: Str = "") -> Bool {
-  answer = reading(path, shop, more_synonyms)
+  answer = summary_of(path, shop, more_synonyms)
   answer.starts_with(meant) or not answer.contains("|")
 }
 
@@ -67,107 +65,107 @@ test "language, case, order, separators and folders make no difference" {
     "KM2/merah/KM2 back2.png",
     "IMG_2041 KM2 red merah back (1).webp",
   )
-  expect reading(path) == "KM2|red||1"
+  expect summary_of(path) == "KM2|red||1"
 }
 
 test "the longest phrase wins" {
-  expect reading("KM2 merah muda.jpg") == "KM2|pink||0"
-  expect reading("KM2 latar putih.jpg") == "KM2|||0"
-  expect reading("KM2 2XL.jpg") == "KM2||2 xl|0"
-  expect reading("KM2-3.jpg") == "KM2-3|||0"
+  expect summary_of("KM2 merah muda.jpg") == "KM2|pink||0"
+  expect summary_of("KM2 latar putih.jpg") == "KM2|||0"
+  expect summary_of("KM2 2XL.jpg") == "KM2||2 xl|0"
+  expect summary_of("KM2-3.jpg") == "KM2-3|||0"
 }
 
 test "a product's code doesn't run into what follows it" {
-  expect reading("KM2-XL.jpg") == "KM2||xl|0"
-  expect reading(each("KM2 (3).jpg", "KM2/3.jpg")) == "KM2|||0"
-  expect reading(each("KM20.jpg", "merah.jpg", "")) == "names no product in the catalog"
+  expect summary_of("KM2-XL.jpg") == "KM2||xl|0"
+  expect summary_of(each("KM2 (3).jpg", "KM2/3.jpg")) == "KM2|||0"
+  expect summary_of(each("KM20.jpg", "merah.jpg", "")) == "names no product in the catalog"
 }
 
 test "a SKU names its color and size" {
-  expect reading("8990001 back.jpg") == "KM2|pink|2 xl|1"
-  expect reading("KM2/KM2-MERAH.jpg") == "KM2|red|xl|0"
-  expect reading("8990001 biru.jpg") == "names both the color pink and the color blue"
+  expect summary_of("8990001 back.jpg") == "KM2|pink|2 xl|1"
+  expect summary_of("KM2/KM2-MERAH.jpg") == "KM2|red|xl|0"
+  expect summary_of("8990001 biru.jpg") == "names both the color pink and the color blue"
 }
 
 test "a product's code that's a SKU too names that color, unless the name says otherwise" {
-  shop = shop_of(["k-1,K1,Red,M", "K1-B,K1,Blue,XL", "K1-ANY,K1,,", "K1-BIG,K1,,XL"])
-  expect reading(each("K1", "K1/K1 (2)"), shop) == "K1|red||0"
-  expect reading("K1 XL back", shop) == "K1|red|xl|1"
-  expect reading("biru/K1", shop) == "K1|blue||0"
-  expect reading("K1/K1-B", shop) == "K1|blue|xl|0"
-  expect reading(each("K1-ANY", "K1/K1-ANY", "K1-ANY/K1"), shop) == "K1|||0"
-  expect reading("K1/K1-BIG", shop) == "K1||xl|0"
+  shop = catalog_of(["k-1,K1,Red,M", "K1-B,K1,Blue,XL", "K1-ANY,K1,,", "K1-BIG,K1,,XL"])
+  expect summary_of(each("K1", "K1/K1 (2)"), shop) == "K1|red||0"
+  expect summary_of("K1 XL back", shop) == "K1|red|xl|1"
+  expect summary_of("biru/K1", shop) == "K1|blue||0"
+  expect summary_of("K1/K1-B", shop) == "K1|blue|xl|0"
+  expect summary_of(each("K1-ANY", "K1/K1-ANY", "K1-ANY/K1"), shop) == "K1|||0"
+  expect summary_of("K1/K1-BIG", shop) == "K1||xl|0"
 }
 
 test "that code names no color if the product has just one, or the variant has none" {
-  expect reading("K1", shop_of(["K1,K1,Red,M", "A,K1,{each("Merah", "")},XL"])) == "K1|||0"
-  expect reading("K1", shop_of(["K1,K1,,M", "A,K1,Red,M", "B,K1,Blue,M"])) == "K1|||0"
+  expect summary_of("K1", catalog_of(["K1,K1,Red,M", "A,K1,{each("Merah", "")},XL"])) == "K1|||0"
+  expect summary_of("K1", catalog_of(["K1,K1,,M", "A,K1,Red,M", "B,K1,Blue,M"])) == "K1|||0"
 }
 
 test "that code's color doesn't settle the start of another SKU" {
-  expect reading("K-M", shop_of(["K,K,Biru,M", "K-M-XL,K,Merah,XL"]))
+  expect summary_of("K-M", catalog_of(["K,K,Biru,M", "K-M-XL,K,Merah,XL"]))
     == "looks like a code that isn't in the catalog: k m"
 }
 
 test "a color counts even if the product doesn't come in it" {
-  expect reading("KM2 green.jpg") == "KM2|green||0"
-  expect reading("KM2 biru.jpg") == "KM2|blue||0"
+  expect summary_of("KM2 green.jpg") == "KM2|green||0"
+  expect summary_of("KM2 biru.jpg") == "KM2|blue||0"
 }
 
 test "a word with two meanings is read for its product" {
-  expect reading("KM2 medium.jpg") == "KM2||m|0"
-  expect reading("LP1 medium.jpg") == "LP1|medium||0"
-  expect reading("1001-42.jpg") == "1001||42|0"
-  expect reading("olive olive.jpg") == "OLIVE|olive||0"
-  expect reading("KM2 dark olive.jpg") == "KM2|dark olive||0"
+  expect summary_of("KM2 medium.jpg") == "KM2||m|0"
+  expect summary_of("LP1 medium.jpg") == "LP1|medium||0"
+  expect summary_of("1001-42.jpg") == "1001||42|0"
+  expect summary_of("olive olive.jpg") == "OLIVE|olive||0"
+  expect summary_of("KM2 dark olive.jpg") == "KM2|dark olive||0"
 }
 
 test "a number counts shots only if it can't be a color or a size" {
-  expect reading("KM2 2.jpg", shop_of(["A,KM2,Red,2XL", "B,LP1,2,2"])) == "KM2|||0"
-  expect reading(each("LP1 2.jpg", "LP1 (2).jpg")) == "LP1|2||0"
-  expect reading("LP1 7.jpg") == "not in the synonym list: 7"
-  expect reading("KM2 5XL.jpg") == "not in the synonym list: 5 xl"
+  expect summary_of("KM2 2.jpg", catalog_of(["A,KM2,Red,2XL", "B,LP1,2,2"])) == "KM2|||0"
+  expect summary_of(each("LP1 2.jpg", "LP1 (2).jpg")) == "LP1|2||0"
+  expect summary_of("LP1 7.jpg") == "not in the synonym list: 7"
+  expect summary_of("KM2 5XL.jpg") == "not in the synonym list: 5 xl"
 }
 
 test "a number that could be a size which the product lacks isn't skipped" {
   number = each("43", "39", "041", "10", "410")
-  expect reading(each("SP1 black {number}.jpg", "SP1/{number}/back.jpg", "SP1 ({number}).jpg"))
+  expect summary_of(each("SP1 black {number}.jpg", "SP1/{number}/back.jpg", "SP1 ({number}).jpg"))
     == "not in the synonym list: {number}"
-  expect reading("BB 3.jpg") == "not in the synonym list: 3"
-  expect reading("SD 40.jpg") == "not in the synonym list: 40"
+  expect summary_of("BB 3.jpg") == "not in the synonym list: 3"
+  expect summary_of("SD 40.jpg") == "not in the synonym list: 40"
 }
 
 test "a number far from a product's sizes still counts shots" {
   name = each("SP1 black 1", "SP1 black (8)", "IMG_2041 SP1 black", "SP1 black {"9".repeat(30)}")
-  expect reading(name) == "SP1|black||0"
-  expect reading(each("SP1 black 41 (2).jpg", "SP1/black/41/2.jpg")) == "SP1|black|41|0"
+  expect summary_of(name) == "SP1|black||0"
+  expect summary_of(each("SP1 black 41 (2).jpg", "SP1/black/41/2.jpg")) == "SP1|black|41|0"
 }
 
 test "a fraction isn't dropped from a size" {
   name = each("SP1 black 41.5.jpg", "SP1 black 41,5.jpg", "SP1_black_41_5.jpg", "SP1-41.5.jpg")
-  expect reading(name) == "not in the synonym list: 41 5"
+  expect summary_of(name) == "not in the synonym list: 41 5"
 }
 
 test "a fraction isn't dropped because it's a color or a size too" {
-  expect reading("RG 5.5.jpg", shop_of(["{each("A", "RG-5")},RG,Red,5"]))
+  expect summary_of("RG 5.5.jpg", catalog_of(["{each("A", "RG-5")},RG,Red,5"]))
     == "not in the synonym list: 5 5"
-  expect reading("HD 7.7.jpg", shop_of(["A,HD,7,"])) == "not in the synonym list: 7 7"
-  expect reading("SP 41.5.jpg", shop_of(["A,SP,5,41"])) == "not in the synonym list: 41 5"
+  expect summary_of("HD 7.7.jpg", catalog_of(["A,HD,7,"])) == "not in the synonym list: 7 7"
+  expect summary_of("SP 41.5.jpg", catalog_of(["A,SP,5,41"])) == "not in the synonym list: 41 5"
 }
 
 test "a number after a product's code, or after a color, needn't be a fraction" {
-  shop = shop_of(["A,HD7,7,5", "B,HD7,7,41"])
-  expect reading("HD7 7.jpg", shop) == "HD7|7||0"
-  expect reading("HD7 7 5.jpg", shop) == "HD7|7|5|0"
-  expect reading("HD7 41 7.jpg", shop) == "HD7|7|41|0"
+  shop = catalog_of(["A,HD7,7,5", "B,HD7,7,41"])
+  expect summary_of("HD7 7.jpg", shop) == "HD7|7||0"
+  expect summary_of("HD7 7 5.jpg", shop) == "HD7|7|5|0"
+  expect summary_of("HD7 41 7.jpg", shop) == "HD7|7|41|0"
 }
 
 test "a number with a fraction is read whole if it's listed, and otherwise set aside" {
   is_color = each(true, false)
   listed: List<Text> = ["1", "2", "3", "4", "5", "6", "7", "8", "4.4", "6.5"]
-  shop = shop_of(listed.map(own => if is_color { "V{own},K,{own}," } else { "V{own},K,,{own}" }))
+  shop = catalog_of(listed.map(own => if is_color { "V{own},K,{own}," } else { "V{own},K,,{own}" }))
   (whole, fraction) = (each(1..9), each(1..9))
-  answer = reading("K {whole}.{fraction}.jpg", shop)
+  answer = summary_of("K {whole}.{fraction}.jpg", shop)
   if listed.has("{whole}.{fraction}") {
     expect answer == if is_color { "K|{whole} {fraction}||0" } else { "K||{whole} {fraction}|0" }
   } else {
@@ -176,20 +174,20 @@ test "a number with a fraction is read whole if it's listed, and otherwise set a
 }
 
 test "an ignored number isn't dropped from a size" {
-  expect reading(each("BB 9.jpg", "BB (9).jpg")) == "BB|||0"
-  expect reading("SP1 black 41.9.jpg") == "not in the synonym list: 41 9"
-  expect reading("KM2 9XL.jpg") == "not in the synonym list: 9 xl"
+  expect summary_of(each("BB 9.jpg", "BB (9).jpg")) == "BB|||0"
+  expect summary_of("SP1 black 41.9.jpg") == "not in the synonym list: 41 9"
+  expect summary_of("KM2 9XL.jpg") == "not in the synonym list: 9 xl"
 }
 
 test "the synonym list can give a product numbered colors and sizes" {
-  expect reading("RG 701.jpg") == "RG|gold||0"
-  expect reading("RG 702.jpg") == "not in the synonym list: 702"
-  expect reading("RB 38.jpg") == "RB||l|0"
-  expect reading("RB 40.jpg") == "not in the synonym list: 40"
+  expect summary_of("RG 701.jpg") == "RG|gold||0"
+  expect summary_of("RG 702.jpg") == "not in the synonym list: 702"
+  expect summary_of("RB 38.jpg") == "RB||l|0"
+  expect summary_of("RB 40.jpg") == "not in the synonym list: 40"
 }
 
 test "a shade's number isn't skipped if the catalog has it in full-width digits" {
-  expect reading("LP1 02.jpg", shop_of(["LP1-N,LP1,０１ Nude,", "LP1-R,LP1,０２ Rose,"]))
+  expect summary_of("LP1 02.jpg", catalog_of(["LP1-N,LP1,０１ Nude,", "LP1-R,LP1,０２ Rose,"]))
     == "not in the synonym list: 02"
 }
 
@@ -205,46 +203,46 @@ test "wherever and however a shade is numbered, no number passes for a shot of i
     ("Rose", "color,{shade},rose"),
     ("Mawar", "color,rose,mawar\ncolor,rose,{shade}"),
   )
-  shop = shop_of(["A,LP1,Nude,", "B,LP1,{color},", "C,K1,Nude,"])
-  rose = reading("B", shop, row)
+  shop = catalog_of(["A,LP1,Nude,", "B,LP1,{color},", "C,K1,Nude,"])
+  rose = summary_of("B", shop, row)
   for number in ["02", "2", "120", "03"] {
     for name in ["LP1 {number}", "{number}/LP1", "LP1 ({number})"] {
-      answer = reading(name, shop, row)
+      answer = summary_of(name, shop, row)
       expect answer == rose or answer == "not in the synonym list: {number}"
     }
   }
 
   // Another product still counts shots, and the list can say that a number means something else.
-  expect reading("K1 03", shop, row) == "K1|||0"
-  expect reading("LP1 03", shop, "{row}\nignore,03") == "LP1|||0"
-  expect reading("LP1 03", shop, "{row}\nview,back,03") == "LP1|||1"
+  expect summary_of("K1 03", shop, row) == "K1|||0"
+  expect summary_of("LP1 03", shop, "{row}\nignore,03") == "LP1|||0"
+  expect summary_of("LP1 03", shop, "{row}\nview,back,03") == "LP1|||1"
 }
 
 test "a number that could make a SKU isn't skipped" {
   unlisted = "looks like a code that isn't in the catalog:"
-  expect reading(each("KM01-3.jpg", "KM01 3 back.jpg", "KM01/KM01_3 (2).jpg"))
+  expect summary_of(each("KM01-3.jpg", "KM01 3 back.jpg", "KM01/KM01_3 (2).jpg"))
     == "{unlisted} km 01 3"
-  expect reading("KM01-9.jpg") == "{unlisted} km 01 9"
-  expect reading("KM01/1.jpg") == "{unlisted} km 01 / 1"
-  expect reading("JK-1.jpg") == "{unlisted} jk 1"
-  expect reading("KM2 8990003.jpg") == "{unlisted} 8990003"
+  expect summary_of("KM01-9.jpg") == "{unlisted} km 01 9"
+  expect summary_of("KM01/1.jpg") == "{unlisted} km 01 / 1"
+  expect summary_of("JK-1.jpg") == "{unlisted} jk 1"
+  expect summary_of("KM2 8990003.jpg") == "{unlisted} 8990003"
 }
 
 test "a letter that stands for a color in a SKU isn't taken for a size" {
-  shop = shop_of(["K-M-XL,K,Merah,XL", "K-B-M,K,Biru,M"])
-  expect reading(each("K-M.jpg", "K-M-M.jpg"), shop)
+  shop = catalog_of(["K-M-XL,K,Merah,XL", "K-B-M,K,Biru,M"])
+  expect summary_of(each("K-M.jpg", "K-M-M.jpg"), shop)
     == "looks like a code that isn't in the catalog: k m"
-  expect reading("M K.jpg", shop) == "K||m|0"
-  expect reading("K M biru.jpg", shop) == "K|blue|m|0"
-  expect reading("K-M.jpg", shop_of(["K-M-B,K,Biru,{each("M", "Medium")}"])) == "K||m|0"
+  expect summary_of("M K.jpg", shop) == "K||m|0"
+  expect summary_of("K M biru.jpg", shop) == "K|blue|m|0"
+  expect summary_of("K-M.jpg", catalog_of(["K-M-B,K,Biru,{each("M", "Medium")}"])) == "K||m|0"
 }
 
 test "a + in a SKU is read as the word is, so a size that only starts that SKU is set aside" {
   plus = each("+", "-Plus")
-  shop = shop_of(["K-XL,K,,XL", "K-XL{plus},K,,XL{plus}"])
-  expect reading("K/XL+", shop) == "K||xl plus|0"
-  expect reading(each("K-XL", "XL/K"), shop) == "K||xl|0"
-  expect reading("K/XL", shop) == "looks like a code that isn't in the catalog: k / xl"
+  shop = catalog_of(["K-XL,K,,XL", "K-XL{plus},K,,XL{plus}"])
+  expect summary_of("K/XL+", shop) == "K||xl plus|0"
+  expect summary_of(each("K-XL", "XL/K"), shop) == "K||xl|0"
+  expect summary_of("K/XL", shop) == "looks like a code that isn't in the catalog: k / xl"
 }
 
 test "however SKUs write a color, the start of one is read as that color or is set aside" {
@@ -258,7 +256,7 @@ test "however SKUs write a color, the start of one is read as that color or is s
     [tag, "K", size],
     ["K", tag],
   )
-  shop = shop_of(["{parts.join("-")},K,Merah,{size}", "OTHER,K,Biru,M", "THIRD,K,Biru,40"])
+  shop = catalog_of(["{parts.join("-")},K,Merah,{size}", "OTHER,K,Biru,M", "THIRD,K,Biru,40"])
   shortest = 1 + (parts.find(tag) else panic("the SKU has its tag"))
   separator = each("-", "/")
   for count in shortest..=parts.size {
@@ -272,34 +270,35 @@ test "however SKUs write a color, the start of one is read as that color or is s
 test "a number that spells a SKU's own size, or part of it, is shared across colors" {
   (in_sku, size) = each(("40", "40"), ("40", "EU 40"), ("40.5", "40.5"), ("40-Wide", "40W"))
   sku = each("K-{in_sku}-B", "K-{in_sku}-7", "{in_sku}-K-B")
-  shop = shop_of(["A,K,Merah,40", "{sku},K,Biru,{size}"])
-  expect reading(each("K-40", "K/40", "40-K"), shop, "size,40,EU 40\nsize,40W,40 wide") == "K||40|0"
+  shop = catalog_of(["A,K,Merah,40", "{sku},K,Biru,{size}"])
+  expect summary_of(each("K-40", "K/40", "40-K"), shop, "size,40,EU 40\nsize,40W,40 wide")
+    == "K||40|0"
 }
 
 test "where a SKU runs on from its product's code, the letter is the code's, but not the number" {
-  shop = shop_of(["S01001,S01,Merah,S", "S01002,S01,Biru,S"])
-  expect reading("S01 S", shop) == "S01||s|0"
-  expect reading("S01/S01003", shop) == "looks like a code that isn't in the catalog: s 01003"
+  shop = catalog_of(["S01001,S01,Merah,S", "S01002,S01,Biru,S"])
+  expect summary_of("S01 S", shop) == "S01||s|0"
+  expect summary_of("S01/S01003", shop) == "looks like a code that isn't in the catalog: s 01003"
 }
 
 test "a number can be a SKU's size for one doubt, and not for the other" {
-  twice = shop_of(["K1-2-2XL,K1,Biru,2XL", "K1-R,K1,Merah,2XL"])
-  expect reading("K1-3", twice) == "K1|||0"
-  expect reading("K1-2", twice, "view,back,2")
+  twice = catalog_of(["K1-2-2XL,K1,Biru,2XL", "K1-R,K1,Merah,2XL"])
+  expect summary_of("K1-3", twice) == "K1|||0"
+  expect summary_of("K1-2", twice, "view,back,2")
     == "looks like a code that isn't in the catalog: k 1 2"
 
   // The synonym list has 38 for L.
-  by_synonym = shop_of(["K-38-R,K,Merah,L", "K-38-B,K,Biru,L"])
-  expect reading("K-2", by_synonym) == "looks like a code that isn't in the catalog: k 2"
-  expect reading("K-38", by_synonym) == "K||l|0"
+  by_synonym = catalog_of(["K-38-R,K,Merah,L", "K-38-B,K,Biru,L"])
+  expect summary_of("K-2", by_synonym) == "looks like a code that isn't in the catalog: k 2"
+  expect summary_of("K-38", by_synonym) == "K||l|0"
 }
 
 test "a number in brackets starts a SKU only if the catalog writes it so" {
   view = "view,back,2"
-  expect reading("K (2)", shop_of(["{each("K-2-M", "2-K-M")},K,Biru,M"]), view) == "K|||1"
-  expect reading("K (2)", shop_of(["K(2)M,K,Biru,M"]), view)
+  expect summary_of("K (2)", catalog_of(["{each("K-2-M", "2-K-M")},K,Biru,M"]), view) == "K|||1"
+  expect summary_of("K (2)", catalog_of(["K(2)M,K,Biru,M"]), view)
     == "looks like a code that isn't in the catalog: k 2"
-  expect reading("(2) K", shop_of(["(2)K-M,K,Biru,M"]), view)
+  expect summary_of("(2) K", catalog_of(["(2)K-M,K,Biru,M"]), view)
     == "looks like a code that isn't in the catalog: 2"
 }
 
@@ -316,7 +315,7 @@ test "a product's sizes and views are read the same, whatever its code starts wi
   for at, sku in skus { rows.push("{sku},@,{variants[at]}") }
   name = each("@ {word}", "@/{word}", "{word}/@", "@ depan/{word}")
   answers = ["{word}{rest}", "T{rest}"].map(code => {
-    reading(name.replace("@", code), shop_of(rows).replace("@", code))
+    summary_of(name.replace("@", code), catalog_of(rows).replace("@", code))
       .replace(code.upper_ascii(), "@")
       .replace(words.split(code).join(" "), "@")
   })
@@ -325,23 +324,23 @@ test "a product's sizes and views are read the same, whatever its code starts wi
 }
 
 test "an unlisted product isn't taken for a shot of a listed one" {
-  expect reading("KM2-4 merah.jpg") == "looks like a code that isn't in the catalog: km 2 4"
-  expect reading("K M 2.jpg", shop_of(["A,K,Red,M", "B,M100,Red,M"])) == "K||m|0"
+  expect summary_of("KM2-4 merah.jpg") == "looks like a code that isn't in the catalog: km 2 4"
+  expect summary_of("K M 2.jpg", catalog_of(["A,K,Red,M", "B,M100,Red,M"])) == "K||m|0"
 }
 
 test "in a numbered family of products, a photo goes to its own product or to none" {
   base = each("KM2", "GAMIS", "1001")
   (opening, closing) = each(("-", ""), (" 0", ""), (" (", ")"), (" 2-", ""))
   family = [3, 4, 9, 15].map(number => "{base}{opening}{number}{closing}")
-  shop = shop_of(["A,{base},Red,", "B,{family[0]},Red,"])
+  shop = catalog_of(["A,{base},Red,", "B,{family[0]},Red,"])
   code = each(family)
   name = each("{code} merah", "merah/{code}")
   expect is_read_or_set_aside(name, shop, "{code}|")
-  expect reading("{base} merah 2", shop) == "{base}|red||0"
+  expect summary_of("{base} merah 2", shop) == "{base}|red||0"
 }
 
 test "the end of a SKU isn't taken for the start of its product's others" {
-  expect reading("M01-R-M_1.jpg", shop_of(["M01-R-M,Kemeja,Red,M"])) == "KEMEJA|red|m|0"
+  expect summary_of("M01-R-M_1.jpg", catalog_of(["M01-R-M,Kemeja,Red,M"])) == "KEMEJA|red|m|0"
 }
 
 test "a product that starts like the end of a code doesn't change how that code's photos are read" {
@@ -357,14 +356,14 @@ test "a product that starts like the end of a code doesn't change how that code'
   code = if sku == "V" { product } else { Text(sku) }
   parts = words.split(code)
   rows: List<Text> = ["{sku},{product},Red,M"]
-  meant = reading(code, shop_of(rows))
+  meant = summary_of(code, catalog_of(rows))
   expect meant.contains("|")
   number = each("200", "12", "(12)")
   for from in 1..parts.size {
-    shop = shop_of(rows + ["OTHER,{parts[from..].join("-")}-{number},Blue,"])
+    shop = catalog_of(rows + ["OTHER,{parts[from..].join("-")}-{number},Blue,"])
     for folder in ["", "{product}/"] {
       for shot in ["_1", " 2", "-12", " (1)", "/1", "_1 (2)"] {
-        expect reading("{folder}{code}{shot}.jpg", shop) == meant
+        expect summary_of("{folder}{code}{shot}.jpg", shop) == meant
       }
     }
   }
@@ -372,49 +371,51 @@ test "a product that starts like the end of a code doesn't change how that code'
 
 test "whatever other products there are, an unlisted one of a family is set aside" {
   (base, other) = (each("KM2", "KM2-M"), each("M200", "2-5", "2-M-5", "KM20"))
-  shop = shop_of(["{each("A", base)},{base},Red,", "B,{base}-3,Red,", "C,{other},Red,"])
-  expect reading("{each("", "{base}/", "{base} ")}{base}-4", shop)
+  shop = catalog_of(["{each("A", base)},{base},Red,", "B,{base}-3,Red,", "C,{other},Red,"])
+  expect summary_of("{each("", "{base}/", "{base} ")}{base}-4", shop)
     == "looks like a code that isn't in the catalog: {words.split(base).join(" ")} 4"
 }
 
 test "a number is still set aside if it may make a SKU that overlaps the code before it" {
   unlisted = "looks like a code that isn't in the catalog:"
-  expect reading("K1 R-2", shop_of(["K1-R,K1,Red,", "R-2,K1,Blue,"])) == "{unlisted} r 2"
-  expect reading("Gamis Rose 2", shop_of(["ROSE-1,Gamis Rose,Red,", "ROSE-2,Gamis Rose,Blue,"]))
-    == "{unlisted} rose 2"
+  expect summary_of("K1 R-2", catalog_of(["K1-R,K1,Red,", "R-2,K1,Blue,"])) == "{unlisted} r 2"
+  expect summary_of("Gamis Rose 2", catalog_of([
+    "ROSE-1,Gamis Rose,Red,",
+    "ROSE-2,Gamis Rose,Blue,",
+  ])) == "{unlisted} rose 2"
 }
 
 test "a number that can't make a SKU still counts shots" {
-  expect reading(each("KM01-1 2.jpg", "KM01 merah 2.jpg", "3 KM01-1 (2).jpg")) == "KM01|red||0"
-  expect reading("SP1 2.jpg") == "SP1|||0"
+  expect summary_of(each("KM01-1 2.jpg", "KM01 merah 2.jpg", "3 KM01-1 (2).jpg")) == "KM01|red||0"
+  expect summary_of("SP1 2.jpg") == "SP1|||0"
 }
 
 test "a number in brackets is part of a code only if the catalog writes it so" {
-  expect reading(each("TS (2).jpg", "TS-2.jpg", "TS(2) (1).jpg")) == "TS|blue||0"
-  expect reading("TS (3).jpg") == "looks like a code that isn't in the catalog: ts 3"
-  expect reading(each("KM01 (2).jpg", "KM01 (1) (2).jpg", "KM01(2)/(1).jpg")) == "KM01|||0"
-  expect reading(each("KM01 (2) belakang.jpg", "KM01 (3)/belakang.jpg")) == "KM01|||1"
-  expect reading("KM2 (3) back.jpg") == "KM2|||1"
-  expect reading("KM01 (merah) ((2).jpg") == "KM01|red||0"
+  expect summary_of(each("TS (2).jpg", "TS-2.jpg", "TS(2) (1).jpg")) == "TS|blue||0"
+  expect summary_of("TS (3).jpg") == "looks like a code that isn't in the catalog: ts 3"
+  expect summary_of(each("KM01 (2).jpg", "KM01 (1) (2).jpg", "KM01(2)/(1).jpg")) == "KM01|||0"
+  expect summary_of(each("KM01 (2) belakang.jpg", "KM01 (3)/belakang.jpg")) == "KM01|||1"
+  expect summary_of("KM2 (3) back.jpg") == "KM2|||1"
+  expect summary_of("KM01 (merah) ((2).jpg") == "KM01|red||0"
 }
 
-test "square brackets don't number a copy" { expect reading("KM01 [2].jpg") == "KM01|blue||0" }
+test "square brackets don't number a copy" { expect summary_of("KM01 [2].jpg") == "KM01|blue||0" }
 
 test "an unlisted barcode in brackets isn't taken for a copy's number" {
-  expect reading("KM2 (8990003).jpg") == "looks like a code that isn't in the catalog: 8990003"
-  expect reading("KM2 (8990001).jpg") == "KM2|pink|2 xl|0"
+  expect summary_of("KM2 (8990003).jpg") == "looks like a code that isn't in the catalog: 8990003"
+  expect summary_of("KM2 (8990001).jpg") == "KM2|pink|2 xl|0"
 }
 
 test "a copy's number isn't taken for a whole code" {
-  shop = shop_of(["1,KM01,Red,", "2,KM01,Blue,"])
-  expect reading(each("KM01 (2) belakang.jpg", "img (2).jpg"), shop)
+  shop = catalog_of(["1,KM01,Red,", "2,KM01,Blue,"])
+  expect summary_of(each("KM01 (2) belakang.jpg", "img (2).jpg"), shop)
     == "(2) may be a code, or the number of a copy"
-  expect reading(each("2.jpg", "2 (3).jpg", "2 (2).jpg"), shop) == "KM01|blue||0"
+  expect summary_of(each("2.jpg", "2 (3).jpg", "2 (2).jpg"), shop) == "KM01|blue||0"
 }
 
 test "whatever the SKUs are, a copy's number never chooses one" {
   (prefix, suffix) = each(("", ""), ("KM01-", ""), ("", "-KM01"), ("899000", ""))
-  shop = shop_of(["{prefix}2{suffix},KM01,Red,", "{prefix}12{suffix},KM01,Blue,"])
+  shop = catalog_of(["{prefix}2{suffix},KM01,Red,", "{prefix}12{suffix},KM01,Blue,"])
   number = each(1..14)
   name = each("KM01 ({number}) back", "({number}) KM01 back", "KM01/back ({number})")
   expect is_read_or_set_aside(name, shop, "KM01|||1")
@@ -422,30 +423,31 @@ test "whatever the SKUs are, a copy's number never chooses one" {
 
 test "brackets make no difference to a SKU of three digits or more, listed or not" {
   first = each(101, 1001, 8990001, 8991234567890)
-  shop = shop_of(["{first},KM01,Red,", "{first + 1},KM01,Blue,"])
+  shop = catalog_of(["{first},KM01,Red,", "{first + 1},KM01,Blue,"])
   sku = first + each(0..4)
-  expect reading("KM01 ({sku})", shop) == reading("KM01 {sku}", shop)
+  expect summary_of("KM01 ({sku})", shop) == summary_of("KM01 {sku}", shop)
 }
 
 test "a number that's part of a size, or of what's before it, isn't guessed at" {
-  expect reading(each("LP1-2-XL.jpg", "KM2 detail 2 XL.jpg", "KM01 2XL.jpg"))
+  expect summary_of(each("LP1-2-XL.jpg", "KM2 detail 2 XL.jpg", "KM01 2XL.jpg"))
     == "names both the size 2 xl and the size xl"
-  expect reading("KM2 detail 2 2XL.jpg") == "KM2||2 xl|2"
-  expect reading("LP1 2/XL.jpg") == "LP1|2|xl|0"
+  expect summary_of("KM2 detail 2 2XL.jpg") == "KM2||2 xl|2"
+  expect summary_of("LP1 2/XL.jpg") == "LP1|2|xl|0"
 }
 
 test "a code doesn't take a word from a color or a size unnoticed" {
-  expect reading("rose gold/Rose depan.jpg", shop_of(["A,Rose,Gold,", "B,Rose,Rose Gold,"]))
+  expect summary_of("rose gold/Rose depan.jpg", catalog_of(["A,Rose,Gold,", "B,Rose,Rose Gold,"]))
     == "names both the color rose gold and the color gold"
-  expect reading("medium blue K1.jpg", shop_of(["BLUE-K1,K1,Blue,M", "B,K1,Medium Blue,M"]))
+  expect summary_of("medium blue K1.jpg", catalog_of(["BLUE-K1,K1,Blue,M", "B,K1,Medium Blue,M"]))
     == "names both the color blue and the color medium blue"
-  expect reading("KM2 3XL merah.jpg", shop_of(["A,KM2,Red,3XL", "B,KM2-3,Red,XL"]))
+  expect summary_of("KM2 3XL merah.jpg", catalog_of(["A,KM2,Red,3XL", "B,KM2-3,Red,XL"]))
     == "names both the size 3 xl and the size xl"
 }
 
 test "a number isn't read twice in a shop that has no XL" {
-  expect reading("K detail 2 XL.jpg", shop_of(["A,K,Red,2XL"])) == "not in the synonym list: xl"
-  expect reading("K-2-XL.jpg", shop_of(["A,K,2,2XL"])) == "not in the synonym list: xl"
+  expect summary_of("K detail 2 XL.jpg", catalog_of(["A,K,Red,2XL"]))
+    == "not in the synonym list: xl"
+  expect summary_of("K-2-XL.jpg", catalog_of(["A,K,2,2XL"])) == "not in the synonym list: xl"
 }
 
 fn orders_of(parts: [Text]) -> List<List<Text>> {
@@ -469,31 +471,27 @@ test "where codes, colors, sizes and views share words, a name is read as meant 
     }
   }
 
-  list = synonyms.parse(synonym_list)
-  shop = catalog.parse(shop_of(rows), list)
-  vocabulary = Vocabulary { catalog: shop, synonyms: list }
+  lists = lists_with(catalog_of(rows))
   (product, color, size) = (each(products), each(colors), each("xl", "2 xl", "3 xl"))
   meant = Subject { product, color, size, view: 2 }
   parts: List<Text> = [product, color, size, "detail 2"]
   for order in orders_of(parts) {
     for separator in [" ", "/"] {
-      subject = read_name(vocabulary, order.join(separator)).subject() catch _ { continue }
+      subject = lists.reading_of(order.join(separator)).subject() catch _ { continue }
       expect subject == meant
     }
   }
 
   // Folders keep the parts apart, so there's always a way to name a variant.
-  if shop.sizes.has(size) {
-    expect read_name(vocabulary, parts.join("/")).subject() == meant
-  }
+  if lists.catalog.sizes.has(size) { expect lists.reading_of(parts.join("/")).subject() == meant }
 }
 
 test "an unknown or contradictory name isn't guessed at" {
-  expect reading("KM2 marun tua depan.jpg") == "not in the synonym list: marun, tua"
-  expect reading("KM2 red biru.jpg") == "names both the color red and the color blue"
-  expect reading("KM2 M XL.jpg") == "names both the size m and the size xl"
-  expect reading("KM2 depan back.jpg") == "names both the view main and the view back"
-  expect reading("KM2 LP1.jpg") == "names both KM2 and LP1"
+  expect summary_of("KM2 marun tua depan.jpg") == "not in the synonym list: marun, tua"
+  expect summary_of("KM2 red biru.jpg") == "names both the color red and the color blue"
+  expect summary_of("KM2 M XL.jpg") == "names both the size m and the size xl"
+  expect summary_of("KM2 depan back.jpg") == "names both the view main and the view back"
+  expect summary_of("KM2 LP1.jpg") == "names both KM2 and LP1"
 }
 
 table Word    | text: Str {
@@ -513,46 +511,39 @@ table Word    | text: Str {
 
 test "whatever surrounds biru, the photo is blue or isn't used" (before: Word?, after: [Word?; 3]) {
   rest = after.filter_map(word => word?.text).join(" ")
-  answer = reading("{before?.text else "KM2"} biru {rest}")
+  answer = summary_of("{before?.text else "KM2"} biru {rest}")
   expect answer.contains("|blue|") or not answer.contains("|")
 }
 
 test "whatever surrounds biru, blue is found, with or without a product" (around: [Word?; 3]) {
-  list = synonyms.parse(synonym_list)
-  rows = catalog.parse(catalog_rows, list)
   name = "{around[0]?.text else ""} biru {around[1..].filter_map(word => word?.text).join(" ")}"
-  expect read_name(Vocabulary { catalog: rows, synonyms: list }, name).meanings.has(:color("blue"))
+  expect lists_with().reading_of(name).meanings.has(:color("blue"))
 }
 
 test "a very long name is read in good time" {
   set_time_limit(20s)
-  expect reading("KM2/{each("KM2 ", "1 ", "merah ", "KM2-MERAH ").repeat(1000)}")
+  expect summary_of("KM2/{each("KM2 ", "1 ", "merah ", "KM2-MERAH ").repeat(1000)}")
     .starts_with("KM2|")
 }
 
-test "any text can be a name" (name: Text) { expect not reading("KM2 {name}").is_empty() }
+test "any text can be a name" (name: Text) { expect not summary_of("KM2 {name}").is_empty() }
 
 // Long numbers are codes, colors, sizes and views here, or parts of them.
-const numbered_rows = """
-  sku,product,color,size
-  2041-R,2041,Red,XL
-  8990001,KM2,Red,XL
-  8990002,KM2,Blue,2XL
-  KM2-1000,KM2-1000,,
-  LAMP-A,LAMP,3000,1200
-  LAMP-B,LAMP,4000 K,5000 mAh
-  KM01,KM01,Red,M
-  KM01-1001,KM01,Blue,M
-  """
+const numbered_catalog = catalog_of([
+  "2041-R,2041,Red,XL",
+  "8990001,KM2,Red,XL",
+  "8990002,KM2,Blue,2XL",
+  "KM2-1000,KM2-1000,,",
+  "LAMP-A,LAMP,3000,1200",
+  "LAMP-B,LAMP,4000 K,5000 mAh",
+  "KM01,KM01,Red,M",
+  "KM01-1001,KM01,Blue,M",
+])
 
-// Reads names with `rows` added to the synonym list.
-fn readings(paths: [Text], rows: Str) -> List<Reading> {
-  list = synonyms.parse("{synonym_list}\nview,2024\nview,2025 promo\ncolor,gold,7001\n{rows}")
-  shop = catalog.parse(numbered_rows, list)
-  paths.map(path => read_name(Vocabulary { catalog: shop, synonyms: list }, path))
+// Lists the camera's words in a row of this kind, which is counter or ignore.
+fn lists_with_camera_words(kind: Str) -> Lists {
+  lists_with(numbered_catalog, "view,2024\nview,2025 promo\ncolor,gold,7001\n{kind},dsc,wa image")
 }
-
-const camera_words = "dsc,wa image"
 
 test "whatever a camera's counter is, a name says what it would without one" {
   before = each("", "KM2 ", "KM2/merah/", "2041 ", "LAMP 1200 ", "LAMP/", "KM01-", "8990001_")
@@ -561,9 +552,11 @@ test "whatever a camera's counter is, a name says what it would without one" {
   counters: List<Text> = [
     "0000", "1000", "1001", "1200", "2024", "2025", "2041", "3000", "4000", "5000", "7001",
   ] + ["8990001", "8990003", "２０４１", "9".repeat(30)]
-  names = counters.map(number => "{before}{opening}{number}{closing}{after}")
-  without = readings(["{before}{opening} {closing}{after}"], "ignore,{camera_words}")
-  for found in readings(names, "counter,{camera_words}") { expect found == without[0] }
+  without = lists_with_camera_words("ignore").reading_of("{before}{opening} {closing}{after}")
+  counting = lists_with_camera_words("counter")
+  for number in counters {
+    expect counting.reading_of("{before}{opening}{number}{closing}{after}") == without
+  }
 }
 
 test "any other number is read as it is after an ignored word" {
@@ -580,21 +573,23 @@ test "any other number is read as it is after an ignored word" {
   }
 
   before = each("", "KM2 ", "LAMP/", "KM01 ")
-  names = ends.map(end => "{before}{end}")
-  expect readings(names, "counter,{camera_words}") == readings(names, "ignore,{camera_words}")
+  (counting, ignoring) = (lists_with_camera_words("counter"), lists_with_camera_words("ignore"))
+  for end in ends {
+    expect counting.reading_of("{before}{end}") == ignoring.reading_of("{before}{end}")
+  }
 }
 
 test "a counter sets a name aside only where it could be all that tells two colors apart" {
-  shop = shop_of([
+  shop = catalog_of([
     "K-DSC-1001,K,Red,", "K-B,K,Blue,", "T-DSC-1001,T,Red,", "S-DSC-1,S,Red,", "S-B,S,Blue,",
   ])
   (number, row) = (each("1001", "5555"), "counter,dsc")
-  expect reading("K-DSC-{number}", shop, row)
+  expect summary_of("K-DSC-{number}", shop, row)
     == "the number after k dsc may give a color, or be a camera's counter"
-  expect reading("K-DSC-{number} merah", shop, row) == "K|red||0"
-  expect reading("DSC-{number} K", shop, row) == "K|||0"
-  expect reading("T-DSC-{number}", shop, row) == "T|||0"
-  expect reading("S-DSC-{number}", shop, row) == "S|||0"
+  expect summary_of("K-DSC-{number} merah", shop, row) == "K|red||0"
+  expect summary_of("DSC-{number} K", shop, row) == "K|||0"
+  expect summary_of("T-DSC-{number}", shop, row) == "T|||0"
+  expect summary_of("S-DSC-{number}", shop, row) == "S|||0"
 }
 
 // The rest of this file draws what a seller means, writes it as a name, and reads that back.
@@ -663,15 +658,15 @@ fn Naming.sku(self, shade: Shade, fit: Fit) -> Text {
   }
 }
 
-fn Naming.catalog_rows(self) -> Text {
-  var rows = "sku,product,color,size\n"
+fn Naming.catalog(self) -> Text {
+  var rows = List<Text>()
   for shade in Shade.all.filter(shade => shade.is_stocked) {
     for fit in @fits().filter(fit => fit.is_stocked) {
-      rows.add("{@sku(shade, fit)},KM01,{shade.color},{fit.word}\n")
+      rows.push("{@sku(shade, fit)},KM01,{shade.color},{fit.word}")
     }
   }
 
-  rows
+  catalog_of(rows)
 }
 
 fn Naming.path(self, order: Int) -> Text {
@@ -689,9 +684,7 @@ fn Naming.path(self, order: Int) -> Text {
 }
 
 fn check_round_trip(naming: Naming, path: Str) {
-  list = synonyms.parse(synonym_list)
-  rows = catalog.parse(naming.catalog_rows(), list)
-  found = read_name(Vocabulary { catalog: rows, synonyms: list }, path)
+  found = lists_with(naming.catalog()).reading_of(path)
   subject = found.subject() catch _ {
     // A name may be set aside only if it has something unlisted, or a number that reads two ways.
     expect naming.shade?.is_stocked == false and naming.uses_sku
