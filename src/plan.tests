@@ -1,28 +1,25 @@
-import ./catalog
+import ./lists { Lists, catalog_of }
 
 const synonym_list = "color,red,merah\ncolor,green\nview,main,depan\nview,back\nview,side\n"
 
-const catalog_rows = """
-  sku,product,color,size
-  A,K1,red,M
-  B,K1,red,L
-  C,K1,blue,M
-  D,K2,,
-  """
+const usual_catalog = catalog_of(["A,K1,red,M", "B,K1,red,L", "C,K1,blue,M", "D,K2,,"])
 
 // Each picture is a name, and a number that stands for its contents.
 fn plan_of(
   pictures: [(Text, u8)],
-  shop: Str = catalog_rows,
+  shop: Str = usual_catalog,
   more_synonyms: Str = "",
   limit: Limit? = none,
   skipped: [Text] = [],
 ) -> Plan {
-  list = synonyms.parse("{synonym_list}{more_synonyms}")
-  rows = catalog.parse(shop, list)
+  lists = Lists(shop, "{synonym_list}{more_synonyms}")
   files =
     pictures.map(((name, contents)) => File { name, contents: :picture(:jpg, [contents; 32]) })
-  Plan(Vocabulary { catalog: rows, synonyms: list }, files, limit, Set.of(skipped))
+  Plan(lists.vocabulary(), files, limit, Set.of(skipped))
+}
+
+fn names_shown(plan: Plan) -> List<List<Text>> {
+  plan.galleries.map(gallery => gallery.photos.map(photo => photo.name))
 }
 
 fn reasons_of(plan: Plan) -> List<Text> {
@@ -68,7 +65,7 @@ test "a picture that has no room under one variant says so, even if another has 
 
 test "a tie goes by name order, but the unused files are in byte order" {
   plan = plan_of([("K1 red 10", 1), ("K1 red 9", 2), ("k1 red 2", 3)])
-  expect plan.galleries[0].photos.map(photo => photo.name) == ["k1 red 2"]
+  expect names_shown(plan)[0] == ["k1 red 2"]
   expect plan.unused.map(file => file.name) == ["K1 red 10", "K1 red 9"]
 }
 
@@ -108,7 +105,7 @@ test "a photo that's set aside still keeps its copies from other colors" {
 
 test "a copy with an unknown word or SKU isn't red just because its code is the red SKU" {
   (name, other) = (each("K1", "K1 red"), each("K1 marun", "K1-3"))
-  plan = plan_of([(name, 1), (other, 1)], "sku,product,color,size\nK1,K1,red,\nK1-2,K1,blue,")
+  plan = plan_of([(name, 1), (other, 1)], catalog_of(["K1,K1,red,", "K1-2,K1,blue,"]))
   expect plan.unused.has(Unused { name, reason: :copy_of_unclear(other) })
 }
 
@@ -319,7 +316,7 @@ fn model_plan(shots: [Shot], room: Size?) -> List<List<Int>> {
   })
 }
 
-fn plan_of_shots(shots: [Shot], limit: Limit?, shop: Str = catalog_rows) -> Plan {
+fn plan_of_shots(shots: [Shot], limit: Limit?, shop: Str = usual_catalog) -> Plan {
   var pictures = List<(Text, u8)>(), skipped = List<Text>()
   for index, shot in reverse shots {
     pictures.push((shot.name(index), u8(Int(shot.image))))
@@ -329,15 +326,11 @@ fn plan_of_shots(shots: [Shot], limit: Limit?, shop: Str = catalog_rows) -> Plan
   plan_of(pictures, shop, limit: limit, skipped: skipped)
 }
 
-fn names_shown(plan: Plan) -> List<List<Text>> {
-  plan.galleries.map(gallery => gallery.photos.map(photo => photo.name))
-}
-
 // There are six images, so these cover every limit that can leave one out, and one that can't.
 const limits: List<Limit> = [1, 2, 3, 4, 5, 99]
 
 fn check_against_model(shots: [Shot], code_is_red_sku: Bool, limit: Limit?) {
-  shop = catalog_rows.replace("A,", if code_is_red_sku { "K1," } else { "A," })
+  shop = usual_catalog.replace("A,", if code_is_red_sku { "K1," } else { "A," })
   plan = plan_of_shots(shots, limit, shop)
   meant = shots.map(shot => if code_is_red_sku { shot.with_red_code() } else { shot })
   shown = names_shown(plan)
@@ -478,14 +471,8 @@ const copy_names: List<Text> = [
 ]
 
 test "whatever its copies are called, skipping some puts a picture under no more variants" {
-  shop = """
-    sku,product,color,size
-    K1-1,K1,red,M
-    K1-DSC-1001,K1,red,L
-    7,K1,blue,M
-    A,LP1,01,
-    B,LP1,02,
-    """
+  shop =
+    catalog_of(["K1-1,K1,red,M", "K1-DSC-1001,K1,red,L", "7,K1,blue,M", "A,LP1,01,", "B,LP1,02,"])
   names = Set.of([each(copy_names), each(copy_names), each(copy_names)]).keys()
   copies = names.map(name => (name, u8(1)))
   unskipped = names_shown(plan_of(copies, shop, "counter,dsc"))
@@ -499,11 +486,12 @@ test "whatever its copies are called, skipping some puts a picture under no more
 test "whatever a SKU is, a picture named after it is under its variant and no other color" {
   variants: List<Text> = ["red,M", "red,L", "blue,M", "green,"]
   (own, sku) = (each(0..variants.size), each("K1", "k-1", "K1-X", "K1-2", "X-K1", "8990001"))
-  var shop = "sku,product,color,size\nPLAIN,K1,,\n"
+  var rows: List<Text> = ["PLAIN,K1,,"]
   for at, variant in variants {
-    shop.add("{if at == own { sku } else { "V{at}" }},K1,{variant}\n")
+    rows.push("{if at == own { sku } else { "V{at}" }},K1,{variant}")
   }
 
+  shop = catalog_of(rows)
   name = each("{sku}", "{sku} back", "K1/{sku}", "side/{sku} (3)")
   galleries = plan_of([(name, 1)], shop).galleries
   named = galleries[own + 1]
@@ -524,14 +512,14 @@ test "sizes, colors and codes that differ by a final + each get just their own p
   listed = "{base}{each("+", " Plus")}"
 
   // The two variants, what else a name needs to be one's photo, and a row for the synonym list.
-  (rows, product, synonym) = each(
-    ("V1,K1,,{base}\nV2,K1,,{listed}", "K1", ""),
-    ("V1,K1,{base},\nV2,K1,{listed},", "K1", ""),
-    ("V1,{base},,\nV2,{listed},,", "", ""),
-    ("{base},K1,red,\n{listed},K1,blue,", "", ""),
-    ("K1-{base},K1,,{base}\nK1-{listed},K1,,{listed}", "K1", ""),
-    ("V1,K1,,small\nV2,K1,,big", "K1", "size,small,{base}\nsize,big,{listed}"),
-    ("V1,K1,red,\nV2,K1,blue,", "K1", "color,red,{base}\ncolor,blue,{listed}"),
+  (first, second, product, synonym) = each(
+    ("V1,K1,,{base}", "V2,K1,,{listed}", "K1", ""),
+    ("V1,K1,{base},", "V2,K1,{listed},", "K1", ""),
+    ("V1,{base},,", "V2,{listed},,", "", ""),
+    ("{base},K1,red,", "{listed},K1,blue,", "", ""),
+    ("K1-{base},K1,,{base}", "K1-{listed},K1,,{listed}", "K1", ""),
+    ("V1,K1,,small", "V2,K1,,big", "K1", "size,small,{base}\nsize,big,{listed}"),
+    ("V1,K1,red,", "V2,K1,blue,", "K1", "color,red,{base}\ncolor,blue,{listed}"),
   )
   (before, after) = each(
     ("{product} ", ".jpg"),
@@ -540,23 +528,22 @@ test "sizes, colors and codes that differ by a final + each get just their own p
     ("", "/{product}"),
   )
   names = ["{before}{base}{after}", "{before}{base}{each("+", "＋", "-plus")}{after}"]
-  plan = plan_of([(names[0], 0), (names[1], 1)], "sku,product,color,size\n{rows}", synonym)
-  expect plan.galleries.map(gallery => gallery.photos.map(photo => photo.name))
-    == [[names[0]], [names[1]]]
+  plan = plan_of([(names[0], 0), (names[1], 1)], catalog_of([first, second]), synonym)
+  expect names_shown(plan) == [[names[0]], [names[1]]]
 }
 
 test "A+, A++ and A+++ each get just their own picture" {
   grades: List<Text> = ["A+", "A++", "A+++"]
   (before, after, product) = each(("K1,,", "", "K1 "), ("K1,", ",", "K1/"), ("", ",,", ""))
-  var shop = "sku,product,color,size\n", pictures = List<(Text, u8)>()
+  var rows = List<Text>(), pictures = List<(Text, u8)>()
   ending = each(".jpg", " back", "+back")
   for at, grade in grades {
-    shop.add("V{at},{before}{grade}{after}\n")
+    rows.push("V{at},{before}{grade}{after}")
     pictures.push(("{product}{grade}{ending}", u8(at)))
   }
 
-  for at, gallery in plan_of(pictures, shop).galleries {
-    expect gallery.photos.map(photo => photo.name) == [pictures[at].0]
+  for at, shown in names_shown(plan_of(pictures, catalog_of(rows))) {
+    expect shown == [pictures[at].0]
   }
 }
 
@@ -576,7 +563,7 @@ test "a picture isn't used for a size, a color or a code that it differs from by
     ("{listed},K1,red,", "{named}"),
     ("K1-{listed},K1,red,", "K1-{named}"),
   )
-  plan = plan_of([("{name}{each(".jpg", " back")}", 1)], "sku,product,color,size\n{row}")
+  plan = plan_of([("{name}{each(".jpg", " back")}", 1)], catalog_of([row]))
   expect plan.galleries[0].photos.is_empty()
 }
 
@@ -589,7 +576,7 @@ test "a SKU or a color that holds a camera's word and a long number is under no 
     ("A,K1,DSC 1001", "B,K1,blue", "", "K1 DSC 1001"),
     ("A,K1,red", "B,K1,blue", "color,red,dsc 1001", "K1/DSC_1001"),
   )
-  shop = "sku,product,color,size\n{red},\n{blue},"
+  shop = catalog_of(["{red},", "{blue},"])
   copies: List<(Text, u8)> = [(name, 1), (each("K1 side", "K1 blue"), 1)]
   skipped: List<Text> = if each(false, true) { [name] } else { [] }
   plan = plan_of(copies, shop, "counter,dsc\n{synonym}", skipped: skipped)
