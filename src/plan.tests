@@ -1,4 +1,5 @@
 import ./lists { Lists, catalog_of }
+import ./plan_model { Color, Image, Shot, model_plan }
 
 const synonym_list = "color,red,merah\ncolor,green\nview,main,depan\nview,back\nview,side\n"
 
@@ -25,6 +26,8 @@ fn names_shown(plan: Plan) -> List<List<Text>> {
 fn reasons_of(plan: Plan) -> List<Text> {
   plan.unused.map(file => "{file.name}: {plan.explain(file.reason)}")
 }
+
+// Reasons.
 
 test "every photo that isn't shown has a reason" {
   plan = plan_of([
@@ -63,11 +66,19 @@ test "a picture that has no room under one variant says so, even if another has 
   expect plan.galleries[..3].map(gallery => plan.gaps(gallery).join(" ")) == ["", "", "side"]
 }
 
+test "a picture that even the largest limit leaves out has no room" {
+  var pictures = List<(Text, u8)>()
+  for shot in 1..=100 { pictures.push(("K2 {shot}", u8(shot))) }
+  expect plan_of(pictures, limit: 99).unused == [Unused { name: "K2 100", reason: :no_room }]
+}
+
 test "a tie goes by name order, but the unused files are in byte order" {
   plan = plan_of([("K1 red 10", 1), ("K1 red 9", 2), ("k1 red 2", 3)])
   expect names_shown(plan)[0] == ["k1 red 2"]
   expect plan.unused.map(file => file.name) == ["K1 red 10", "K1 red 9"]
 }
+
+// Copies.
 
 test "a copy with no color doesn't carry a blue picture into a red gallery" {
   expect names_shown(plan_of([("K1 1", 1), ("K1 blue", 1), ("K1 2", 2)]))[1] == ["K1 2"]
@@ -114,6 +125,26 @@ test "a stray copy doesn't stop a photo that was named properly" {
   expect plan_of([("K1 red", 1), ("K1 red salinan", 1)]).galleries[0].is_ready()
   expect plan_of([("K1 red", 1), ("K2 green baru", 1)]).galleries[0].is_ready()
 }
+
+test "whatever else its names say, a picture is never under a color that one of them rules out" {
+  names = ["K1", "K1 red", "K1 blue", "K1 baru", "K1 red baru", "K1 blue back baru", "K1 red blue"]
+  var copies = List<Text>()
+  for name in names {
+    if each(false, true) { copies.push(name) }
+  }
+
+  colored = copies.filter(name => name.contains("red") or name.contains("blue"))
+  var skips: List<List<Text>> = [[], colored]
+  for name in copies { skips.push([name]) }
+  for skipped in skips {
+    for gallery in plan_of(copies.map(name => (name, 1)), skipped: skipped).galleries {
+      other_color = if gallery.variant.color == "red" { "blue" } else { "red" }
+      if copies.any(name => name.contains(other_color)) { expect gallery.photos.is_empty() }
+    }
+  }
+}
+
+// Skipping.
 
 test "the next best picture takes a skipped one's slot, and the next extra its room" {
   pictures: List<(Text, u8)> = [("K1 red 1", 1), ("K1 red 2", 2), ("K1 red 3", 3), ("K1", 4)]
@@ -179,142 +210,131 @@ test "a reason names the first copy of another color, and a skipped one last" {
     == :copy_of_other_color("K1 red")
 }
 
-type Color = red | blue | green
-type Fit = m | l
-type View = main | back | side
-type Image = a | b | c | d | e | f
-type Flaw = unknown_word | two_sizes | also_green
+// One name of each kind: clear, with each sort of doubt, and with no product.
+const copy_names: List<Text> = [
+  "K1", "K1 red", "K1 blue back", "K1 M", "K1-1", "LP1", "LP1 01", "K1 marun", "K1 red baru",
+  "K1-3", "K1 (7)", "K1-DSC-1001", "K1 red blue", "K1 M L", "K1 back side", "K1/LP1 02",
+  "LP1 02 K1", "LP1 03", "merah/DSC_2041", "DSC_2041",
+]
 
-data Shot {
-  is_other_product: Bool,
-  color: Color?,
-  size: Fit?,
-  view: View?,
-  image: Image,
-  flaw: Flaw?,
-  is_skipped: Bool,
-}
-
-fn Shot.name(self, index: Int) -> Text {
-  product = if @is_other_product { "K2" } else { "K1" }
-  attributes = "{@color?.name else ""} {@size?.name else ""} {@view?.name else ""}"
-  flaw = match @flaw {
-    none => ""
-    some(:unknown_word) => "baru"
-    some(:two_sizes) => "m l"
-    some(:also_green) => "green baru"
-  }
-
-  "{index.zero_pad(6)}/{product} {attributes} {flaw}"
-}
-
-fn Shot.colors(self) -> Set<Color> {
-  var colors = Set<Color>()
-  if @color is some(color) { colors.add(color) }
-  if @flaw == :also_green { colors.add(:green) }
-  colors
-}
-
-// What the name counts as if K1 is also a red variant's SKU. An unknown word could be its color.
-fn Shot.with_red_code(self) -> Shot {
-  has_no_color = @colors().is_empty() and @flaw != :unknown_word
-  if has_no_color and not @is_other_product { Shot { ..self, color: :red } } else { self }
-}
-
-// Follows the rule in NOTES.md about copies with unclear names, which count even if they're
-// skipped.
-fn Shot.is_usable(self, shots: [Shot]) -> Bool {
-  unclear = shots.filter(other => other.flaw is not none and other.image == @image)
-  not @is_skipped and @flaw is none and unclear.all(other => {
-    @color is not none
-      and (other.is_other_product != @is_other_product or other.colors() == @colors())
-  })
-}
-
-// The images that some shot of the product names with another color, even if that one is skipped.
-fn of_other_colors(shots: [Shot], is_other_product: Bool, color: Color?) -> List<Image> {
-  own = shots.filter(shot => shot.is_other_product == is_other_product)
-  own.filter(shot => shot.colors().any(named => named != color)).map(shot => shot.image)
-}
-
-// Follows the README's words: for each view, tries each kind of name from the most specific down.
-// Returns the positions of the shots that are shown.
-fn model_gallery(shots: [Shot], is_other_product: Bool, color: Color?, size: Fit?) -> List<Int> {
-  var barred = of_other_colors(shots, is_other_product, color)
-  levels: List<(Color?, Fit?)> = [(color, size), (color, none), (none, size), (none, none)]
-  var shown = List<Int>()
-  for view in View.all {
-    var wanted = List<(Color?, Fit?, View?)>()
-    for (named_color, named_size) in levels {
-      wanted.push((named_color, named_size, view))
-      if view == :main { wanted.push((named_color, named_size, none)) }
-    }
-
-    matches = wanted.filter_map(kind => shots.find_where(shot => {
-      shot.is_other_product == is_other_product
-        and (shot.color, shot.size, shot.view) == kind
-        and not barred.has(shot.image)
-        and shot.is_usable(shots)
-    }))
-
-    index = matches.first() else continue
-    barred.push(shots[index].image)
-    shown.push(index)
-  }
-
-  shown
-}
-
-// Follows the ticket's words. `filled` and the result are positions of shots.
-fn model_extras(
-  shots: [Shot],
-  filled: [Int],
-  is_other_product: Bool,
-  color: Color?,
-  size: Fit?,
-) -> List<Int> {
-  var barred =
-    filled.map(index => shots[index].image) + of_other_colors(shots, is_other_product, color)
-  levels: List<(Color?, Fit?)> = [(color, size), (color, none), (none, size), (none, none)]
-  var extras = List<Int>()
-  for level in levels {
-    for view in View.all {
-      has_level =
-        filled.any(at => shots[at].slot() == view and (shots[at].color, shots[at].size) == level)
-      for index, shot in shots {
-        if shot.is_other_product == is_other_product
-            and (shot.color, shot.size) == level
-            and shot.slot() == view
-            and (shot.view is none or has_level)
-            and not barred.has(shot.image)
-            and shot.is_usable(shots) {
-          barred.push(shot.image)
-          extras.push(index)
-        }
-      }
+test "whatever its copies are called, skipping some puts a picture under no more variants" {
+  shop =
+    catalog_of(["K1-1,K1,red,M", "K1-DSC-1001,K1,red,L", "7,K1,blue,M", "A,LP1,01,", "B,LP1,02,"])
+  names = Set.of([each(copy_names), each(copy_names), each(copy_names)]).keys()
+  copies = names.map(name => (name, u8(1)))
+  unskipped = names_shown(plan_of(copies, shop, "counter,dsc"))
+  for count in 1..names.size {
+    for at, shown in names_shown(plan_of(copies, shop, "counter,dsc", skipped: names[..count])) {
+      if unskipped[at].is_empty() { expect shown.is_empty() }
     }
   }
-
-  extras
 }
 
-fn Shot.slot(self) -> View { @view else View.main }
+// Pictures that are named after a SKU.
 
-// Returns the positions of the shots that each variant shows. `room` can be more than a limit can.
-fn model_plan(shots: [Shot], room: Size?) -> List<List<Int>> {
-  variants: List<(Bool, Color?, Fit?)> = [
-    (false, :red, :m),
-    (false, :red, :l),
-    (false, :blue, :m),
-    (true, none, none),
-  ]
-  variants.map(((is_other_product, color, size)) => {
-    filled = model_gallery(shots, is_other_product, color, size)
-    most = room else return filled
-    taken = filled + model_extras(shots, filled, is_other_product, color, size)
-    View.all.flat_map(view => taken.first_items(most).filter(index => shots[index].slot() == view))
-  })
+test "whatever a SKU is, a picture named after it is under its variant and no other color" {
+  variants: List<Text> = ["red,M", "red,L", "blue,M", "green,"]
+  (own, sku) = (each(0..variants.size), each("K1", "k-1", "K1-X", "K1-2", "X-K1", "8990001"))
+  var rows: List<Text> = ["PLAIN,K1,,"]
+  for at, variant in variants {
+    rows.push("{if at == own { sku } else { "V{at}" }},K1,{variant}")
+  }
+
+  shop = catalog_of(rows)
+  name = each("{sku}", "{sku} back", "K1/{sku}", "side/{sku} (3)")
+  galleries = plan_of([(name, 1)], shop).galleries
+  named = galleries[own + 1]
+  expect named.photos.size == 1
+  for gallery in galleries {
+    if gallery.variant.color != named.variant.color { expect gallery.photos.is_empty() }
+  }
+
+  other = each("K1", "K1 M", "PLAIN", "K1 red", "K1 blue back", "K1 green")
+  skipped: List<Text> = if each(false, true) { [name] } else { [] }
+  for gallery in plan_of([(name, 1), (other, 1)], shop, skipped: skipped).galleries {
+    if gallery.variant.color != named.variant.color { expect gallery.photos.is_empty() }
+  }
 }
+
+test "a SKU or a color that holds a camera's word and a long number is under no other color" {
+  (red, blue, synonym, name) = each(
+    ("K1-DSC-1001,K1,red", "K1-DSC-1002,K1,blue", "", "K1-DSC-1001"),
+    ("K1-DSC-1001,K1,red", "K1,K1,blue", "", "K1-DSC-1001 back"),
+    ("K1-DSC(1001),K1,red", "B,K1,blue", "", "K1-DSC(1001)"),
+    ("DSC1001-K1,K1,red", "B,K1,blue", "", "DSC1001-K1"),
+    ("A,K1,DSC 1001", "B,K1,blue", "", "K1 DSC 1001"),
+    ("A,K1,red", "B,K1,blue", "color,red,dsc 1001", "K1/DSC_1001"),
+  )
+  shop = catalog_of(["{red},", "{blue},"])
+  copies: List<(Text, u8)> = [(name, 1), (each("K1 side", "K1 blue"), 1)]
+  skipped: List<Text> = if each(false, true) { [name] } else { [] }
+  plan = plan_of(copies, shop, "counter,dsc\n{synonym}", skipped: skipped)
+  expect plan.galleries[1].photos.is_empty()
+}
+
+// A final +.
+
+test "sizes, colors and codes that differ by a final + each get just their own picture" {
+  base = each("S24", "XL", "Pro Max", "41", "Café")
+  listed = "{base}{each("+", " Plus")}"
+
+  // The two variants, what else a name needs to be one's photo, and a row for the synonym list.
+  (first, second, product, synonym) = each(
+    ("V1,K1,,{base}", "V2,K1,,{listed}", "K1", ""),
+    ("V1,K1,{base},", "V2,K1,{listed},", "K1", ""),
+    ("V1,{base},,", "V2,{listed},,", "", ""),
+    ("{base},K1,red,", "{listed},K1,blue,", "", ""),
+    ("K1-{base},K1,,{base}", "K1-{listed},K1,,{listed}", "K1", ""),
+    ("V1,K1,,small", "V2,K1,,big", "K1", "size,small,{base}\nsize,big,{listed}"),
+    ("V1,K1,red,", "V2,K1,blue,", "K1", "color,red,{base}\ncolor,blue,{listed}"),
+  )
+  (before, after) = each(
+    ("{product} ", ".jpg"),
+    ("{product}+", "_back"),
+    ("{product}-", "(back)"),
+    ("", "/{product}"),
+  )
+  names = ["{before}{base}{after}", "{before}{base}{each("+", "＋", "-plus")}{after}"]
+  plan = plan_of([(names[0], 0), (names[1], 1)], catalog_of([first, second]), synonym)
+  expect names_shown(plan) == [[names[0]], [names[1]]]
+}
+
+test "A+, A++ and A+++ each get just their own picture" {
+  grades: List<Text> = ["A+", "A++", "A+++"]
+  (before, after, product) = each(("K1,,", "", "K1 "), ("K1,", ",", "K1/"), ("", ",,", ""))
+  var rows = List<Text>(), pictures = List<(Text, u8)>()
+  ending = each(".jpg", " back", "+back")
+  for at, grade in grades {
+    rows.push("V{at},{before}{grade}{after}")
+    pictures.push(("{product}{grade}{ending}", u8(at)))
+  }
+
+  for at, shown in names_shown(plan_of(pictures, catalog_of(rows))) {
+    expect shown == [pictures[at].0]
+  }
+}
+
+test "a picture isn't used for a size, a color or a code that it differs from by a final +" {
+  (listed, named) = each(
+    ("S24", "S24+"),
+    ("S24+", "S24"),
+    ("Pro", "Pro+"),
+    ("41+", "41"),
+    ("A+", "A++"),
+    ("A++", "A+"),
+  )
+  (row, name) = each(
+    ("V1,K1,,{listed}", "K1 {named}"),
+    ("V1,K1,{listed},", "K1 {named}"),
+    ("V1,{listed},,", "{named}"),
+    ("{listed},K1,red,", "{named}"),
+    ("K1-{listed},K1,red,", "K1-{named}"),
+  )
+  plan = plan_of([("{name}{each(".jpg", " back")}", 1)], catalog_of([row]))
+  expect plan.galleries[0].photos.is_empty()
+}
+
+// Drawn shots, and the model in plan_model.tests.
 
 fn plan_of_shots(shots: [Shot], limit: Limit?, shop: Str = usual_catalog) -> Plan {
   var pictures = List<(Text, u8)>(), skipped = List<Text>()
@@ -437,148 +457,4 @@ fn check_raising_the_limit(usable: [Shot]) {
 
     before = after
   }
-}
-
-test "a picture that even the largest limit leaves out has no room" {
-  var pictures = List<(Text, u8)>()
-  for shot in 1..=100 { pictures.push(("K2 {shot}", u8(shot))) }
-  expect plan_of(pictures, limit: 99).unused == [Unused { name: "K2 100", reason: :no_room }]
-}
-
-test "whatever else its names say, a picture is never under a color that one of them rules out" {
-  names = ["K1", "K1 red", "K1 blue", "K1 baru", "K1 red baru", "K1 blue back baru", "K1 red blue"]
-  var copies = List<Text>()
-  for name in names {
-    if each(false, true) { copies.push(name) }
-  }
-
-  colored = copies.filter(name => name.contains("red") or name.contains("blue"))
-  var skips: List<List<Text>> = [[], colored]
-  for name in copies { skips.push([name]) }
-  for skipped in skips {
-    for gallery in plan_of(copies.map(name => (name, 1)), skipped: skipped).galleries {
-      other_color = if gallery.variant.color == "red" { "blue" } else { "red" }
-      if copies.any(name => name.contains(other_color)) { expect gallery.photos.is_empty() }
-    }
-  }
-}
-
-// One name of each kind: clear, with each sort of doubt, and with no product.
-const copy_names: List<Text> = [
-  "K1", "K1 red", "K1 blue back", "K1 M", "K1-1", "LP1", "LP1 01", "K1 marun", "K1 red baru",
-  "K1-3", "K1 (7)", "K1-DSC-1001", "K1 red blue", "K1 M L", "K1 back side", "K1/LP1 02",
-  "LP1 02 K1", "LP1 03", "merah/DSC_2041", "DSC_2041",
-]
-
-test "whatever its copies are called, skipping some puts a picture under no more variants" {
-  shop =
-    catalog_of(["K1-1,K1,red,M", "K1-DSC-1001,K1,red,L", "7,K1,blue,M", "A,LP1,01,", "B,LP1,02,"])
-  names = Set.of([each(copy_names), each(copy_names), each(copy_names)]).keys()
-  copies = names.map(name => (name, u8(1)))
-  unskipped = names_shown(plan_of(copies, shop, "counter,dsc"))
-  for count in 1..names.size {
-    for at, shown in names_shown(plan_of(copies, shop, "counter,dsc", skipped: names[..count])) {
-      if unskipped[at].is_empty() { expect shown.is_empty() }
-    }
-  }
-}
-
-test "whatever a SKU is, a picture named after it is under its variant and no other color" {
-  variants: List<Text> = ["red,M", "red,L", "blue,M", "green,"]
-  (own, sku) = (each(0..variants.size), each("K1", "k-1", "K1-X", "K1-2", "X-K1", "8990001"))
-  var rows: List<Text> = ["PLAIN,K1,,"]
-  for at, variant in variants {
-    rows.push("{if at == own { sku } else { "V{at}" }},K1,{variant}")
-  }
-
-  shop = catalog_of(rows)
-  name = each("{sku}", "{sku} back", "K1/{sku}", "side/{sku} (3)")
-  galleries = plan_of([(name, 1)], shop).galleries
-  named = galleries[own + 1]
-  expect named.photos.size == 1
-  for gallery in galleries {
-    if gallery.variant.color != named.variant.color { expect gallery.photos.is_empty() }
-  }
-
-  other = each("K1", "K1 M", "PLAIN", "K1 red", "K1 blue back", "K1 green")
-  skipped: List<Text> = if each(false, true) { [name] } else { [] }
-  for gallery in plan_of([(name, 1), (other, 1)], shop, skipped: skipped).galleries {
-    if gallery.variant.color != named.variant.color { expect gallery.photos.is_empty() }
-  }
-}
-
-test "sizes, colors and codes that differ by a final + each get just their own picture" {
-  base = each("S24", "XL", "Pro Max", "41", "Café")
-  listed = "{base}{each("+", " Plus")}"
-
-  // The two variants, what else a name needs to be one's photo, and a row for the synonym list.
-  (first, second, product, synonym) = each(
-    ("V1,K1,,{base}", "V2,K1,,{listed}", "K1", ""),
-    ("V1,K1,{base},", "V2,K1,{listed},", "K1", ""),
-    ("V1,{base},,", "V2,{listed},,", "", ""),
-    ("{base},K1,red,", "{listed},K1,blue,", "", ""),
-    ("K1-{base},K1,,{base}", "K1-{listed},K1,,{listed}", "K1", ""),
-    ("V1,K1,,small", "V2,K1,,big", "K1", "size,small,{base}\nsize,big,{listed}"),
-    ("V1,K1,red,", "V2,K1,blue,", "K1", "color,red,{base}\ncolor,blue,{listed}"),
-  )
-  (before, after) = each(
-    ("{product} ", ".jpg"),
-    ("{product}+", "_back"),
-    ("{product}-", "(back)"),
-    ("", "/{product}"),
-  )
-  names = ["{before}{base}{after}", "{before}{base}{each("+", "＋", "-plus")}{after}"]
-  plan = plan_of([(names[0], 0), (names[1], 1)], catalog_of([first, second]), synonym)
-  expect names_shown(plan) == [[names[0]], [names[1]]]
-}
-
-test "A+, A++ and A+++ each get just their own picture" {
-  grades: List<Text> = ["A+", "A++", "A+++"]
-  (before, after, product) = each(("K1,,", "", "K1 "), ("K1,", ",", "K1/"), ("", ",,", ""))
-  var rows = List<Text>(), pictures = List<(Text, u8)>()
-  ending = each(".jpg", " back", "+back")
-  for at, grade in grades {
-    rows.push("V{at},{before}{grade}{after}")
-    pictures.push(("{product}{grade}{ending}", u8(at)))
-  }
-
-  for at, shown in names_shown(plan_of(pictures, catalog_of(rows))) {
-    expect shown == [pictures[at].0]
-  }
-}
-
-test "a picture isn't used for a size, a color or a code that it differs from by a final +" {
-  (listed, named) = each(
-    ("S24", "S24+"),
-    ("S24+", "S24"),
-    ("Pro", "Pro+"),
-    ("41+", "41"),
-    ("A+", "A++"),
-    ("A++", "A+"),
-  )
-  (row, name) = each(
-    ("V1,K1,,{listed}", "K1 {named}"),
-    ("V1,K1,{listed},", "K1 {named}"),
-    ("V1,{listed},,", "{named}"),
-    ("{listed},K1,red,", "{named}"),
-    ("K1-{listed},K1,red,", "K1-{named}"),
-  )
-  plan = plan_of([("{name}{each(".jpg", " back")}", 1)], catalog_of([row]))
-  expect plan.galleries[0].photos.is_empty()
-}
-
-test "a SKU or a color that holds a camera's word and a long number is under no other color" {
-  (red, blue, synonym, name) = each(
-    ("K1-DSC-1001,K1,red", "K1-DSC-1002,K1,blue", "", "K1-DSC-1001"),
-    ("K1-DSC-1001,K1,red", "K1,K1,blue", "", "K1-DSC-1001 back"),
-    ("K1-DSC(1001),K1,red", "B,K1,blue", "", "K1-DSC(1001)"),
-    ("DSC1001-K1,K1,red", "B,K1,blue", "", "DSC1001-K1"),
-    ("A,K1,DSC 1001", "B,K1,blue", "", "K1 DSC 1001"),
-    ("A,K1,red", "B,K1,blue", "color,red,dsc 1001", "K1/DSC_1001"),
-  )
-  shop = catalog_of(["{red},", "{blue},"])
-  copies: List<(Text, u8)> = [(name, 1), (each("K1 side", "K1 blue"), 1)]
-  skipped: List<Text> = if each(false, true) { [name] } else { [] }
-  plan = plan_of(copies, shop, "counter,dsc\n{synonym}", skipped: skipped)
-  expect plan.galleries[1].photos.is_empty()
 }
