@@ -26,18 +26,19 @@ pub spec fn is_in_doubt(subject: Subject, digest: Digest, pictures: [Picture]) -
   }
 }
 
-// Of the colors that a photo's own name allows, the vetoes bar just those that the rule does.
+// A photo that's in doubt says so first. Of the colors that its own name allows, the vetoes bar
+// just those that the rule does.
 spec fn follow_the_rule(
   vetoes: [Veto],
   subject: Subject,
   digest: Digest,
   pictures: [Picture],
 ) -> Bool {
-  every color: Text? {
+  in_doubt = is_in_doubt(subject, digest, pictures)
+  (vetoes.first() is some(:unclear(_))) == in_doubt and every color: Text? {
     if subject.color is none or subject.color == color {
       (any veto in vetoes { veto.bars(color) })
-        == (is_in_doubt(subject, digest, pictures)
-          or is_of_other_color(digest, subject.product, color, pictures))
+        == (in_doubt or is_of_other_color(digest, subject.product, color, pictures))
     }
   }
 }
